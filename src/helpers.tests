@@ -1,0 +1,53 @@
+// A small line for the tests. A housing of 1000, a shaft of 900 and a spacer of 50 have a clearance
+// of 50, give or take 6. So a set fits if its readings give 46 to 54.
+import json
+import ./commands
+import ./protocol
+import ./setup { Setup }
+import ./state { State }
+
+pub const setup_json: Str = `
+  {
+    "clearance": { "min": 40, "max": 60 },
+    "housing": { "places": 3, "sizes": { "min": 950, "max": 1050 } },
+    "shaft": { "places": 3, "sizes": { "min": 850, "max": 950 } },
+    "spacer": { "places": 3, "sizes": { "min": 20, "max": 80 } },
+    "gauges": {
+      "bore": { "measures": "housing", "error": 3, "master": 1000 },
+      "bore2": { "measures": "housing", "error": 1, "master": 1000 },
+      "length": { "measures": "shaft", "error": 2, "master": 900 },
+      "shim": { "measures": "spacer", "error": 1, "master": 50 }
+    }
+  }
+  `
+
+pub fn small_setup() -> Setup {
+  json.decode<Setup>(setup_json) catch e { panic("{e}") }
+}
+
+pub fn new_line() -> State {
+  var state = State()
+  expect state.rack.adopt(small_setup())
+  state
+}
+
+// Handles a request as talk.stet does, but with no disk.
+pub fn send(edit state: State, line: Str) -> Text {
+  var draft = copy state
+  reply = respond(edit draft, line) catch e { return "ERR {e.name}" }
+  state = draft
+  reply
+}
+
+fn respond(edit state: State, line: Str) -> Text {
+  match protocol.parse(line) {
+    :command(command) => commands.run(edit state, command)
+  }
+}
+
+// Each step is a request and the reply that it should get.
+pub fn play(edit state: State, steps: [(Str, Str)]) {
+  for (request, reply) in steps {
+    expect (request, send(edit state, request)) == (request, reply)
+  }
+}

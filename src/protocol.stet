@@ -1,0 +1,23 @@
+// Parses a line into a request. README.md lists them.
+import ./refusal { Refusal }
+import ./setup { Microns, Name }
+
+pub type Request = command(Command)
+
+// The requests that change something.
+pub type Command = | measure(gauge: Name, serial: Name, size: Microns)
+
+pub fn parse(line: [u8]) -> Request {
+  text = line.utf8() else fail Refusal.unknown
+  match text.words().list()[..] {
+    ["MEASURE", gauge, serial, size] => :command(:measure(name(gauge), name(serial), microns(size)))
+    [verb, ..] if is_verb(verb) => fail Refusal.bad
+    else => fail Refusal.unknown
+  }
+}
+
+fn is_verb(word: Str) -> Bool { word is "MEASURE" }
+
+fn name(word: Str) -> Name { Name.of(word) else fail Refusal.bad }
+fn number(word: Str) -> Int { word.parse_digits(10) else fail Refusal.bad }
+fn microns(word: Str) -> Microns { Microns.of(number(word)) else fail Refusal.bad }

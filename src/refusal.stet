@@ -1,0 +1,7 @@
+// Why a request was refused. The client gets "ERR" and the case's name.
+pub type Refusal =
+  | unknown   // There's no such request.
+  | bad       // Its arguments are malformed, out of range, or too many or too few.
+  | no_gauge  // The setup has no such gauge.
+  | in_rack   // The rack already has a part with that serial, and another reading.
+  | full      // The part's bay has no empty place.

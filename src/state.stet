@@ -1,0 +1,17 @@
+// Everything that's saved.
+import server/saved_state
+import server/store
+import ./rack { Rack }
+
+pub type State { pub rack: Rack = Rack() }
+
+pub State is store.Tables
+
+pub State is saved_state.Stored {
+  // The rules are claims on Rack, so none is left to check here.
+  fn rules(_before: State, _after: State, edit _tx: saved_state.Tx) {}
+}
+
+pub const database = saved_state.Database<State>.new()
+
+pub fn State.new() -> State { State {} }
