@@ -38,3 +38,50 @@ test "a malformed request is told why" {
     ("MEASURE ruler h1 1000", "ERR no_gauge"),
   ])
 }
+
+fn held(state: State) -> List<Text> {
+  state.rack.parts.values().filter(part => part.standing is :held).map(part => part.serial)
+}
+
+test "a gauge is good up to its error either way, and no further" {
+  var state = new_line()
+  play(edit state, [
+    ("CHECK bore 996", "OK failed"),
+    ("CHECK bore 997", "OK good"),
+    ("CHECK bore 1003", "OK good"),
+    ("CHECK bore 1004", "OK failed"),
+    ("CHECK ruler 1000", "ERR no_gauge"),
+  ])
+}
+
+test "a failed check holds just what that gauge measured since its last good one" {
+  var state = new_line()
+  play(edit state, [
+    ("MEASURE bore early 1000", "OK early@H1"),
+    ("CHECK bore 1001", "OK good"),
+    ("MEASURE bore late 1000", "OK late@H2"),
+    ("MEASURE bore2 other 1000", "OK other@H3"),
+    ("CHECK bore 1009", "OK failed"),
+  ])
+  expect held(state) == ["late"]
+}
+
+test "a hold outlasts a good check and a repeated reading, and ends at a remeasurement" {
+  var state = new_line()
+  play(edit state, [
+    ("MEASURE bore h1 1000", "OK h1@H1"),
+    ("CHECK bore 1009", "OK failed"),
+    ("MEASURE bore h2 1000", "OK h2@H2 held"),
+    ("REMEASURE bore h1 991", "ERR unchecked"),
+    ("REMEASURE length h1 991", "ERR wrong_kind"),
+    ("REMEASURE bore2 h9 991", "ERR no_part"),
+    ("CHECK bore 1000", "OK good"),
+    ("MEASURE bore h1 1000", "OK h1@H1 held"),
+    ("REMEASURE bore2 h1 991", "OK h1@H1"),
+  ])
+  expect held(state) == ["h2"] and state.rack.parts["h1"].reading.size == 991
+
+  // The new reading is only as good as the gauge that made it.
+  play(edit state, [("CHECK bore2 1002", "OK failed")])
+  expect held(state) == ["h1", "h2"]
+}

@@ -25,9 +25,15 @@ pub fn small_setup() -> Setup {
   json.decode<Setup>(setup_json) catch e { panic("{e}") }
 }
 
+pub const good_checks: List<Text> = [
+  "CHECK bore 1000", "CHECK bore2 1000", "CHECK length 900", "CHECK shim 50",
+]
+
+// An empty rack, with every gauge good.
 pub fn new_line() -> State {
   var state = State()
   expect state.rack.adopt(small_setup())
+  for check in good_checks { expect send(edit state, check) == "OK good" }
   state
 }
 

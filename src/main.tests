@@ -1,6 +1,6 @@
 // These tests run the real main on a simulated network, disk and clock.
 import server/scenarios { power_loss, run_command, start, write_bytes, write_file }
-import ./helpers { setup_json }
+import ./helpers { good_checks, setup_json }
 
 with scenarios
 
@@ -21,8 +21,13 @@ fn ask(connection: Str, request: Str) -> Text {
   write_bytes(connection, "{request}\n", 10s).bytes().utf8_lossy().trim_end()
 }
 
-test "a measured part outlasts a power cut" {
+fn check_gauges() {
+  for check in good_checks { expect ask("checker", check) == "OK good" }
+}
+
+test "a part and a gauge's check outlast a power cut" {
   with_worker(scene: () => {
+    check_gauges()
     expect ask("before", "MEASURE bore h1 1000") == "OK h1@H1"
     power_loss()
     start([])
@@ -32,6 +37,7 @@ test "a measured part outlasts a power cut" {
 
 test "a line that isn't a request closes the connection, and the lines after it aren't run" {
   with_worker(scene: () => {
+    check_gauges()
     reply = write_bytes("stranger", "HELLO\nMEASURE bore h1 1000\n", 1s)
     expect reply.bytes() == "ERR unknown\n" and reply.is_closed()
     expect ask("gauge", "MEASURE bore h2 1000") == "OK h2@H1"
@@ -53,5 +59,11 @@ test "the worker won't start with a setup that's wrong" {
     write_file("setup.json", setup_json.replace(before, after))
     result = run_command(arguments)
     expect result.exit_code == 2 and result.stderr.contains(message)
+  })
+}
+
+test "a gauge isn't trusted until it has passed a check" {
+  with_worker(scene: () => {
+    expect ask("gauge", "MEASURE bore h1 1000") == "OK h1@H1 held"
   })
 }

@@ -4,8 +4,14 @@ import ./setup { GaugeError, Kind, Microns, Name }
 // The part's true size is within `error` of `size`, as long as the gauge was good.
 pub data Reading { gauge: Name, size: Microns, error: GaugeError }
 
+// How far a part's reading can be trusted.
+pub type Standing =
+  | unconfirmed  // Its gauge was good before the reading, and hasn't been checked since.
+  | confirmed    // Its gauge passed the checks on both sides of the reading.
+  | held         // It has to be remeasured before it's used.
+
 // Places are numbered from 1 in each bay.
-pub data Part { serial: Name, kind: Kind, place: Int, reading: Reading }
+pub data Part { serial: Name, kind: Kind, place: Int, reading: Reading, standing: Standing }
 
 // Says which part it is and where it belongs, as in "h17@H3".
 pub fn Part.label(self) -> Text { "{@serial}@{@kind.letter}{@place}" }

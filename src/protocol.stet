@@ -5,18 +5,24 @@ import ./setup { Microns, Name }
 pub type Request = command(Command)
 
 // The requests that change something.
-pub type Command = | measure(gauge: Name, serial: Name, size: Microns)
+pub type Command =
+  | check(gauge: Name, size: Microns)
+  | measure(gauge: Name, serial: Name, size: Microns)
+  | remeasure(gauge: Name, serial: Name, size: Microns)
 
 pub fn parse(line: [u8]) -> Request {
   text = line.utf8() else fail Refusal.unknown
   match text.words().list()[..] {
+    ["CHECK", gauge, size] => :command(:check(name(gauge), microns(size)))
     ["MEASURE", gauge, serial, size] => :command(:measure(name(gauge), name(serial), microns(size)))
+    ["REMEASURE", gauge, serial, size] =>
+      :command(:remeasure(name(gauge), name(serial), microns(size)))
     [verb, ..] if is_verb(verb) => fail Refusal.bad
     else => fail Refusal.unknown
   }
 }
 
-fn is_verb(word: Str) -> Bool { word is "MEASURE" }
+fn is_verb(word: Str) -> Bool { word is "CHECK" | "MEASURE" | "REMEASURE" }
 
 fn name(word: Str) -> Name { Name.of(word) else fail Refusal.bad }
 fn number(word: Str) -> Int { word.parse_digits(10) else fail Refusal.bad }

@@ -1,11 +1,13 @@
 // The rack and its rules. Other modules can read it, but only these methods change it.
 import server/store
-import ./part { Part, Reading }
+import ./part { Part, Reading, Standing }
 import ./refusal { Refusal }
 import ./setup { Kind, Microns, Name, Setup }
 
 pub type Rack {
   pub readonly setup: Setup = Setup.blank(),
+  // The gauges that passed their latest check.
+  pub readonly good_gauges: Set<Name> = Set(),
   // By serial, with the one that has been here longest first.
   pub readonly parts: Map<Name, Part> = Map(),
 }
@@ -20,6 +22,29 @@ pub type Rack {
     }
   }
 
+  // A gauge that isn't good has no reading in use that a good check didn't follow.
+  claim every _, part in @parts {
+    if part.standing is :unconfirmed { @good_gauges.has(part.reading.gauge) }
+  }
+
+  // Only remeasuring lifts a hold, however many good checks follow.
+  claim every method except [remeasure] {
+    every serial, part in @parts {
+      if (old @parts).get(serial) is some(was) and was.standing is :held { part.standing is :held }
+    }
+  }
+
+  // Only a check confirms a reading, so a failed one finds all those made since the last good one.
+  claim every method except [check_gauge] {
+    every serial, part in @parts {
+      if part.standing is :confirmed {
+        (old @parts).get(serial) is some(was)
+          and was.standing is :confirmed
+          and was.reading == part.reading
+      }
+    }
+  }
+
 pub Rack is store.Row
 
 pub fn Rack.new() -> Rack { Rack {} }
@@ -29,8 +54,11 @@ pub fn Rack.adopt(edit self, setup: Setup) -> Bool {
   if setup == @setup { return true }
   if not @parts.is_empty() { return false }
   @setup = setup
+  @good_gauges.clear()
   true
 }
+
+// ## Gauges
 
 fn Rack.empty_place(self, kind: Kind) -> Int? {
   claim if result is some(place) {
@@ -48,6 +76,17 @@ fn Rack.empty_place(self, kind: Kind) -> Int? {
 // Gives a newly measured part a place. A gauge that missed the answer may send the same reading
 // again, and that changes nothing.
 pub fn Rack.admit(edit self, gauge_name: Name, serial: Name, size: Microns) -> Part {
+  claim if succeeds {
+    @parts.get(serial) == result
+      and result.reading.gauge == gauge_name
+      and result.reading.size == size
+      and result.reading.error == @setup.gauges[gauge_name].error
+  }
+
+  claim if succeeds and not (old @parts).has(serial) {
+    result.standing == if @good_gauges.has(gauge_name) { :unconfirmed } else { :held }
+  }
+
   gauge = @setup.gauges.get(gauge_name) else fail Refusal.no_gauge
   reading = Reading { gauge: gauge_name, size, error: gauge.error }
   if @parts.get(serial) is some(known) {
@@ -56,7 +95,66 @@ pub fn Rack.admit(edit self, gauge_name: Name, serial: Name, size: Microns) -> P
   }
 
   place = @empty_place(gauge.measures) else fail Refusal.full
-  part = Part { serial, kind: gauge.measures, place, reading }
+  standing: Standing = if @good_gauges.has(gauge_name) { :unconfirmed } else { :held }
+  part = Part { serial, kind: gauge.measures, place, reading, standing }
   @parts[serial] = part
   part
+}
+
+// Replaces a part's reading, which lifts any hold on it.
+pub fn Rack.remeasure(edit self, gauge_name: Name, serial: Name, size: Microns) -> Part {
+  claim if succeeds {
+    @good_gauges.has(gauge_name)
+      and @parts.get(serial) == result
+      and result.standing is :unconfirmed
+      and result.reading.gauge == gauge_name
+      and result.reading.size == size
+      and result.reading.error == @setup.gauges[gauge_name].error
+  }
+
+  claim every other: Name {
+    if fails or other != serial { @parts.get(other) == (old @parts).get(other) }
+  }
+
+  gauge = @setup.gauges.get(gauge_name) else fail Refusal.no_gauge
+  known = @parts.get(serial) else fail Refusal.no_part
+  if known.kind != gauge.measures { fail Refusal.wrong_kind }
+  if not @good_gauges.has(gauge_name) { fail Refusal.unchecked }
+
+  reading = Reading { gauge: gauge_name, size, error: gauge.error }
+  part = Part { ..known, reading, standing: :unconfirmed }
+  @parts[serial] = part
+  part
+}
+
+// Takes a gauge's reading of its master piece, and returns whether the gauge is still good. That
+// settles each reading that it has made since its last good check, one way or the other.
+pub fn Rack.check_gauge(edit self, gauge_name: Name, size: Microns) -> Bool {
+  claim succeeds == (old @setup).gauges.has(gauge_name)
+  claim if succeeds and (old @setup).gauges.get(gauge_name) is some(gauge) {
+    result == (gauge.master - gauge.error <= size <= gauge.master + gauge.error)
+      and @good_gauges.has(gauge_name) == result
+  }
+
+  claim if succeeds {
+    every serial, was in old @parts {
+      @parts.get(serial) is some(now)
+        and if was.reading.gauge == gauge_name and was.standing is :unconfirmed {
+          now.standing == if result { :confirmed } else { :held }
+        } else {
+          now == was
+        }
+    }
+  }
+
+  gauge = @setup.gauges.get(gauge_name) else fail Refusal.no_gauge
+  is_good = (size - gauge.master).abs() <= gauge.error
+  for _, edit part in @parts {
+    if part.reading.gauge == gauge_name and part.standing is :unconfirmed {
+      part.standing = if is_good { :confirmed } else { :held }
+    }
+  }
+
+  if is_good { @good_gauges.add(gauge_name) } else { @good_gauges.swap_remove(gauge_name) }
+  is_good
 }

@@ -1,7 +1,10 @@
 // Why a request was refused. The client gets "ERR" and the case's name.
 pub type Refusal =
-  | unknown   // There's no such request.
-  | bad       // Its arguments are malformed, out of range, or too many or too few.
-  | no_gauge  // The setup has no such gauge.
-  | in_rack   // The rack already has a part with that serial, and another reading.
-  | full      // The part's bay has no empty place.
+  | unknown     // There's no such request.
+  | bad         // Its arguments are malformed, out of range, or too many or too few.
+  | no_gauge    // The setup has no such gauge.
+  | in_rack     // The rack already has a part with that serial, and another reading.
+  | no_part     // The rack has no such part.
+  | wrong_kind  // The gauge measures another kind of part.
+  | unchecked   // The gauge has failed its last check, or has never had one.
+  | full        // The part's bay has no empty place.
