@@ -6,6 +6,7 @@ import ./state { State }
 
 // Returns the reply.
 pub fn run(edit state: State, command: Command) -> Text {
+  state.revision += 1
   match command {
     :check(gauge, size) => if state.rack.check_gauge(gauge, size) { "OK good" } else { "OK failed" }
     :measure(gauge, serial, size) => placed(state.rack.admit(gauge, serial, size))

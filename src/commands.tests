@@ -85,3 +85,14 @@ test "a hold outlasts a good check and a repeated reading, and ends at a remeasu
   play(edit state, [("CHECK bore2 1002", "OK failed")])
   expect held(state) == ["h1", "h2"]
 }
+
+test "the rack is listed by bay and place" {
+  var state = new_line()
+  play(edit state, [
+    ("RACK", "OK 0"),
+    ("MEASURE shim p1 50", "OK p1@P1"),
+    ("MEASURE bore h1 1000", "OK h1@H1"),
+    ("CHECK shim 50", "OK good"),
+    ("RACK", "OK 2\nh1@H1 1000 bore unconfirmed\np1@P1 50 shim confirmed"),
+  ])
+}

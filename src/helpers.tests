@@ -3,6 +3,7 @@
 import json
 import ./commands
 import ./protocol
+import ./queries
 import ./setup { Setup }
 import ./state { State }
 
@@ -48,6 +49,8 @@ pub fn send(edit state: State, line: Str) -> Text {
 fn respond(edit state: State, line: Str) -> Text {
   match protocol.parse(line) {
     :command(command) => commands.run(edit state, command)
+    :query(query) => queries.run(state, query)
+    :watch(_) => "OK"
   }
 }
 

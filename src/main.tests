@@ -21,6 +21,11 @@ fn ask(connection: Str, request: Str) -> Text {
   write_bytes(connection, "{request}\n", 10s).bytes().utf8_lossy().trim_end()
 }
 
+// Returns what has come on the connection since it was last read.
+fn hear(connection: Str) -> Text {
+  write_bytes(connection, "", 1s).bytes().utf8_lossy().trim_end()
+}
+
 fn check_gauges() {
   for check in good_checks { expect ask("checker", check) == "OK good" }
 }
@@ -65,5 +70,20 @@ test "the worker won't start with a setup that's wrong" {
 test "a gauge isn't trusted until it has passed a check" {
   with_worker(scene: () => {
     expect ask("gauge", "MEASURE bore h1 1000") == "OK h1@H1 held"
+  })
+}
+
+test "a request to remeasure is pushed at once, and shown again after a restart" {
+  with_worker(scene: () => {
+    check_gauges()
+    expect ask("inspector", "WATCH gauges") == "OK"
+    expect ask("gauge", "MEASURE bore h1 1000") == "OK h1@H1"
+    expect hear("inspector") == ""
+    expect ask("gauge", "CHECK bore 1009") == "OK failed"
+    expect hear("inspector") == "+ CALIBRATE bore\n+ REMEASURE h1@H1"
+
+    power_loss()
+    start([])
+    expect ask("again", "WATCH gauges") == "OK\n+ CALIBRATE bore\n+ REMEASURE h1@H1"
   })
 }

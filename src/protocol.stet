@@ -2,7 +2,11 @@
 import ./refusal { Refusal }
 import ./setup { Microns, Name }
 
-pub type Request = command(Command)
+pub type Request = command(Command) | query(Query) | watch(Topic)
+pub type Query = rack
+
+// Whose notices a client wants.
+pub type Topic = gauges
 
 // The requests that change something.
 pub type Command =
@@ -17,12 +21,14 @@ pub fn parse(line: [u8]) -> Request {
     ["MEASURE", gauge, serial, size] => :command(:measure(name(gauge), name(serial), microns(size)))
     ["REMEASURE", gauge, serial, size] =>
       :command(:remeasure(name(gauge), name(serial), microns(size)))
+    ["RACK"] => :query(:rack)
+    ["WATCH", "gauges"] => :watch(:gauges)
     [verb, ..] if is_verb(verb) => fail Refusal.bad
     else => fail Refusal.unknown
   }
 }
 
-fn is_verb(word: Str) -> Bool { word is "CHECK" | "MEASURE" | "REMEASURE" }
+fn is_verb(word: Str) -> Bool { word is "CHECK" | "MEASURE" | "REMEASURE" | "RACK" | "WATCH" }
 
 fn name(word: Str) -> Name { Name.of(word) else fail Refusal.bad }
 fn number(word: Str) -> Int { word.parse_digits(10) else fail Refusal.bad }

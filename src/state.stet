@@ -3,7 +3,11 @@ import server/saved_state
 import server/store
 import ./rack { Rack }
 
-pub type State { pub rack: Rack = Rack() }
+pub type State {
+  pub rack: Rack = Rack(),
+  // Counts the commands that were accepted, so that a watcher can tell when to look again.
+  pub revision: Int = 0,
+}
 
 pub State is store.Tables
 

@@ -4,7 +4,9 @@ import net
 import server/listener
 import server/rules
 import ./commands
+import ./notices { Board }
 import ./protocol
+import ./queries
 import ./refusal { Refusal }
 import ./state { database }
 
@@ -18,10 +20,10 @@ pub const options: listener.Options = listener.Options {
 }
 
 pub fn handle_connection(edit connection: listener.Connection) {
+  var board = Board()
   loop {
-    connection.mark_idle()
-    line = connection.read_line(max_line_size)
-    reply = respond(line) catch e {
+    line = next_line(edit connection, edit board)
+    reply = respond(edit board, line) catch e {
       match e {
         // The client may be speaking another protocol, so its later lines mustn't be run.
         Refusal(:unknown) => return connection.send("ERR unknown\n")
@@ -38,12 +40,41 @@ pub fn handle_connection(edit connection: listener.Connection) {
   }
 }
 
+// Waits for a request, and meanwhile keeps the client's notices up to date. A slow client skips
+// ahead to the latest ones, so it holds nobody up.
+fn next_line(edit connection: listener.Connection, edit board: Board) -> List<u8> {
+  while board.follows_any() {
+    (news, revision) = look(edit board)
+    connection.send(news)
+    change = database.watch(state => state.revision != revision) catch failure {
+      Log.line("can't watch for changes: {failure}")
+      fail listener.EndReason.aborted
+    }
+
+    connection.mark_idle()
+    return connection.read_line_or(max_line_size, change.key, () => change.is_due()) else continue
+  }
+
+  connection.mark_idle()
+  connection.read_line(max_line_size)
+}
+
+fn look(edit board: Board) -> (Text, Int) {
+  state = database.state()
+  (board.update(state), state.revision)
+}
+
 // The protocol has no message for the end of a connection.
 pub fn send_goodbye(_socket: net.Conn, _reason: listener.EndReason) {}
 
-fn respond(line: [u8]) -> Text {
+fn respond(edit board: Board, line: [u8]) -> Text {
   match protocol.parse(line) {
     :command(command) =>
       database.change(rules.no_caller(), (state, _) => commands.run(edit state, command))
+    :query(query) => queries.run(database.state(), query)
+    :watch(topic) => {
+      board.follow(topic)
+      "OK"
+    }
   }
 }

@@ -1,0 +1,21 @@
+// Answers the requests that only read.
+import ./protocol { Query }
+import ./rack { Rack }
+import ./state { State }
+
+// Returns the reply, which is "OK", a count, and then that many lines.
+pub fn run(state: State, query: Query) -> Text {
+  lines = match query {
+    :rack => list_parts(state.rack)
+  }
+
+  var reply = "OK {lines.size}"
+  for line in lines { reply.add("\n{line}") }
+  reply
+}
+
+fn list_parts(rack: Rack) -> List<Text> {
+  rack.parts.values()
+    .sorted_by(part => (Int(part.kind), part.place))
+    .map(part => "{part.label()} {part.reading.size} {part.reading.gauge} {part.standing.name}")
+}
