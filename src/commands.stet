@@ -6,12 +6,27 @@ import ./state { State }
 
 // Returns the reply.
 pub fn run(edit state: State, command: Command) -> Text {
+  reply = apply(edit state, command)
+  state.stations.feed(edit state.rack)
   state.revision += 1
+  reply
+}
+
+fn apply(edit state: State, command: Command) -> Text {
   match command {
-    :check(gauge, size) => if state.rack.check_gauge(gauge, size) { "OK good" } else { "OK failed" }
-    :measure(gauge, serial, size) => placed(state.rack.admit(gauge, serial, size))
-    :remeasure(gauge, serial, size) => placed(state.rack.remeasure(gauge, serial, size))
+    :check(gauge, size) => return if state.rack.check_gauge(gauge, size) {
+      "OK good"
+    } else {
+      "OK failed"
+    }
+    :measure(gauge, serial, size) => return placed(state.rack.admit(gauge, serial, size))
+    :remeasure(gauge, serial, size) => return placed(state.rack.remeasure(gauge, serial, size))
+    :ready(station) => state.stations.join(state.rack, station)
+    :away(station) => state.stations.leave(state.rack, station)
+    :give_back(station, set) => state.rack.take_back(station, set)
   }
+
+  "OK"
 }
 
 fn placed(part: Part) -> Text {

@@ -60,3 +60,19 @@ pub fn play(edit state: State, steps: [(Str, Str)]) {
     expect (request, send(edit state, request)) == (request, reply)
   }
 }
+
+// Sends requests that should all be accepted.
+pub fn send_all(edit state: State, requests: [Str]) {
+  for request in requests {
+    expect (request, send(edit state, request).first_bytes(2)) == (request, "OK")
+  }
+}
+
+// Measures three parts that fit, whose serials are h, s and p followed by `n`.
+pub fn measure_set(edit state: State, n: Int) {
+  send_all(edit state, [
+    "MEASURE bore h{n} 1000",
+    "MEASURE length s{n} 900",
+    "MEASURE shim p{n} 50",
+  ])
+}

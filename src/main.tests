@@ -87,3 +87,24 @@ test "a request to remeasure is pushed at once, and shown again after a restart"
     expect ask("again", "WATCH gauges") == "OK\n+ CALIBRATE bore\n+ REMEASURE h1@H1"
   })
 }
+
+fn measure_set(n: Int) {
+  for request in ["MEASURE bore h{n} 1000", "MEASURE length s{n} 900", "MEASURE shim p{n} 50"] {
+    expect ask("gauges", request).starts_with("OK")
+  }
+}
+
+test "a waiting station is sent its set, has it again after a restart, and is told to stop" {
+  with_worker(scene: () => {
+    check_gauges()
+    expect ask("east", "READY east") == "OK"
+    measure_set(1)
+    expect hear("east") == "+ SET east 1 h1@H1 s1@S1 p1@P1 44..56"
+
+    power_loss()
+    start([])
+    expect ask("again", "READY east") == "OK\n+ SET east 1 h1@H1 s1@S1 p1@P1 44..56"
+    expect ask("shim", "CHECK shim 55") == "OK failed"
+    expect hear("again") == "- SET east 1 h1@H1 s1@S1 p1@P1 44..56\n+ STOP east 1 h1@H1 s1@S1 p1@P1"
+  })
+}

@@ -1,12 +1,21 @@
 // What each audience should know now. A notice comes from the state and not from an event, so it
 // stands until it's dealt with, and a client that reconnects has missed nothing.
+import ./clearance
+import ./part { PartSet }
 import ./protocol { Topic }
 import ./rack { Rack }
+import ./setup { Name }
 import ./state { State }
 
 pub fn current(state: State, topic: Topic) -> List<Text> {
   match topic {
     :gauges => for_gauges(state.rack)
+    :stations => state.rack.sets.map((station, set) => for_set(state.rack, station, set))
+    :station(name) => if state.rack.sets.get(name) is some(set) {
+      [for_set(state.rack, name, set)]
+    } else {
+      []
+    }
   }
 }
 
@@ -17,10 +26,21 @@ fn for_gauges(rack: Rack) -> List<Text> {
   }
 
   for _, part in rack.parts {
-    if part.standing is :held { lines.push("REMEASURE {part.label()}") }
+    // One that's at a station has to come back first.
+    if part.standing is :held and not rack.is_in_set(part.serial) {
+      lines.push("REMEASURE {part.label()}")
+    }
   }
 
   lines
+}
+
+fn for_set(rack: Rack, station: Name, set: PartSet) -> Text {
+  parts = rack.parts_of(set)
+  details = "{station} {set.number} {parts.map(part => part.label()).join(" ")}"
+  if parts.any(part => part.standing is :held) { return "STOP {details}" }
+  (least, most) = clearance.range(parts[0].reading, parts[1].reading, parts[2].reading)
+  "SET {details} {least}..{most}"
 }
 
 // The topics that one client follows, and the notices that it has been shown.

@@ -15,3 +15,12 @@ pub data Part { serial: Name, kind: Kind, place: Int, reading: Reading, standing
 
 // Says which part it is and where it belongs, as in "h17@H3".
 pub fn Part.label(self) -> Text { "{@serial}@{@kind.letter}{@place}" }
+
+// A set that's at a station, by its parts' serials.
+pub data PartSet { number: Int, housing: Name, shaft: Name, spacer: Name }
+
+pub fn PartSet.has(self, serial: Name) -> Bool {
+  serial == @housing or serial == @shaft or serial == @spacer
+}
+
+pub fn PartSet.serials(self) -> List<Name> { [@housing, @shaft, @spacer] }

@@ -6,13 +6,16 @@ pub type Request = command(Command) | query(Query) | watch(Topic)
 pub type Query = rack
 
 // Whose notices a client wants.
-pub type Topic = gauges
+pub type Topic = gauges | stations | station(Name)
 
 // The requests that change something.
 pub type Command =
   | check(gauge: Name, size: Microns)
   | measure(gauge: Name, serial: Name, size: Microns)
   | remeasure(gauge: Name, serial: Name, size: Microns)
+  | ready(station: Name)
+  | away(station: Name)
+  | give_back(station: Name, set: Int)
 
 pub fn parse(line: [u8]) -> Request {
   text = line.utf8() else fail Refusal.unknown
@@ -21,14 +24,20 @@ pub fn parse(line: [u8]) -> Request {
     ["MEASURE", gauge, serial, size] => :command(:measure(name(gauge), name(serial), microns(size)))
     ["REMEASURE", gauge, serial, size] =>
       :command(:remeasure(name(gauge), name(serial), microns(size)))
+    ["READY", station] => :command(:ready(name(station)))
+    ["AWAY", station] => :command(:away(name(station)))
+    ["RETURN", station, set] => :command(:give_back(name(station), number(set)))
     ["RACK"] => :query(:rack)
     ["WATCH", "gauges"] => :watch(:gauges)
+    ["WATCH", "stations"] => :watch(:stations)
     [verb, ..] if is_verb(verb) => fail Refusal.bad
     else => fail Refusal.unknown
   }
 }
 
-fn is_verb(word: Str) -> Bool { word is "CHECK" | "MEASURE" | "REMEASURE" | "RACK" | "WATCH" }
+fn is_verb(word: Str) -> Bool {
+  word is "CHECK" | "MEASURE" | "REMEASURE" | "READY" | "AWAY" | "RETURN" | "RACK" | "WATCH"
+}
 
 fn name(word: Str) -> Name { Name.of(word) else fail Refusal.bad }
 fn number(word: Str) -> Int { word.parse_digits(10) else fail Refusal.bad }

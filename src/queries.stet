@@ -15,7 +15,8 @@ pub fn run(state: State, query: Query) -> Text {
 }
 
 fn list_parts(rack: Rack) -> List<Text> {
-  rack.parts.values()
-    .sorted_by(part => (Int(part.kind), part.place))
-    .map(part => "{part.label()} {part.reading.size} {part.reading.gauge} {part.standing.name}")
+  rack.parts.values().sorted_by(part => (Int(part.kind), part.place)).map(part => {
+    line = "{part.label()} {part.reading.size} {part.reading.gauge} {part.standing.name}"
+    if rack.is_in_set(part.serial) { "{line} in_set" } else { line }
+  })
 }

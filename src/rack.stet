@@ -1,6 +1,7 @@
 // The rack and its rules. Other modules can read it, but only these methods change it.
 import server/store
-import ./part { Part, Reading, Standing }
+import ./clearance
+import ./part { Part, PartSet, Reading, Standing }
 import ./refusal { Refusal }
 import ./setup { Kind, Microns, Name, Setup }
 
@@ -8,9 +9,33 @@ pub type Rack {
   pub readonly setup: Setup = Setup.blank(),
   // The gauges that passed their latest check.
   pub readonly good_gauges: Set<Name> = Set(),
-  // By serial, with the one that has been here longest first.
+  // By serial, with the one that has been here longest first. A part that's at a station is still
+  // here and keeps its place, so there's always room for it to come back.
   pub readonly parts: Map<Name, Part> = Map(),
+  // By the station that has the set.
+  pub readonly sets: Map<Name, PartSet> = Map(),
+  last_set_number: Int = 0,
 }
+  // Every released set is a housing, a shaft and a spacer that fit.
+  claim every _, set in @sets {
+    @parts.get(set.housing) is some(housing)
+      and housing.kind is :housing
+      and @parts.get(set.shaft) is some(shaft)
+      and shaft.kind is :shaft
+      and @parts.get(set.spacer) is some(spacer)
+      and spacer.kind is :spacer
+      and clearance.fits(@setup.clearance, housing.reading, shaft.reading, spacer.reading)
+  }
+
+  // No part is in two sets.
+  // allow(slow-guard): there are only a few stations, and only this program writes them
+  claim every station, set in @sets {
+    every other_station, other in @sets {
+      station == other_station
+        or not (other.has(set.housing) or other.has(set.shaft) or other.has(set.spacer))
+    }
+  }
+
   claim every serial, part in @parts { part.serial == serial }
 
   // Each part has a place that exists, and has it to itself.
@@ -42,6 +67,14 @@ pub type Rack {
           and was.standing is :confirmed
           and was.reading == part.reading
       }
+    }
+  }
+
+  // No held part is released.
+  claim every method {
+    every station, set in @sets {
+      (old @sets).get(station) == set
+        or every serial, part in @parts { not (set.has(serial) and part.standing is :held) }
     }
   }
 
@@ -120,6 +153,7 @@ pub fn Rack.remeasure(edit self, gauge_name: Name, serial: Name, size: Microns) 
   known = @parts.get(serial) else fail Refusal.no_part
   if known.kind != gauge.measures { fail Refusal.wrong_kind }
   if not @good_gauges.has(gauge_name) { fail Refusal.unchecked }
+  if @is_in_set(serial) { fail Refusal.in_set }
 
   reading = Reading { gauge: gauge_name, size, error: gauge.error }
   part = Part { ..known, reading, standing: :unconfirmed }
@@ -157,4 +191,56 @@ pub fn Rack.check_gauge(edit self, gauge_name: Name, size: Microns) -> Bool {
 
   if is_good { @good_gauges.add(gauge_name) } else { @good_gauges.swap_remove(gauge_name) }
   is_good
+}
+
+// ## Sets
+
+pub fn Rack.is_in_set(self, serial: Name) -> Bool { @sets.any((_, set) => set.has(serial)) }
+
+fn Rack.is_free(self, part: Part) -> Bool {
+  part.standing is not :held and not @is_in_set(part.serial)
+}
+
+// The parts that could go into a set now, with the oldest first.
+pub fn Rack.free_parts(self) -> List<Part> { @parts.values().filter(part => @is_free(part)) }
+
+pub fn Rack.parts_of(self, set: PartSet) -> List<Part> {
+  set.serials().map(serial => @parts[serial])
+}
+
+// Gives a station three parts as a set. Returns false, and changes nothing, if that would break a
+// rule.
+pub fn Rack.release(edit self, station: Name, housing: Name, shaft: Name, spacer: Name) -> Bool {
+  if @sets.has(station) { return false }
+  housing_part = @parts.get(housing) else return false
+  shaft_part = @parts.get(shaft) else return false
+  spacer_part = @parts.get(spacer) else return false
+  if not (housing_part.kind is :housing
+      and @is_free(housing_part)
+      and shaft_part.kind is :shaft
+      and @is_free(shaft_part)
+      and spacer_part.kind is :spacer
+      and @is_free(spacer_part)
+      and clearance.fits(
+        @setup.clearance, housing_part.reading, shaft_part.reading, spacer_part.reading,
+      )) {
+    return false
+  }
+
+  @last_set_number += 1
+  @sets[station] = PartSet { number: @last_set_number, housing, shaft, spacer }
+  true
+}
+
+// The number keeps a late or repeated report from ending the station's next set.
+fn Rack.set_at(self, station: Name, number: Int) -> PartSet {
+  set = @sets.get(station) else fail Refusal.no_set
+  if set.number != number { fail Refusal.no_set }
+  set
+}
+
+// Takes back a set that wasn't assembled.
+pub fn Rack.take_back(edit self, station: Name, number: Int) {
+  _ = @set_at(station, number)
+  @sets.swap_remove(station)
 }

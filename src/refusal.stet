@@ -5,6 +5,8 @@ pub type Refusal =
   | no_gauge    // The setup has no such gauge.
   | in_rack     // The rack already has a part with that serial, and another reading.
   | no_part     // The rack has no such part.
+  | no_set      // The station doesn't have that set.
+  | in_set      // The part is at a station, or the station still has a set.
   | wrong_kind  // The gauge measures another kind of part.
   | unchecked   // The gauge has failed its last check, or has never had one.
-  | full        // The part's bay has no empty place.
+  | full        // The part's bay has no empty place, or too many stations are waiting.

@@ -2,9 +2,11 @@
 import server/saved_state
 import server/store
 import ./rack { Rack }
+import ./stations { Queue }
 
 pub type State {
   pub rack: Rack = Rack(),
+  pub stations: Queue = Queue(),
   // Counts the commands that were accepted, so that a watcher can tell when to look again.
   pub revision: Int = 0,
 }

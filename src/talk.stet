@@ -69,8 +69,11 @@ pub fn send_goodbye(_socket: net.Conn, _reason: listener.EndReason) {}
 
 fn respond(edit board: Board, line: [u8]) -> Text {
   match protocol.parse(line) {
-    :command(command) =>
-      database.change(rules.no_caller(), (state, _) => commands.run(edit state, command))
+    :command(command) => {
+      reply = database.change(rules.no_caller(), (state, _) => commands.run(edit state, command))
+      if command is :ready(station) { board.follow(:station(station)) }
+      reply
+    }
     :query(query) => queries.run(database.state(), query)
     :watch(topic) => {
       board.follow(topic)
