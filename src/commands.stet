@@ -24,6 +24,7 @@ fn apply(edit state: State, command: Command) -> Text {
     :ready(station) => state.stations.join(state.rack, station)
     :away(station) => state.stations.leave(state.rack, station)
     :give_back(station, set) => state.rack.take_back(station, set)
+    :failed(station, set) => state.rack.take_back_failed(station, set)
   }
 
   "OK"

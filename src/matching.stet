@@ -21,10 +21,17 @@ fn Stock.each_possible_set(self, limits: Limits, visit: fn(Int, Int, Int)) {
   for h, housing in @housings {
     for s, shaft in @shafts {
       for p, spacer in @spacers {
-        if clearance.fits(limits, housing.reading, shaft.reading, spacer.reading) { visit(h, s, p) }
+        if clearance.fits(limits, housing.reading, shaft.reading, spacer.reading)
+            and not failed_together(housing, shaft, spacer) {
+          visit(h, s, p)
+        }
       }
     }
   }
+}
+
+fn failed_together(housing: Part, shaft: Part, spacer: Part) -> Bool {
+  housing.failed_in is some(set) and shaft.failed_in == set and spacer.failed_in == set
 }
 
 // Removes and returns the best set, if there's any. A part is awkward if few of the possible sets

@@ -10,8 +10,14 @@ pub type Standing =
   | confirmed    // Its gauge passed the checks on both sides of the reading.
   | held         // It has to be remeasured before it's used.
 
-// Places are numbered from 1 in each bay.
-pub data Part { serial: Name, kind: Kind, place: Int, reading: Reading, standing: Standing }
+pub data Part {
+  serial: Name,
+  kind: Kind,
+  place: Int,  // Places are numbered from 1 in each bay.
+  reading: Reading,
+  standing: Standing,
+  failed_in: Int? = none,  // The set that it last failed in, if any has since this reading.
+}
 
 // Says which part it is and where it belongs, as in "h17@H3".
 pub fn Part.label(self) -> Text { "{@serial}@{@kind.letter}{@place}" }

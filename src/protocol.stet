@@ -16,6 +16,7 @@ pub type Command =
   | ready(station: Name)
   | away(station: Name)
   | give_back(station: Name, set: Int)
+  | failed(station: Name, set: Int)
 
 pub fn parse(line: [u8]) -> Request {
   text = line.utf8() else fail Refusal.unknown
@@ -27,6 +28,7 @@ pub fn parse(line: [u8]) -> Request {
     ["READY", station] => :command(:ready(name(station)))
     ["AWAY", station] => :command(:away(name(station)))
     ["RETURN", station, set] => :command(:give_back(name(station), number(set)))
+    ["FAILED", station, set] => :command(:failed(name(station), number(set)))
     ["RACK"] => :query(:rack)
     ["WATCH", "gauges"] => :watch(:gauges)
     ["WATCH", "stations"] => :watch(:stations)
@@ -36,7 +38,8 @@ pub fn parse(line: [u8]) -> Request {
 }
 
 fn is_verb(word: Str) -> Bool {
-  word is "CHECK" | "MEASURE" | "REMEASURE" | "READY" | "AWAY" | "RETURN" | "RACK" | "WATCH"
+  word is "CHECK" | "MEASURE" | "REMEASURE" | "READY" | "AWAY" | "RETURN" | "FAILED" | "RACK"
+    | "WATCH"
 }
 
 fn name(word: Str) -> Name { Name.of(word) else fail Refusal.bad }

@@ -156,7 +156,7 @@ pub fn Rack.remeasure(edit self, gauge_name: Name, serial: Name, size: Microns) 
   if @is_in_set(serial) { fail Refusal.in_set }
 
   reading = Reading { gauge: gauge_name, size, error: gauge.error }
-  part = Part { ..known, reading, standing: :unconfirmed }
+  part = Part { ..known, reading, standing: :unconfirmed, failed_in: none }
   @parts[serial] = part
   part
 }
@@ -243,4 +243,25 @@ fn Rack.set_at(self, station: Name, number: Int) -> PartSet {
 pub fn Rack.take_back(edit self, station: Name, number: Int) {
   _ = @set_at(station, number)
   @sets.swap_remove(station)
+}
+
+// Takes back a set whose assembly failed, which frees its parts for other sets. A part that has
+// now failed twice is probably the cause, so it's held. Otherwise it could fail for ever.
+pub fn Rack.take_back_failed(edit self, station: Name, number: Int) {
+  claim if succeeds { not @sets.has(station) }
+  claim every serial, was in old @parts {
+    @parts.get(serial) is some(now)
+      and now.place == was.place
+      and now.reading == was.reading
+      and (was.failed_in is not none or now.standing == was.standing)
+  }
+
+  set = @set_at(station, number)
+  @sets.swap_remove(station)
+  for _, edit part in @parts {
+    if set.has(part.serial) {
+      if part.failed_in is not none { part.standing = :held }
+      part.failed_in = number
+    }
+  }
 }

@@ -54,3 +54,33 @@ test "only so many stations can wait" {
   for n in 0..1_000 { state.stations.join(state.rack, "s{n}") }
   play(edit state, [("READY another", "ERR full"), ("READY s7", "OK")])
 }
+
+test "a failed assembly frees its parts, but not to go together again" {
+  var state = new_line()
+  measure_set(edit state, 1)
+  play(edit state, [
+    ("READY a", "OK"),
+    ("FAILED a 1", "OK"),
+    ("FAILED a 1", "ERR no_set"),
+    ("READY a", "OK"),
+  ])
+  expect notices.current(state, :stations) == [] and state.rack.free_parts().size == 3
+
+  send_all(edit state, ["MEASURE shim p2 51"])
+  expect notices.current(state, :stations) == ["SET a 2 h1@H1 s1@S1 p2@P2 43..55"]
+}
+
+test "a part that fails twice is held, and starts afresh once it's remeasured" {
+  var state = new_line()
+  measure_set(edit state, 1)
+  send_all(edit state, ["READY a", "FAILED a 1", "MEASURE shim p2 51", "READY a", "FAILED a 2"])
+  expect notices.current(state, :gauges) == ["REMEASURE h1@H1", "REMEASURE s1@S1"]
+
+  send_all(edit state, [
+    "REMEASURE bore h1 1000",
+    "REMEASURE length s1 900",
+    "READY a",
+    "FAILED a 3",
+  ])
+  expect notices.current(state, :gauges) == ["REMEASURE p1@P1"]
+}
