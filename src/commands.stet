@@ -2,6 +2,8 @@
 // discarded if the request is refused.
 import ./part { Part }
 import ./protocol { Command }
+import ./refusal { Refusal }
+import ./setup { Name }
 import ./state { State }
 
 // Returns the reply.
@@ -19,12 +21,16 @@ fn apply(edit state: State, command: Command) -> Text {
     } else {
       "OK failed"
     }
-    :measure(gauge, serial, size) => return placed(state.rack.admit(gauge, serial, size))
+    :measure(gauge, serial, size) => {
+      if state.gearboxes.has_part(serial) { fail Refusal.built }
+      return placed(state.rack.admit(gauge, serial, size))
+    }
     :remeasure(gauge, serial, size) => return placed(state.rack.remeasure(gauge, serial, size))
     :ready(station) => state.stations.join(state.rack, station)
     :away(station) => state.stations.leave(state.rack, station)
     :give_back(station, set) => state.rack.take_back(station, set)
     :failed(station, set) => state.rack.take_back_failed(station, set)
+    :built(station, set) => record_built(edit state, station, set)
   }
 
   "OK"
@@ -32,4 +38,10 @@ fn apply(edit state: State, command: Command) -> Text {
 
 fn placed(part: Part) -> Text {
   if part.standing is :held { "OK {part.label()} held" } else { "OK {part.label()}" }
+}
+
+// A station that missed the answer may report the same gearbox again.
+fn record_built(edit state: State, station: Name, set: Int) {
+  if state.gearboxes.was_built_at(station, set) { return }
+  state.gearboxes.add(station, set, state.rack.take_out_built(station, set))
 }

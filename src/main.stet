@@ -10,6 +10,7 @@ import server/config
 import server/listener
 import server/rules
 import server/saved_state
+import server/saved_state_disk
 import ./setup { Setup }
 import ./state { database }
 import ./talk
@@ -52,7 +53,7 @@ fn serve(address: net.Address) {
 fn main() {
   options = cli.read<Options>("matcher")
   line_setup = read_setup(options.setup.path())
-  with saved_state.Store = database.open_in(options.data.path()) {
+  with saved_state.Store = saved_state_disk.open_in(database, options.data.path()) {
     adopt(line_setup)
     database.upkeep().run(() => serve(options.listen))
   }

@@ -108,3 +108,16 @@ test "a waiting station is sent its set, has it again after a restart, and is to
     expect hear("again") == "- SET east 1 h1@H1 s1@S1 p1@P1 44..56\n+ STOP east 1 h1@H1 s1@S1 p1@P1"
   })
 }
+
+test "a part that's in a gearbox can't come back, even after a restart" {
+  with_worker(scene: () => {
+    check_gauges()
+    measure_set(1)
+    expect ask("east", "READY east").contains("SET east 1")
+    expect ask("east", "BUILT east 1") == "OK\n- SET east 1 h1@H1 s1@S1 p1@P1 44..56"
+
+    power_loss()
+    start([])
+    expect ask("again", "MEASURE bore h1 1000") == "ERR built"
+  })
+}

@@ -17,6 +17,7 @@ pub type Command =
   | away(station: Name)
   | give_back(station: Name, set: Int)
   | failed(station: Name, set: Int)
+  | built(station: Name, set: Int)
 
 pub fn parse(line: [u8]) -> Request {
   text = line.utf8() else fail Refusal.unknown
@@ -29,6 +30,7 @@ pub fn parse(line: [u8]) -> Request {
     ["AWAY", station] => :command(:away(name(station)))
     ["RETURN", station, set] => :command(:give_back(name(station), number(set)))
     ["FAILED", station, set] => :command(:failed(name(station), number(set)))
+    ["BUILT", station, set] => :command(:built(name(station), number(set)))
     ["RACK"] => :query(:rack)
     ["WATCH", "gauges"] => :watch(:gauges)
     ["WATCH", "stations"] => :watch(:stations)
@@ -38,8 +40,8 @@ pub fn parse(line: [u8]) -> Request {
 }
 
 fn is_verb(word: Str) -> Bool {
-  word is "CHECK" | "MEASURE" | "REMEASURE" | "READY" | "AWAY" | "RETURN" | "FAILED" | "RACK"
-    | "WATCH"
+  word is "CHECK" | "MEASURE" | "REMEASURE" | "READY" | "AWAY" | "RETURN" | "FAILED" | "BUILT"
+    | "RACK" | "WATCH"
 }
 
 fn name(word: Str) -> Name { Name.of(word) else fail Refusal.bad }

@@ -265,3 +265,18 @@ pub fn Rack.take_back_failed(edit self, station: Name, number: Int) {
     }
   }
 }
+
+// Ends a set that has become a gearbox, and returns its parts. Their places are then empty.
+pub fn Rack.take_out_built(edit self, station: Name, number: Int) -> List<Part> {
+  claim if succeeds and (old @sets).get(station) is some(set) {
+    every serial: Name {
+      @parts.get(serial) == if set.has(serial) { none } else { (old @parts).get(serial) }
+    }
+  }
+
+  set = @set_at(station, number)
+  parts = @parts_of(set)
+  @sets.swap_remove(station)
+  @parts.retain((serial, _) => not set.has(serial))
+  parts
+}

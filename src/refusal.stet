@@ -4,6 +4,7 @@ pub type Refusal =
   | bad         // Its arguments are malformed, out of range, or too many or too few.
   | no_gauge    // The setup has no such gauge.
   | in_rack     // The rack already has a part with that serial, and another reading.
+  | built       // The part is in a gearbox.
   | no_part     // The rack has no such part.
   | no_set      // The station doesn't have that set.
   | in_set      // The part is at a station, or the station still has a set.

@@ -1,12 +1,14 @@
 // Everything that's saved.
 import server/saved_state
 import server/store
+import ./gearboxes { Gearboxes }
 import ./rack { Rack }
 import ./stations { Queue }
 
 pub type State {
   pub rack: Rack = Rack(),
   pub stations: Queue = Queue(),
+  pub gearboxes: Gearboxes = Gearboxes(),
   // Counts the commands that were accepted, so that a watcher can tell when to look again.
   pub revision: Int = 0,
 }
