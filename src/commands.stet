@@ -3,7 +3,6 @@
 import ./part { Part }
 import ./protocol { Command }
 import ./refusal { Refusal }
-import ./setup { Name }
 import ./state { State }
 
 // Returns the reply.
@@ -16,10 +15,10 @@ pub fn run(edit state: State, command: Command) -> Text {
 
 fn apply(edit state: State, command: Command) -> Text {
   match command {
-    :check(gauge, size) => return if state.rack.check_gauge(gauge, size) {
-      "OK good"
-    } else {
-      "OK failed"
+    :check(gauge, size) => {
+      is_good = state.rack.check_gauge(gauge, size)
+      state.gearboxes.settle(gauge, is_good)
+      return if is_good { "OK good" } else { "OK failed" }
     }
     :measure(gauge, serial, size) => {
       if state.gearboxes.has_part(serial) { fail Refusal.built }
@@ -30,7 +29,16 @@ fn apply(edit state: State, command: Command) -> Text {
     :away(station) => state.stations.leave(state.rack, station)
     :give_back(station, set) => state.rack.take_back(station, set)
     :failed(station, set) => state.rack.take_back_failed(station, set)
-    :built(station, set) => record_built(edit state, station, set)
+    :built(station, set) => {
+      // A station that missed the answer may report the same gearbox again.
+      if not state.gearboxes.was_built_at(station, set) {
+        state.gearboxes.add(station, set, state.rack.take_out_built(station, set))
+      }
+
+      if state.gearboxes.suspects.has(set) { return "OK suspect" }
+    }
+    :passed(gearbox) => state.gearboxes.mark_passed(gearbox)
+    :stripped(gearbox) => state.gearboxes.strip(gearbox)
   }
 
   "OK"
@@ -38,10 +46,4 @@ fn apply(edit state: State, command: Command) -> Text {
 
 fn placed(part: Part) -> Text {
   if part.standing is :held { "OK {part.label()} held" } else { "OK {part.label()}" }
-}
-
-// A station that missed the answer may report the same gearbox again.
-fn record_built(edit state: State, station: Name, set: Int) {
-  if state.gearboxes.was_built_at(station, set) { return }
-  state.gearboxes.add(station, set, state.rack.take_out_built(station, set))
 }

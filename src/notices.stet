@@ -9,7 +9,7 @@ import ./state { State }
 
 pub fn current(state: State, topic: Topic) -> List<Text> {
   match topic {
-    :gauges => for_gauges(state.rack)
+    :gauges => for_gauges(state.rack, state.gearboxes.suspects.size())
     :stations => state.rack.sets.map((station, set) => for_set(state.rack, station, set))
     :station(name) => if state.rack.sets.get(name) is some(set) {
       [for_set(state.rack, name, set)]
@@ -19,7 +19,7 @@ pub fn current(state: State, topic: Topic) -> List<Text> {
   }
 }
 
-fn for_gauges(rack: Rack) -> List<Text> {
+fn for_gauges(rack: Rack, suspect_count: Int) -> List<Text> {
   var lines = List<Text>()
   for name, _ in rack.setup.gauges {
     if not rack.good_gauges.has(name) { lines.push("CALIBRATE {name}") }
@@ -32,6 +32,7 @@ fn for_gauges(rack: Rack) -> List<Text> {
     }
   }
 
+  if suspect_count > 0 { lines.push("SUSPECTS {suspect_count}") }
   lines
 }
 

@@ -3,7 +3,7 @@ import ./refusal { Refusal }
 import ./setup { Microns, Name }
 
 pub type Request = command(Command) | query(Query) | watch(Topic)
-pub type Query = rack
+pub type Query = rack | suspects
 
 // Whose notices a client wants.
 pub type Topic = gauges | stations | station(Name)
@@ -18,6 +18,8 @@ pub type Command =
   | give_back(station: Name, set: Int)
   | failed(station: Name, set: Int)
   | built(station: Name, set: Int)
+  | passed(gearbox: Int)
+  | stripped(gearbox: Int)
 
 pub fn parse(line: [u8]) -> Request {
   text = line.utf8() else fail Refusal.unknown
@@ -31,7 +33,10 @@ pub fn parse(line: [u8]) -> Request {
     ["RETURN", station, set] => :command(:give_back(name(station), number(set)))
     ["FAILED", station, set] => :command(:failed(name(station), number(set)))
     ["BUILT", station, set] => :command(:built(name(station), number(set)))
+    ["PASSED", gearbox] => :command(:passed(number(gearbox)))
+    ["STRIPPED", gearbox] => :command(:stripped(number(gearbox)))
     ["RACK"] => :query(:rack)
+    ["SUSPECTS"] => :query(:suspects)
     ["WATCH", "gauges"] => :watch(:gauges)
     ["WATCH", "stations"] => :watch(:stations)
     [verb, ..] if is_verb(verb) => fail Refusal.bad
@@ -41,7 +46,7 @@ pub fn parse(line: [u8]) -> Request {
 
 fn is_verb(word: Str) -> Bool {
   word is "CHECK" | "MEASURE" | "REMEASURE" | "READY" | "AWAY" | "RETURN" | "FAILED" | "BUILT"
-    | "RACK" | "WATCH"
+    | "PASSED" | "STRIPPED" | "RACK" | "SUSPECTS" | "WATCH"
 }
 
 fn name(word: Str) -> Name { Name.of(word) else fail Refusal.bad }

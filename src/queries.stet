@@ -7,6 +7,8 @@ import ./state { State }
 pub fn run(state: State, query: Query) -> Text {
   lines = match query {
     :rack => list_parts(state.rack)
+    :suspects =>
+      state.gearboxes.suspects.all().to_list().map(((number, tag)) => "{number} {tag.housing}")
   }
 
   var reply = "OK {lines.size}"

@@ -7,6 +7,7 @@ pub type Refusal =
   | built       // The part is in a gearbox.
   | no_part     // The rack has no such part.
   | no_set      // The station doesn't have that set.
+  | no_gearbox  // There's no such gearbox.
   | in_set      // The part is at a station, or the station still has a set.
   | wrong_kind  // The gauge measures another kind of part.
   | unchecked   // The gauge has failed its last check, or has never had one.
