@@ -4,12 +4,14 @@ import ./clearance
 import ./part { PartSet }
 import ./protocol { Topic }
 import ./rack { Rack }
-import ./setup { Name }
+import ./setup { Kind, Name }
+import ./shortage
 import ./state { State }
 
 pub fn current(state: State, topic: Topic) -> List<Text> {
   match topic {
     :gauges => for_gauges(state.rack, state.gearboxes.suspects.size())
+    :machinists => for_machinists(state.rack)
     :stations => state.rack.sets.map((station, set) => for_set(state.rack, station, set))
     :station(name) => if state.rack.sets.get(name) is some(set) {
       [for_set(state.rack, name, set)]
@@ -33,6 +35,20 @@ fn for_gauges(rack: Rack, suspect_count: Int) -> List<Text> {
   }
 
   if suspect_count > 0 { lines.push("SUSPECTS {suspect_count}") }
+  lines
+}
+
+fn for_machinists(rack: Rack) -> List<Text> {
+  free = rack.free_parts()
+  left = shortage.leftovers(rack.setup, free)
+  var lines = List<Text>()
+  for kind in Kind.all {
+    if not free.any(part => part.kind == kind) { lines.push("OUT {kind.name}") }
+    for short in shortage.shortages(rack.setup, left, kind) {
+      lines.push("SHORT {kind.name} {short.sizes.min}..{short.sizes.max} {short.count}")
+    }
+  }
+
   lines
 }
 

@@ -6,7 +6,7 @@ pub type Request = command(Command) | query(Query) | watch(Topic)
 pub type Query = rack | suspects
 
 // Whose notices a client wants.
-pub type Topic = gauges | stations | station(Name)
+pub type Topic = gauges | machinists | stations | station(Name)
 
 // The requests that change something.
 pub type Command =
@@ -38,6 +38,7 @@ pub fn parse(line: [u8]) -> Request {
     ["RACK"] => :query(:rack)
     ["SUSPECTS"] => :query(:suspects)
     ["WATCH", "gauges"] => :watch(:gauges)
+    ["WATCH", "machinists"] => :watch(:machinists)
     ["WATCH", "stations"] => :watch(:stations)
     [verb, ..] if is_verb(verb) => fail Refusal.bad
     else => fail Refusal.unknown

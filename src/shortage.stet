@@ -1,0 +1,94 @@
+// Works out which sizes the machinists should make next.
+import ./clearance
+import ./matching { Stock }
+import ./part { Part, Reading }
+import ./setup { GaugeError, Kind, Limits, Microns, Setup }
+
+// Any `count` new parts that read within `sizes` would each complete a set from what's left over.
+pub data Shortage { sizes: Limits, count: Int }
+
+// The parts that would be left if every set that can be made now were made. Looking that far ahead
+// shows a size running short while there are still some in the rack.
+pub fn leftovers(line_setup: Setup, free_parts: [Part]) -> Stock {
+  var stock = Stock.of(free_parts)
+  while stock.take_best(line_setup.clearance) is not none {}
+  stock
+}
+
+// The shortages of one kind of part, smallest size first. No leftover part is counted twice.
+pub fn shortages(line_setup: Setup, left: Stock, kind: Kind) -> List<Shortage> {
+  error = line_setup.worst_error(kind) else panic("a setup has a gauge for each kind")
+  var (firsts, seconds) = match kind {
+    :housing => (left.shafts, left.spacers)
+    :shaft => (left.housings, left.spacers)
+    :spacer => (left.housings, left.shafts)
+  }
+
+  // The oldest part chooses first, and takes the partner that leaves the machinists most room.
+  var found = List<Shortage>()
+  for first in firsts {
+    options =
+      seconds.map(second => sizes_needed(line_setup, kind, error, first.reading, second.reading))
+    best = options.find_min_by(option => if option is some(sizes) { -width(sizes) } else { 0 })
+      else break
+    sizes = options[best] else continue
+    _ = seconds.remove(best)
+    add_need(edit found, sizes)
+  }
+
+  found.sorted_by(shortage => shortage.sizes.min)
+}
+
+fn width(sizes: Limits) -> Int { sizes.max - sizes.min + 1 }
+
+// One batch is easier to make than two, so needs are merged while at least half the room remains.
+fn add_need(edit found: List<Shortage>, sizes: Limits) {
+  for edit shortage in found {
+    both = overlap(shortage.sizes, sizes.min, sizes.max) else continue
+    if 2 * width(both) >= max(width(sizes), width(shortage.sizes)) {
+      shortage = Shortage { sizes: both, count: shortage.count + 1 }
+      return
+    }
+  }
+
+  found.push(Shortage { sizes, count: 1 })
+}
+
+fn overlap(sizes: Limits, low: Int, high: Int) -> Limits? {
+  (from, to) = (max(sizes.min, low), min(sizes.max, high))
+  if from <= to { Limits { min: from, max: to } } else { none }
+}
+
+// The sizes of `kind` that can be made and would complete a set with two parts of the other kinds,
+// which are in the order housing, shaft, spacer.
+fn sizes_needed(
+  line_setup: Setup,
+  kind: Kind,
+  error: GaugeError,
+  first: Reading,
+  second: Reading,
+) -> Limits? {
+  // Machinists are asked for every size that would do, and for no other.
+  claim every made: Reading {
+    if made.error == error {
+      (result is some(sizes) and sizes.min <= made.size <= sizes.max)
+        == (line_setup.bay(kind).sizes.min <= made.size <= line_setup.bay(kind).sizes.max
+          and match kind {
+            :housing => clearance.fits(line_setup.clearance, made, first, second)
+            :shaft => clearance.fits(line_setup.clearance, first, made, second)
+            :spacer => clearance.fits(line_setup.clearance, first, second, made)
+          })
+    }
+  }
+
+  doubt = error + first.error + second.error
+  (least, most) = (line_setup.clearance.min + doubt, line_setup.clearance.max - doubt)
+  makeable = line_setup.bay(kind).sizes
+  if kind is :housing {
+    contents = first.size + second.size
+    return overlap(makeable, contents + least, contents + most)
+  }
+
+  room = first.size - second.size
+  overlap(makeable, room - most, room - least)
+}
