@@ -25,6 +25,7 @@ fn apply(edit state: State, command: Command) -> Text {
       return placed(state.rack.admit(gauge, serial, size))
     }
     :remeasure(gauge, serial, size) => return placed(state.rack.remeasure(gauge, serial, size))
+    :remove(serial) => state.rack.remove(serial)
     :ready(station) => state.stations.join(state.rack, station)
     :away(station) => state.stations.leave(state.rack, station)
     :give_back(station, set) => state.rack.take_back(station, set)

@@ -49,6 +49,7 @@ fn for_machinists(rack: Rack) -> List<Text> {
     }
   }
 
+  for part in shortage.parts_to_clear(rack.setup, left) { lines.push("CLEAR {part.label()}") }
   lines
 }
 

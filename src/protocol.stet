@@ -13,6 +13,7 @@ pub type Command =
   | check(gauge: Name, size: Microns)
   | measure(gauge: Name, serial: Name, size: Microns)
   | remeasure(gauge: Name, serial: Name, size: Microns)
+  | remove(serial: Name)
   | ready(station: Name)
   | away(station: Name)
   | give_back(station: Name, set: Int)
@@ -28,6 +29,7 @@ pub fn parse(line: [u8]) -> Request {
     ["MEASURE", gauge, serial, size] => :command(:measure(name(gauge), name(serial), microns(size)))
     ["REMEASURE", gauge, serial, size] =>
       :command(:remeasure(name(gauge), name(serial), microns(size)))
+    ["REMOVE", serial] => :command(:remove(name(serial)))
     ["READY", station] => :command(:ready(name(station)))
     ["AWAY", station] => :command(:away(name(station)))
     ["RETURN", station, set] => :command(:give_back(name(station), number(set)))
@@ -46,8 +48,8 @@ pub fn parse(line: [u8]) -> Request {
 }
 
 fn is_verb(word: Str) -> Bool {
-  word is "CHECK" | "MEASURE" | "REMEASURE" | "READY" | "AWAY" | "RETURN" | "FAILED" | "BUILT"
-    | "PASSED" | "STRIPPED" | "RACK" | "SUSPECTS" | "WATCH"
+  word is "CHECK" | "MEASURE" | "REMEASURE" | "REMOVE" | "READY" | "AWAY" | "RETURN" | "FAILED"
+    | "BUILT" | "PASSED" | "STRIPPED" | "RACK" | "SUSPECTS" | "WATCH"
 }
 
 fn name(word: Str) -> Name { Name.of(word) else fail Refusal.bad }

@@ -193,6 +193,13 @@ pub fn Rack.check_gauge(edit self, gauge_name: Name, size: Microns) -> Bool {
   is_good
 }
 
+// Takes a part out of the rack, to scrap it, rework it or make room.
+pub fn Rack.remove(edit self, serial: Name) {
+  if not @parts.has(serial) { fail Refusal.no_part }
+  if @is_in_set(serial) { fail Refusal.in_set }
+  @parts.retain((other, _) => other != serial)  // This keeps the rest in order of age.
+}
+
 // ## Sets
 
 pub fn Rack.is_in_set(self, serial: Name) -> Bool { @sets.any((_, set) => set.has(serial)) }

@@ -15,6 +15,15 @@ pub fn leftovers(line_setup: Setup, free_parts: [Part]) -> Stock {
   stock
 }
 
+// If every place has a part that's left over, nothing can come in and no set can go out. Then this
+// returns the oldest part of each kind, which have had the most chances, for someone to take out.
+pub fn parts_to_clear(line_setup: Setup, left: Stock) -> List<Part> {
+  is_jammed = left.housings.size == line_setup.housing.places
+    and left.shafts.size == line_setup.shaft.places
+    and left.spacers.size == line_setup.spacer.places
+  if is_jammed { [left.housings[0], left.shafts[0], left.spacers[0]] } else { [] }
+}
+
 // The shortages of one kind of part, smallest size first. No leftover part is counted twice.
 pub fn shortages(line_setup: Setup, left: Stock, kind: Kind) -> List<Shortage> {
   error = line_setup.worst_error(kind) else panic("a setup has a gauge for each kind")

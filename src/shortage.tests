@@ -1,4 +1,4 @@
-import ./helpers { new_line, send_all }
+import ./helpers { new_line, play, send_all }
 import ./notices
 
 fn advice(requests: [Str]) -> List<Text> {
@@ -45,4 +45,30 @@ test "nobody is asked for a size that can't be made, or for one to suit a held p
   expect advice(["MEASURE bore h1 1000", "MEASURE length s1 940"]) == ["OUT spacer"]
   expect advice(["MEASURE bore h1 1000", "MEASURE length s1 900", "CHECK bore 1010"])
     == ["OUT housing", "OUT spacer"]
+}
+
+test "a rack that's full of parts that don't fit says which to take out" {
+  var state = new_line()
+  for n in 1..=3 {
+    expect not notices.current(state, :machinists).any(line => line.starts_with("CLEAR"))
+    send_all(edit state, [
+      "MEASURE bore h{n} 1000",
+      "MEASURE length s{n} 920",
+      "MEASURE shim p{n} 50",
+    ])
+  }
+
+  expect notices.current(state, :machinists).last_items(3)
+    == ["CLEAR h1@H1", "CLEAR s1@S1", "CLEAR p1@P1"]
+
+  play(edit state, [
+    ("REMOVE h1", "OK"),
+    ("REMOVE h1", "ERR no_part"),
+    ("MEASURE bore h4 1000", "OK h4@H1"),
+  ])
+  expect notices.current(state, :machinists).has("CLEAR h2@H2")
+
+  send_all(edit state, ["REMOVE p1", "MEASURE shim thin 30"])
+  expect not notices.current(state, :machinists).any(line => line.starts_with("CLEAR"))
+  play(edit state, [("READY a", "OK"), ("REMOVE thin", "ERR in_set")])
 }
