@@ -3,6 +3,7 @@
 import ./part { Part }
 import ./protocol { Command }
 import ./refusal { Refusal }
+import ./setup { Setup }
 import ./state { State }
 
 // Returns the reply.
@@ -11,6 +12,12 @@ pub fn run(edit state: State, command: Command) -> Text {
   state.stations.feed(edit state.rack)
   state.revision += 1
   reply
+}
+
+// Runs when the worker starts. A gauge that has changed counts as having failed a check.
+pub fn adopt(edit state: State, line_setup: Setup) {
+  for gauge in state.rack.adopt(line_setup) { state.gearboxes.settle(gauge, false) }
+  state.stations.feed(edit state.rack)
 }
 
 fn apply(edit state: State, command: Command) -> Text {

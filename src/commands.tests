@@ -1,4 +1,6 @@
-import ./helpers { new_line, play }
+import ./helpers { measure_set, new_line, play, send_all, small_setup }
+import ./rack { Obstacle }
+import ./setup { Limits }
 
 test "a part gets the first empty place in its own bay, until that bay is full" {
   var state = new_line()
@@ -95,4 +97,39 @@ test "the rack is listed by bay and place" {
     ("CHECK shim 50", "OK good"),
     ("RACK", "OK 2\nh1@H1 1000 bore unconfirmed\np1@P1 50 shim confirmed"),
   ])
+}
+
+test "a gauge that the setup changes has its parts held, and its unconfirmed gearboxes listed" {
+  var state = new_line(), changed = small_setup()
+  for n in 1..=2 { measure_set(edit state, n) }
+  send_all(edit state, ["READY a", "BUILT a 1", "CHECK shim 50"])
+  changed.gauges["shim"].error = 2
+  changed.gauges.swap_remove("bore")
+  adopt(edit state, changed)
+  expect held(state) == ["h2", "p2"] and state.rack.good_gauges == Set.of(["bore2", "length"])
+  play(edit state, [("SUSPECTS", "OK 1\n1 h1")])
+}
+
+test "a wider clearance feeds a station that was waiting" {
+  var state = new_line(), wider = small_setup()
+  send_all(edit state, [
+    "READY a",
+    "MEASURE bore h 1005",
+    "MEASURE length s 900",
+    "MEASURE shim p 50",
+  ])
+  expect state.rack.sets.is_empty()
+  wider.clearance = Limits { min: 40, max: 61 }
+  adopt(edit state, wider)
+  expect state.rack.sets.has("a")
+}
+
+test "a place can't be taken away from under a part" {
+  var state = new_line(), smaller = small_setup()
+  for n in 1..=2 { measure_set(edit state, n) }
+  smaller.shaft.places = 1
+  expect adopt(edit state, smaller) fails Obstacle.place_in_use
+  send_all(edit state, ["REMOVE s2"])
+  adopt(edit state, smaller)
+  play(edit state, [("MEASURE length s3 900", "ERR full")])
 }

@@ -33,7 +33,7 @@ pub const good_checks: List<Text> = [
 // An empty rack, with every gauge good.
 pub fn new_line() -> State {
   var state = State()
-  expect state.rack.adopt(small_setup())
+  commands.adopt(edit state, small_setup())
   for check in good_checks { expect send(edit state, check) == "OK good" }
   state
 }

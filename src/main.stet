@@ -11,6 +11,8 @@ import server/listener
 import server/rules
 import server/saved_state
 import server/saved_state_disk
+import ./commands
+import ./rack { Obstacle }
 import ./setup { Setup }
 import ./state { database }
 import ./talk
@@ -31,8 +33,11 @@ fn read_setup(file: Path) -> Setup {
 }
 
 fn adopt(line_setup: Setup) {
-  if not database.change(rules.no_caller(), (state, _) => state.rack.adopt(line_setup)) {
-    fail config.exit_error(2, "the setup can't change while the rack has parts")
+  database.change(
+    rules.no_caller(),
+    (state, _) => commands.adopt(edit state, line_setup),
+  ) catch Obstacle(obstacle) {
+    fail config.exit_error(2, "the setup can't change while {obstacle.message}")
   }
 }
 

@@ -1,5 +1,5 @@
 // These tests run the real main on a simulated network, disk and clock.
-import server/scenarios { power_loss, run_command, start, write_bytes, write_file }
+import server/scenarios { power_loss, run_command, send_sigterm, start, write_bytes, write_file }
 import ./helpers { good_checks, setup_json }
 
 with scenarios
@@ -119,5 +119,18 @@ test "a part that's in a gearbox can't come back, even after a restart" {
     power_loss()
     start([])
     expect ask("again", "MEASURE bore h1 1000") == "ERR built"
+  })
+}
+
+test "the setup can't change under a set that's been released" {
+  with_worker(scene: () => {
+    check_gauges()
+    measure_set(1)
+    expect ask("east", "READY east").contains("SET east 1")
+    send_sigterm()
+    write_file("setup.json", setup_json.replace(`"max": 60`, `"max": 55`))
+    result = run_command(arguments)
+    expect result.exit_code == 2
+      and result.stderr.contains("can't change while a station has a set")
   })
 }

@@ -82,13 +82,28 @@ pub Rack is store.Row
 
 pub fn Rack.new() -> Rack { Rack {} }
 
-// Takes up the operator's setup, and returns false if it can't.
-pub fn Rack.adopt(edit self, setup: Setup) -> Bool {
-  if setup == @setup { return true }
-  if not @parts.is_empty() { return false }
+pub table Obstacle | message: LogLine {
+  set_at_station   | "a station has a set"
+  place_in_use     | "a part is in a place that the new setup doesn't have"
+}
+
+// Takes up the operator's setup, and returns the gauges that it changes or drops. Nothing is known
+// about those any more, so their parts are held.
+pub fn Rack.adopt(edit self, setup: Setup) -> List<Name> {
+  if setup == @setup { return [] }
+  if not @sets.is_empty() { fail Obstacle.set_at_station }
+  if @parts.any((_, part) => part.place > setup.bay(part.kind).places) {
+    fail Obstacle.place_in_use
+  }
+
+  changed = @setup.gauges.keys().filter(name => setup.gauges.get(name) != @setup.gauges.get(name))
+  for _, edit part in @parts {
+    if changed.has(part.reading.gauge) { part.standing = :held }
+  }
+
+  @good_gauges.retain(name => not changed.has(name))
   @setup = setup
-  @good_gauges.clear()
-  true
+  changed
 }
 
 // ## Gauges
