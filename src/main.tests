@@ -1,5 +1,8 @@
 // These tests run the real main on a simulated network, disk and clock.
-import server/scenarios { power_loss, run_command, send_sigterm, start, write_bytes, write_file }
+import tasks
+import server/scenarios {
+  close, power_loss, run_command, send_sigterm, set_disk_fault, start, write_bytes, write_file,
+}
 import ./helpers { good_checks, setup_json }
 
 with scenarios
@@ -132,5 +135,79 @@ test "the setup can't change under a set that's been released" {
     result = run_command(arguments)
     expect result.exit_code == 2
       and result.stderr.contains("can't change while a station has a set")
+  })
+}
+
+// The sets that the stations have, each as its words without the "+ SET".
+fn released_sets() -> List<List<Text>> {
+  reply = ask("observer", "WATCH stations")
+  close("observer")
+  reply.lines()[1..].map(line => line.words().map(word => copy word)[2..])
+}
+
+test "whatever fails, stations that ask at once share no part, and keep the sets they were sent" {
+  with_worker(scene: () => {
+    check_gauges()
+    measure_set(1)
+    for request in ["MEASURE bore h2 1000", "MEASURE length s2 900"] { _ = ask("gauges", request) }
+
+    requests = ["READY a", "READY b", "READY c", "MEASURE shim p2 50"]
+    var replies = List<Text>()
+    simulate(() => {
+      replies = tasks.map(requests, request => ask(request, request))
+    })
+
+    power_loss()
+    start([])
+    if replies[3].starts_with("OK") { expect ask("observer", "RACK").contains("p2@P2") }
+    for reply in replies {
+      if reply.cut_text("+ SET ").1 is some(sent) {
+        expect released_sets().any(words => words.join(" ") == sent)
+      }
+    }
+
+    // Nobody knows whether a request without an answer was saved, so they're all sent again.
+    for reply in tasks.map(requests, request => ask("{request} again", request)) {
+      expect reply.starts_with("OK")
+    }
+
+    expect released_sets().flat_map(words => copy words[2..5]).sorted()
+      == ["h1@H1", "h2@H2", "p1@P1", "p2@P2", "s1@S1", "s2@S2"]
+  })
+}
+
+test "whatever fails, a gearbox that's built as its gauge fails ends up suspect" {
+  with_worker(scene: () => {
+    check_gauges()
+    for n in 1..=2 { measure_set(n) }
+    expect ask("a", "READY a").contains("SET a 1")
+
+    requests = ["BUILT a 1", "CHECK bore 1010"]
+    var replies = List<Text>()
+    simulate(() => {
+      replies = tasks.map(requests, request => ask(request, request))
+    })
+
+    for i, request in requests {
+      if not replies[i].starts_with("OK") { expect ask("again", request).starts_with("OK") }
+    }
+
+    power_loss()
+    start([])
+    expect ask("after", "SUSPECTS") == "OK 1\n1 h1"
+    expect ask("after", "WATCH gauges") == "OK\n+ CALIBRATE bore\n+ REMEASURE h2@H2\n+ SUSPECTS 1"
+    expect ask("after", "READY b") == "OK"
+  })
+}
+
+test "a request that can't be saved ends the connection, and releases nothing" {
+  with_worker(scene: () => {
+    check_gauges()
+    measure_set(1)
+    expect ask("observer", "WATCH stations") == "OK"
+    set_disk_fault(:error)
+    reply = write_bytes("east", "READY east\nREADY west\n", 10s)
+    expect reply.bytes() == "ERR down\n" and reply.is_closed()
+    expect hear("observer") == ""
   })
 }
