@@ -68,11 +68,16 @@ pub fn Board.new() -> Board { Board {} }
 pub fn Board.follow(edit self, topic: Topic) { @topics.push_unique(topic) }
 pub fn Board.follows_any(self) -> Bool { not @topics.is_empty() }
 
+// The notices on all of this client's topics.
+pub fn Board.standing(self, state: State) -> List<Text> {
+  @topics.flat_map(topic => current(state, topic))
+}
+
 // Returns the lines that bring the client up to date: "-" before each notice that no longer stands,
 // and then "+" before each new one.
-pub fn Board.update(edit self, state: State) -> Text {
-  var standing = Set<Text>(), lines = ""
-  for topic in @topics { standing.extend(current(state, topic)) }
+pub fn Board.update(edit self, notices: [Text]) -> Text {
+  standing = Set.of(notices)
+  var lines = ""
   for notice in @shown.difference(standing) { lines.add("- {notice}\n") }
   for notice in standing.difference(@shown) { lines.add("+ {notice}\n") }
   @shown = standing

@@ -1,4 +1,5 @@
 // Handles one connection. Nothing is answered or announced until it's safely on disk.
+import cores
 import error
 import net
 import server/listener
@@ -44,6 +45,7 @@ pub fn handle_connection(edit connection: listener.Connection) {
 // ahead to the latest ones, so it holds nobody up.
 fn next_line(edit connection: listener.Connection, edit board: Board) -> List<u8> {
   while board.follows_any() {
+    connection.flush()
     (news, revision) = look(edit board)
     connection.send(news)
     change = database.watch(state => state.revision != revision) catch failure {
@@ -59,9 +61,11 @@ fn next_line(edit connection: listener.Connection, edit board: Board) -> List<u8
   connection.read_line(max_line_size)
 }
 
+// Forecasting a large rack's shortages is slow, and mustn't hold up the gauges and stations.
 fn look(edit board: Board) -> (Text, Int) {
   state = database.state()
-  (board.update(state), state.revision)
+  standing = cores.compute(() => board.standing(state)) else fail listener.EndReason.aborted
+  (board.update(standing), state.revision)
 }
 
 // The protocol has no message for the end of a connection.
