@@ -74,7 +74,12 @@ pub fn send_goodbye(_socket: net.Conn, _reason: listener.EndReason) {}
 fn respond(edit board: Board, line: [u8]) -> Text {
   match protocol.parse(line) {
     :command(command) => {
-      reply = database.change(rules.no_caller(), (state, _) => commands.run(edit state, command))
+      reply = database.change(rules.no_caller(), (state, tx) => {
+        // Sets can still be released when room is short, so a failed check has to be saved too.
+        if command is :check(_, _) { tx.allow_when_full() }
+        commands.run(edit state, command)
+      })
+
       if command is :ready(station) { board.follow(:station(station)) }
       reply
     }
