@@ -26,6 +26,8 @@ pub fn Part.label(self) -> Text { "{@serial}@{@kind.letter}{@place}" }
 pub data PartSet { number: Int, housing: Name, shaft: Name, spacer: Name }
 
 pub fn PartSet.has(self, serial: Name) -> Bool {
+  claim result == @serials().has(serial)
+
   serial == @housing or serial == @shaft or serial == @spacer
 }
 

@@ -78,6 +78,20 @@ pub type Rack {
     }
   }
 
+  // Only remeasuring changes what a part was measured as.
+  claim every method except [remeasure] {
+    every serial, part in @parts {
+      if (old @parts).get(serial) is some(was) {
+        part.reading == was.reading and part.kind == was.kind
+      }
+    }
+  }
+
+  // A set stays as it is until its station reports on it.
+  claim every method except [take_back, take_back_failed, take_out_built] {
+    every station, set in old @sets { @sets.get(station) == set }
+  }
+
 pub Rack is store.Row
 
 pub fn Rack.new() -> Rack { Rack {} }
@@ -132,7 +146,8 @@ pub fn Rack.admit(edit self, gauge_name: Name, serial: Name, size: Microns) -> P
   }
 
   claim if succeeds and not (old @parts).has(serial) {
-    result.standing == if @good_gauges.has(gauge_name) { :unconfirmed } else { :held }
+    result.kind == @setup.gauges[gauge_name].measures
+      and result.standing == if @good_gauges.has(gauge_name) { :unconfirmed } else { :held }
   }
 
   gauge = @setup.gauges.get(gauge_name) else fail Refusal.no_gauge
@@ -261,8 +276,23 @@ fn Rack.set_at(self, station: Name, number: Int) -> PartSet {
   set
 }
 
+// A report is accepted exactly when the station has that set, and ends no other.
+spec fn ends_only(
+  before: Map<Name, PartSet>,
+  after: Map<Name, PartSet>,
+  station: Name,
+  number: Int,
+  is_accepted: Bool,
+) -> Bool {
+  is_accepted == (before.get(station) is some(set) and set.number == number) and every other: Name {
+    after.get(other) == if is_accepted and other == station { none } else { before.get(other) }
+  }
+}
+
 // Takes back a set that wasn't assembled.
 pub fn Rack.take_back(edit self, station: Name, number: Int) {
+  claim ends_only(old @sets, @sets, station, number, succeeds)
+
   _ = @set_at(station, number)
   @sets.swap_remove(station)
 }
@@ -270,7 +300,7 @@ pub fn Rack.take_back(edit self, station: Name, number: Int) {
 // Takes back a set whose assembly failed, which frees its parts for other sets. A part that has
 // now failed twice is probably the cause, so it's held. Otherwise it could fail for ever.
 pub fn Rack.take_back_failed(edit self, station: Name, number: Int) {
-  claim if succeeds { not @sets.has(station) }
+  claim ends_only(old @sets, @sets, station, number, succeeds)
   claim every serial, was in old @parts {
     @parts.get(serial) is some(now)
       and now.place == was.place
@@ -290,6 +320,7 @@ pub fn Rack.take_back_failed(edit self, station: Name, number: Int) {
 
 // Ends a set that has become a gearbox, and returns its parts. Their places are then empty.
 pub fn Rack.take_out_built(edit self, station: Name, number: Int) -> List<Part> {
+  claim ends_only(old @sets, @sets, station, number, succeeds)
   claim if succeeds and (old @sets).get(station) is some(set) {
     every serial: Name {
       @parts.get(serial) == if set.has(serial) { none } else { (old @parts).get(serial) }
