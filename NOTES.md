@@ -21,3 +21,23 @@ SPEC.md is a brief, so these were decided here. Each is worth the owner's look.
    to go back to.
 5. No station waits while the rack has a set for it, and the part that's hardest to match goes first.
 6. Nothing that the worker has answered or announced is forgotten in a crash or a power cut.
+
+## Other rules
+- A gauge isn't trusted until its first good check. The worker doesn't schedule checks.
+- A part is awkward if few of the sets that could be made now have it. Ties go to the oldest parts.
+- A set is chosen only when a station wants one, and the station that has waited longest gets it.
+- A station keeps its turn and its set when it disconnects. Anyone can send its `AWAY` or `RETURN`.
+- A part that's at a station keeps its place, and can't be remeasured or removed until it's back.
+- Three parts that failed together aren't put together again, unless one of them is remeasured.
+- A part that has been in two failed assemblies since it was last measured is held.
+- A part whose size is outside the setup's `sizes` is still taken. Those only limit the advice.
+- Shortages are worked out from what would be left after every possible set, and allow for the
+  least accurate gauge of that kind.
+- The setup is read at the start. It's refused if a kind has no gauge, or if the worst gauges' errors
+  leave no room in the clearance.
+- The setup can't change while a station has a set, or so as to take a place from under a part.
+- Changing or dropping a gauge holds all its parts, and makes suspect the gearboxes that rest on its
+  readings since its last good check. So check it just before.
+- Names and serials are 1 to 64 letters, digits or `- _ . /`, and case matters. A length is 1 micron
+  to 1 km, a line is at most 1,024 bytes, and at most 1,000 stations can wait.
+- `ERR unknown`, `ERR down` and a line that's too long each close the connection.
