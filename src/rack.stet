@@ -70,6 +70,13 @@ pub type Rack {
     }
   }
 
+  // Only a check makes a gauge good, and only the operator changes the setup.
+  claim every method except [check_gauge] {
+    every name in @good_gauges { (old @good_gauges).has(name) }
+  }
+
+  claim every method except [adopt] { identical(@setup, old @setup) }
+
   // No held part is released.
   claim every method {
     every station, set in @sets {
@@ -198,6 +205,10 @@ pub fn Rack.check_gauge(edit self, gauge_name: Name, size: Microns) -> Bool {
   claim if succeeds and (old @setup).gauges.get(gauge_name) is some(gauge) {
     result == (gauge.master - gauge.error <= size <= gauge.master + gauge.error)
       and @good_gauges.has(gauge_name) == result
+  }
+
+  claim every other: Name {
+    other == gauge_name or @good_gauges.has(other) == (old @good_gauges).has(other)
   }
 
   claim if succeeds {
