@@ -1,19 +1,25 @@
 // Plays long random shifts against a plain model of the line, which is written from the spec. It
 // sees only requests, replies and notices, and tells time by counting requests.
 import random
-import ./helpers { new_line, send }
+import ./commands
+import ./helpers { new_line, send, small_setup }
 import ./notices
+import ./rack { Obstacle }
+import ./setup { Gauge, Kind, Limits, Name, Setup }
 import ./state { State }
 
-// These repeat helpers.setup_json.
-table Gauge | kind: Str | error: Int | master: Int {
-  bore      | "h"       | 3          | 1000
-  bore2     | "h"       | 1          | 1000
-  length    | "s"       | 2          | 900
-  shim      | "p"       | 1          | 50
+data Piece {
+  kind: Kind,
+  place: Int,
+  gauge: Name,
+  size: Int,
+  // This only tells a repeated reading from a new one. A fit is judged by the gauge's error now.
+  error_then: Int,
+  measured_at: Int,
+  is_held: Bool,
+  failures: List<Int> = [],
 }
 
-data Piece { gauge: Gauge, size: Int, measured_at: Int, is_held: Bool, failures: List<Int> = [] }
 data Job { number: Int, serials: List<Text> }
 data Gearbox { station: Text, pieces: Map<Text, Piece>, has_passed: Bool = false }
 
@@ -21,8 +27,9 @@ fn Gearbox.is_suspect(self) -> Bool { not @has_passed and @pieces.any((_, piece)
 
 type Model {
   now: Int = 0,
-  last_good_check: List<Int> = [0, 0, 0, 0],
-  is_failed: List<Bool> = [false, false, false, false],
+  setup: Setup = small_setup(),
+  last_good_check: Map<Name, Int> = Map(),
+  failed_gauges: Set<Name> = Set(),
   pieces: Map<Text, Piece> = Map(),
   jobs: Map<Text, Job> = Map(),
   waiting: List<Text> = [],
@@ -36,57 +43,156 @@ type Model {
 
 fn Model.is_at_station(self, serial: Str) -> Bool { @jobs.any((_, job) => job.serials.has(serial)) }
 
-fn Model.check(edit self, edit state: State, gauge: Gauge, offset: Int) {
-  is_good = -gauge.error <= offset <= gauge.error
-  expect send(edit state, "CHECK {gauge.name} {gauge.master + offset}")
-    == if is_good { "OK good" } else { "OK failed" }
-  @is_failed[Int(gauge)] = not is_good
-  if is_good {
-    @last_good_check[Int(gauge)] = @now
+fn Model.label(self, serial: Str) -> Text {
+  "{serial}@{@pieces[serial].kind.letter}{@pieces[serial].place}"
+}
+
+fn Model.check(edit self, edit state: State, name: Name, size: Int) {
+  reply = send(edit state, "CHECK {name} {size}")
+  gauge = @setup.gauges.get(name) else {
+    expect reply == "ERR no_gauge"
     return
   }
 
-  since = @last_good_check[Int(gauge)]
+  if gauge.master - gauge.error <= size <= gauge.master + gauge.error {
+    expect reply == "OK good"
+    @failed_gauges.swap_remove(name)
+    @last_good_check[name] = @now
+  } else {
+    expect reply == "OK failed"
+    @fail_gauge(name)
+  }
+}
+
+fn Model.fail_gauge(edit self, gauge: Name) {
+  @failed_gauges.add(gauge)
+  since = @last_good_check.get(gauge) else 0
   hold(edit @pieces, gauge, since)
   for _, edit gearbox in @gearboxes { hold(edit gearbox.pieces, gauge, since) }
 }
 
-fn hold(edit pieces: Map<Text, Piece>, gauge: Gauge, since: Int) {
+fn hold(edit pieces: Map<Text, Piece>, gauge: Name, since: Int) {
   for _, edit piece in pieces {
     if piece.gauge == gauge and piece.measured_at > since { piece.is_held = true }
   }
 }
 
-fn Model.measure(edit self, edit state: State, gauge: Gauge, serial: Str, size: Int) {
-  reply = send(edit state, "MEASURE {gauge.name} {serial} {size}")
+fn Model.measure(edit self, edit state: State, name: Name, serial: Str, size: Int) {
+  reply = send(edit state, "MEASURE {name} {serial} {size}")
   if @gearboxes.any((_, gearbox) => gearbox.pieces.has(serial)) {
     expect reply == "ERR built"
     @seen.add("a built part was refused")
-  } else if @pieces.get(serial) is some(known) {
-    expect reply.starts_with("OK") == (known.gauge == gauge and known.size == size)
-  } else if @pieces.count((_, piece) => piece.gauge.kind == gauge.kind) == 3 {
-    expect reply == "ERR full"
-  } else {
-    expect reply.starts_with("OK")
-    @pieces[serial] = Piece { gauge, size, measured_at: @now, is_held: @is_failed[Int(gauge)] }
-    if @stripped_serials.has(serial) { @seen.add("a stripped part came back") }
+    return
   }
+
+  gauge = @setup.gauges.get(name) else {
+    expect reply == "ERR no_gauge"
+    return
+  }
+
+  if @pieces.get(serial) is some(known) {
+    is_repeat = known.gauge == name and known.size == size and known.error_then == gauge.error
+    expect reply == if is_repeat { @placed(serial) } else { "ERR in_rack" }
+    return
+  }
+
+  kind = gauge.measures
+  taken = @pieces.values().filter(piece => piece.kind == kind).map(piece => piece.place)
+  place = List
+      .filled_by(@setup.bay(kind).places, i => i + 1)
+      .first_where(n => not taken.has(n)) else {
+    expect reply == "ERR full"
+    return
+  }
+
+  is_held = @failed_gauges.has(name)
+  @pieces[serial] = Piece {
+    kind,
+    place,
+    gauge: name,
+    size,
+    error_then: gauge.error,
+    measured_at: @now,
+    is_held,
+  }
+
+  expect reply == @placed(serial)
+  if @stripped_serials.has(serial) { @seen.add("a stripped part came back") }
 }
 
-fn Model.remeasure(edit self, edit state: State, gauge: Gauge, serial: Str, size: Int) {
-  is_allowed = @pieces.get(serial)?.gauge.kind == gauge.kind
-    and not @is_failed[Int(gauge)]
-    and not @is_at_station(serial)
-  expect send(edit state, "REMEASURE {gauge.name} {serial} {size}").starts_with("OK") == is_allowed
-  if is_allowed {
-    @pieces[serial] = Piece { gauge, size, measured_at: @now, is_held: false }
+fn Model.placed(self, serial: Str) -> Text {
+  "OK {@label(serial)}{if @pieces[serial].is_held { " held" } else { "" }}"
+}
+
+fn Model.remeasure(edit self, edit state: State, name: Name, serial: Str, size: Int) {
+  reply = send(edit state, "REMEASURE {name} {serial} {size}")
+  if not @setup.gauges.has(name) {
+    expect reply == "ERR no_gauge"
+  } else if not @pieces.has(serial) {
+    expect reply == "ERR no_part"
+  } else if @pieces[serial].kind != @setup.gauges[name].measures {
+    expect reply == "ERR wrong_kind"
+  } else if @failed_gauges.has(name) {
+    expect reply == "ERR unchecked"
+  } else if @is_at_station(serial) {
+    expect reply == "ERR in_set"
+  } else {
+    (kind, place, error_then) =
+      (@pieces[serial].kind, @pieces[serial].place, @setup.gauges[name].error)
+    @pieces[serial] = Piece {
+      kind,
+      place,
+      gauge: name,
+      size,
+      error_then,
+      measured_at: @now,
+      is_held: false,
+    }
+
+    expect reply == @placed(serial)
   }
 }
 
 fn Model.remove(edit self, edit state: State, serial: Str) {
-  is_allowed = @pieces.has(serial) and not @is_at_station(serial)
-  expect (send(edit state, "REMOVE {serial}") == "OK") == is_allowed
-  if is_allowed { @pieces.swap_remove(serial) }
+  reply = send(edit state, "REMOVE {serial}")
+  if @is_at_station(serial) {
+    expect reply == "ERR in_set"
+  } else {
+    expect reply == if @pieces.has(serial) { "OK" } else { "ERR no_part" }
+    @pieces.retain((other, _) => other != serial)
+  }
+}
+
+// The worker is started again, with this in its setup file.
+fn Model.restart(edit self, edit state: State, next: Setup) {
+  if next != @setup and not @jobs.is_empty() {
+    expect commands.adopt(edit state, next) fails Obstacle.set_at_station
+    @seen.add("a set kept the setup from changing")
+    return
+  }
+
+  if @pieces.any((_, piece) => piece.place > next.bay(piece.kind).places) {
+    expect commands.adopt(edit state, next) fails Obstacle.place_in_use
+    @seen.add("a part kept its bay from shrinking")
+    return
+  }
+
+  commands.adopt(edit state, next)
+  for name in gauge_names {
+    if next.gauges.get(name) == @setup.gauges.get(name) { continue }
+    if @pieces.any((_, piece) => piece.gauge == name and not piece.is_held) {
+      @seen.add(
+        if next.gauges.has(name) { "a gauge in use changed" } else { "a gauge in use was dropped" }
+      )
+    }
+
+    suspect_count = @suspects().size
+    @fail_gauge(name)
+    hold(edit @pieces, name, 0)
+    if @suspects().size > suspect_count { @seen.add("a new setup made a suspect") }
+  }
+
+  @setup = next
 }
 
 // A station with no set asks for one, and otherwise reports on the one that it has.
@@ -103,7 +209,8 @@ fn Model.work(edit self, edit state: State, station: Str, verb: Str) {
   if verb == "BUILT" { @built_count += 1 }
   for serial in job.serials {
     if verb == "BUILT" {
-      piece = @pieces.swap_remove(serial) else panic("a set's parts are in the rack")
+      piece = @pieces[serial]
+      @pieces.retain((other, _) => other != serial)
       @gearboxes.get_or_insert(job.number, Gearbox { station, pieces: Map() }).pieces[serial] =
         piece
     } else if verb == "FAILED" {
@@ -148,15 +255,47 @@ fn Model.strip(edit self, edit state: State, number: Int) {
   @stripped_serials.extend(gearbox.pieces.keys())
 }
 
+// The least and the most that a piece's true size can be.
+fn Model.extremes(self, piece: Piece) -> (Int, Int) {
+  error = @setup.gauges[piece.gauge].error
+  (piece.size - error, piece.size + error)
+}
+
+fn Model.clearance(self, serials: [Text]) -> (Int, Int) {
+  [h, s, p] =
+    serials.map(serial => @extremes(@pieces[serial]))[..] else panic("a set has three parts")
+  (h.0 - s.1 - p.1, h.1 - s.0 - p.0)
+}
+
+fn Model.is_free(self, serial: Str) -> Bool {
+  not @pieces[serial].is_held and not @is_at_station(serial)
+}
+
 fn Model.could_be_released(self, serials: [Text]) -> Bool {
   [h, s, p] = serials.map(serial => @pieces[serial])[..] else return false
-  h.gauge.kind == "h"
-    and s.gauge.kind == "s"
-    and p.gauge.kind == "p"
-    and serials.all(serial => not @pieces[serial].is_held and not @is_at_station(serial))
-    and not h.failures.any(set => s.failures.has(set) and p.failures.has(set))
-    and (h.size - h.gauge.error) - (s.size + s.gauge.error) - (p.size + p.gauge.error) >= 40
-    and (h.size + h.gauge.error) - (s.size - s.gauge.error) - (p.size - p.gauge.error) <= 60
+  if not (h.kind is :housing and s.kind is :shaft and p.kind is :spacer) { return false }
+  if not serials.all(serial => @is_free(serial)) { return false }
+  if h.failures.any(set => s.failures.has(set) and p.failures.has(set)) { return false }
+  (least, most) = @clearance(serials)
+  @setup.clearance.min <= least and most <= @setup.clearance.max
+}
+
+// The serials of the free pieces of one kind, with the oldest first.
+fn Model.free(self, kind: Kind) -> List<Text> {
+  @pieces.keys().filter(serial => @pieces[serial].kind == kind and @is_free(serial))
+}
+
+fn Model.possible_sets(self) -> List<List<Text>> {
+  var sets = List<List<Text>>()
+  for h in @free(:housing) {
+    for s in @free(:shaft) {
+      for p in @free(:spacer) {
+        if @could_be_released([h, s, p]) { sets.push([h, s, p]) }
+      }
+    }
+  }
+
+  sets
 }
 
 fn serial_of(label: Str) -> Text { label.cut('@').0 }
@@ -178,40 +317,85 @@ fn Model.read_sets(edit self, state: State) {
   expect lines.size == @jobs.size
 }
 
+fn Model.suspects(self) -> List<Int> {
+  @gearboxes.keys().filter(number => @gearboxes[number].is_suspect()).sorted()
+}
+
 fn Model.compare(self, edit state: State) {
-  serials = @pieces.keys()
-  if not @waiting.is_empty() {
-    for h in serials.filter(serial => @pieces[serial].gauge.kind == "h") {
-      for s in serials.filter(serial => @pieces[serial].gauge.kind == "s") {
-        for p in serials { expect not @could_be_released([h, s, p]) }
-      }
-    }
+  expect @waiting.is_empty() or @possible_sets().is_empty()
+  expect notices.current(state, :gauges).sorted() == @gauge_notices().sorted()
+
+  serials = @pieces.keys().sorted_by(serial => (Int(@pieces[serial].kind), @pieces[serial].place))
+  expect send(edit state, "RACK") == listing(serials.map(serial => @describe(serial)))
+  expect send(edit state, "SUSPECTS") == listing(@suspects().map(n => "{n} {@housing_in(n)}"))
+}
+
+fn Model.gauge_notices(self) -> List<Text> {
+  var lines = List<Text>()
+  for name in @failed_gauges {
+    if @setup.gauges.has(name) { lines.push("CALIBRATE {name}") }
   }
 
-  requested = notices.current(state, :gauges)
-    .filter_map(line => line.strip_prefix("REMEASURE ").map(serial_of))
-  expect requested.sorted()
-    == serials.filter(serial => @pieces[serial].is_held and not @is_at_station(serial)).sorted()
+  for serial, piece in @pieces {
+    if piece.is_held and not @is_at_station(serial) { lines.push("REMEASURE {@label(serial)}") }
+  }
 
-  suspects = @gearboxes.keys().filter(number => @gearboxes[number].is_suspect()).sorted()
-  expect send(edit state, "SUSPECTS").lines().join(",")
-    == (["OK {suspects.size}"] + suspects.map(number => "{number} {@housing_in(number)}")).join(",")
+  if not @suspects().is_empty() { lines.push("SUSPECTS {@suspects().size}") }
+  lines
+}
+
+fn listing(lines: List<Text>) -> Text { (["OK {lines.size}"] + lines).join("\n") }
+
+fn Model.describe(self, serial: Str) -> Text {
+  piece = @pieces[serial]
+  standing = if piece.is_held {
+    "held"
+  } else if piece.measured_at > (@last_good_check.get(piece.gauge) else 0) {
+    "unconfirmed"
+  } else {
+    "confirmed"
+  }
+
+  whereabouts = if @is_at_station(serial) { " in_set" } else { "" }
+  "{@label(serial)} {piece.size} {piece.gauge} {standing}{whereabouts}"
 }
 
 fn Model.housing_in(self, gearbox: Int) -> Text { @gearboxes[gearbox].pieces.keys()[0] }
 
-// Sends one random request, and compares all that can be seen afterwards.
+const gauge_names: List<Name> = ["bore", "bore2", "length", "shim"]
+
+// Changes one thing, or nothing. Only bore2 is dropped or moved, so each kind keeps a gauge.
+fn altered(line_setup: Setup, edit rng: random.Rng) -> Setup {
+  var next = copy line_setup
+  match rng.below(9) {
+    0 => next.clearance = Limits { min: 38 + rng.below(4), max: 59 + rng.below(4) }
+    1 => next.housing.places = 2 + rng.below(3)
+    2 => next.shaft.places = 2 + rng.below(3)
+    3 => next.spacer.places = 2 + rng.below(3)
+    4 => { next.gauges.swap_remove("bore2") }
+    5 => next.gauges["bore2"] = small_setup().gauges[gauge_names[rng.below(4)]]
+    6 | 7 => if edit next.gauges.get(gauge_names[rng.below(4)]) is some(gauge) {
+      if rng.below(4) == 0 { gauge.master += 1 } else { gauge.error = rng.below(4) }
+    }
+    else => {}
+  }
+
+  next
+}
+
+// Takes one random step, and compares all that can be seen afterwards.
 fn Model.step(edit self, edit state: State, edit rng: random.Rng) {
   @now += 1
-  gauge = Gauge.all[rng.below(4)]
-  size = gauge.master + rng.below(13) - 6
-  fresh = "{gauge.kind}{rng.below(60)}"
+  gauge = gauge_names[rng.below(4)]
+  master = @setup.gauges.get(gauge)?.master else 1000
+  size = master + rng.below(13) - 6
+  fresh = "n{rng.below(150)}"
   known = rng.choice(@pieces.keys()) else fresh
   station = ["a", "b", "c"][rng.below(3)]
   recent_set = max(@set_count + 1 - rng.below(6), 0)
-  match rng.below(34) {
-    0 => @check(edit state, gauge, rng.below(13) - 6)
-    1..=3 => @check(edit state, gauge, 0)
+  match rng.below(36) {
+    0 => @check(edit state, gauge, size)
+    1..=3 => @check(edit state, gauge, master)
     4..=14 => @measure(edit state, gauge, fresh, size)
     15..=19 => @remeasure(edit state, gauge, known, size)
     20 => @remove(edit state, known)
@@ -221,7 +405,11 @@ fn Model.step(edit self, edit state: State, edit rng: random.Rng) {
     30 => @leave(edit state, station)
     31 => @misreport(edit state, station, ["BUILT", "FAILED", "RETURN"][rng.below(3)], recent_set)
     32 => @pass(edit state, recent_set)
-    else => @strip(edit state, recent_set)
+    33 => @strip(edit state, recent_set)
+    34 => if @pieces.get(known) is some(piece) {
+      @measure(edit state, piece.gauge, known, piece.size)
+    }
+    else => @restart(edit state, altered(@setup, edit rng))
   }
 
   @read_sets(state)
@@ -230,7 +418,7 @@ fn Model.step(edit self, edit state: State, edit rng: random.Rng) {
 
 fn play_shift(seed: Int) -> Model {
   var rng = random.new(seed), state = new_line(), model = Model {}
-  for _ in 0..600 { model.step(edit state, edit rng) }
+  for _ in 0..1_000 { model.step(edit state, edit rng) }
   model
 }
 
@@ -245,7 +433,12 @@ test "whole shifts agree with the model" {
 
   expect seen.keys().sorted() == [
     "a built part was refused",
+    "a gauge in use changed",
+    "a gauge in use was dropped",
     "a gearbox was reported twice",
+    "a new setup made a suspect",
+    "a part kept its bay from shrinking",
+    "a set kept the setup from changing",
     "a stripped part came back",
     "a suspect passed",
     "a suspect was stripped",
