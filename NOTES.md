@@ -10,6 +10,9 @@ SPEC.md is a brief, so these were decided here. Each is worth the owner's look.
   belongs on the line's own network.
 - **What happens to a part when its bay is full?** It's refused, and waits at the gauge. The worker
   never throws a part out by itself.
+- **Does a part that machinists were asked for have to go with the parts that it was meant for?** It
+  doesn't. Nothing is reserved, and the most awkward part still goes first. So the n parts of a
+  `SHORT` notice sometimes give fewer than n more sets, and the notices then follow what's left.
 
 ## What must always hold
 1. Every set that's released is within its clearance, even if all three gauges were as wrong as

@@ -60,7 +60,7 @@ reconnects and asks again is sent all that still hold.
 | gauges | `CALIBRATE gauge` | It needs a good check before its readings are used |
 | | `REMEASURE part` | The part is held |
 | | `SUSPECTS n` | That many gearboxes were built on a failed gauge's readings |
-| machinists | `SHORT kind low..high n` | n parts of these sizes would complete n more sets. Shortages of different kinds are alternatives |
+| machinists | `SHORT kind low..high n` | Any n parts of these sizes could each complete a set, with parts that would otherwise be left over. The matcher may pair them differently, and make fewer. Shortages of different kinds are alternatives |
 | | `OUT kind` | No part of that kind is free |
 | | `CLEAR part` | The rack is full and nothing fits, so take out at least one of these |
 

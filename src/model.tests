@@ -261,10 +261,18 @@ fn Model.extremes(self, piece: Piece) -> (Int, Int) {
   (piece.size - error, piece.size + error)
 }
 
-fn Model.clearance(self, serials: [Text]) -> (Int, Int) {
-  [h, s, p] =
-    serials.map(serial => @extremes(@pieces[serial]))[..] else panic("a set has three parts")
+// The least and the most clearance, from the extremes of a housing, a shaft and a spacer.
+fn clearance_of(sizes: [(Int, Int)]) -> (Int, Int) {
+  [h, s, p] = sizes else panic("a set has three parts")
   (h.0 - s.1 - p.1, h.1 - s.0 - p.0)
+}
+
+fn Model.clearance(self, serials: [Text]) -> (Int, Int) {
+  clearance_of(serials.map(serial => @extremes(@pieces[serial])))
+}
+
+fn Model.allows(self, clearance: (Int, Int)) -> Bool {
+  @setup.clearance.min <= clearance.0 and clearance.1 <= @setup.clearance.max
 }
 
 fn Model.is_free(self, serial: Str) -> Bool {
@@ -276,8 +284,7 @@ fn Model.could_be_released(self, serials: [Text]) -> Bool {
   if not (h.kind is :housing and s.kind is :shaft and p.kind is :spacer) { return false }
   if not serials.all(serial => @is_free(serial)) { return false }
   if h.failures.any(set => s.failures.has(set) and p.failures.has(set)) { return false }
-  (least, most) = @clearance(serials)
-  @setup.clearance.min <= least and most <= @setup.clearance.max
+  @allows(@clearance(serials))
 }
 
 // The serials of the free pieces of one kind, with the oldest first.
@@ -300,21 +307,122 @@ fn Model.possible_sets(self) -> List<List<Text>> {
 
 fn serial_of(label: Str) -> Text { label.cut('@').0 }
 
+// The lower this is, the sooner the set should go.
+fn Model.rank(self, set: [Text]) -> (List<Int>, Int) {
+  possible = @possible_sets()
+  uses = set.map(serial => possible.count(other => other.has(serial))).sorted()
+  older_count = set.sum(
+    serial => @free(@pieces[serial].kind).find(serial) else panic("a possible set's parts are free")
+  )
+  (uses, older_count)
+}
+
+// Takes note of the sets that have just been released, and compares those at stations.
 fn Model.read_sets(edit self, state: State) {
   lines = notices.current(state, :stations).map(line => line.words().map(word => copy word))
   for words in lines.sorted_by(words => words[2].to_int() else panic("a set has a number")) {
     (station, serials) = (words[1], words[3..6].map(label => serial_of(label)))
     if not @jobs.has(station) {
       expect @could_be_released(serials) and @waiting.remove(0) == station
+      for other in @possible_sets() { expect @rank(serials) <= @rank(other) }
       @set_count += 1
       @jobs[station] = Job { number: @set_count, serials }
     }
 
-    expect words[2] == "{@jobs[station].number}" and serials == @jobs[station].serials
-    expect words[0] == if serials.any(serial => @pieces[serial].is_held) { "STOP" } else { "SET" }
+    expect words.join(" ") == @set_notice(station)
+    expect notices.current(state, :station(station)) == [@set_notice(station)]
   }
 
   expect lines.size == @jobs.size
+}
+
+fn Model.set_notice(self, station: Str) -> Text {
+  job = @jobs[station]
+  details = "{station} {job.number} {job.serials.map(serial => @label(serial)).join(" ")}"
+  if job.serials.any(serial => @pieces[serial].is_held) { return "STOP {details}" }
+  (least, most) = @clearance(job.serials)
+  "SET {details} {least}..{most}"
+}
+
+data Short { kind: Kind, low: Int, high: Int, count: Int }
+
+fn parse_short(line: Str) -> Short? {
+  ["SHORT", kind, sizes, count] = line.words().list()[..] else return none
+  (low, high) = sizes.cut_text("..")
+  Short {
+    kind: try Kind.from_name(kind),
+    low: try low.to_int(),
+    high: try (try high).to_int(),
+    count: try count.to_int(),
+  }
+}
+
+// The advice is about the parts that are left once every possible set has gone. So this sends them
+// all to spare stations, on a copy of the line, and judges the advice by what's still free there.
+fn Model.compare_advice(edit self, state: State) {
+  var ahead = copy self, state_ahead = copy state
+  while not ahead.possible_sets().is_empty() {
+    ahead.work(edit state_ahead, "spare{ahead.set_count}", "BUILT")
+    ahead.read_sets(state_ahead)
+  }
+
+  advice = notices.current(state, :machinists)
+  var expected = Kind.all.filter(kind => @free(kind).is_empty()).map(kind => "OUT {kind.name}")
+  if Kind.all.all(kind => ahead.free(kind).size == @setup.bay(kind).places) {
+    for kind in Kind.all { expected.push("CLEAR {@label(ahead.free(kind)[0])}") }
+    @seen.add("the rack jammed")
+  }
+
+  expect advice.filter(line => parse_short(line) is none) == expected
+  for kind in Kind.all {
+    shorts = advice.filter_map(line => parse_short(line)).filter(short => short.kind == kind)
+    ahead.compare_shortages(kind, shorts)
+    if shorts.any(short => short.count > 1) { @seen.add("several parts of a size were short") }
+    if shorts.size > 1 { @seen.add("several sizes of a kind were short") }
+  }
+}
+
+fn Model.compare_shortages(self, kind: Kind, shorts: [Short]) {
+  [firsts, seconds] = Kind.all.filter(other => other != kind).map(other => @free(other))[..]
+    else panic("there are three kinds")
+  makeable = @setup.bay(kind).sizes
+  var wanted = List<Short>()
+  for short in shorts {
+    expect makeable.min <= short.low <= short.high <= makeable.max and short.count >= 1
+    wanted.grow_by(short.count, short)
+  }
+
+  expect @can_complete(wanted, firsts, seconds)
+
+  // Nothing is asked for only if no size that can be made would help.
+  if shorts.is_empty() {
+    for size in makeable.min..=makeable.max {
+      expect not @can_complete([Short { kind, low: size, high: size, count: 1 }], firsts, seconds)
+    }
+  }
+}
+
+// Tries every way to give each wanted part two leftovers of its own.
+fn Model.can_complete(self, wanted: [Short], firsts: [Text], seconds: [Text]) -> Bool {
+  short = wanted.first() else return true
+  firsts.any(first => seconds.any(second => {
+    @suits(short, first, second)
+      and @can_complete(
+        wanted[1..],
+        firsts.filter(other => other != first),
+        seconds.filter(other => other != second),
+      )
+  }))
+}
+
+// Whether any part of these sizes, read on any gauge of its kind, would fit with the other two.
+fn Model.suits(self, short: Short, first: Str, second: Str) -> Bool {
+  @setup.gauges.all((_, gauge) => {
+    if gauge.measures != short.kind { return true }
+    var sizes: List<(Int, Int)> = [@extremes(@pieces[first]), @extremes(@pieces[second])]
+    sizes.insert(Int(short.kind), (short.low - gauge.error, short.high + gauge.error))
+    @allows(clearance_of(sizes))
+  })
 }
 
 fn Model.suspects(self) -> List<Int> {
@@ -367,7 +475,7 @@ const gauge_names: List<Name> = ["bore", "bore2", "length", "shim"]
 // Changes one thing, or nothing. Only bore2 is dropped or moved, so each kind keeps a gauge.
 fn altered(line_setup: Setup, edit rng: random.Rng) -> Setup {
   var next = copy line_setup
-  match rng.below(9) {
+  match rng.below(10) {
     0 => next.clearance = Limits { min: 38 + rng.below(4), max: 59 + rng.below(4) }
     1 => next.housing.places = 2 + rng.below(3)
     2 => next.shaft.places = 2 + rng.below(3)
@@ -377,6 +485,7 @@ fn altered(line_setup: Setup, edit rng: random.Rng) -> Setup {
     6 | 7 => if edit next.gauges.get(gauge_names[rng.below(4)]) is some(gauge) {
       if rng.below(4) == 0 { gauge.master += 1 } else { gauge.error = rng.below(4) }
     }
+    8 => next.spacer.sizes = Limits { min: 20 + rng.below(35), max: 55 + rng.below(25) }
     else => {}
   }
 
@@ -414,6 +523,7 @@ fn Model.step(edit self, edit state: State, edit rng: random.Rng) {
 
   @read_sets(state)
   @compare(edit state)
+  @compare_advice(state)
 }
 
 fn play_shift(seed: Int) -> Model {
@@ -443,6 +553,9 @@ test "whole shifts agree with the model" {
     "a suspect passed",
     "a suspect was stripped",
     "a waiting station left",
+    "several parts of a size were short",
+    "several sizes of a kind were short",
+    "the rack jammed",
   ]
 }
 

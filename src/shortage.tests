@@ -1,4 +1,5 @@
-import ./helpers { new_line, play, send_all }
+import ./commands
+import ./helpers { new_line, play, send_all, small_setup }
 import ./notices
 
 fn advice(requests: [Str]) -> List<Text> {
@@ -71,4 +72,39 @@ test "a rack that's full of parts that don't fit says which to take out" {
   send_all(edit state, ["REMOVE p1", "MEASURE shim thin 30"])
   expect not notices.current(state, :machinists).any(line => line.starts_with("CLEAR"))
   play(edit state, [("READY a", "OK"), ("REMOVE thin", "ERR in_set")])
+}
+
+// The next two are the cases in NOTES.md where the matcher makes fewer sets than a notice allows.
+
+test "a part that was asked for can change which part is the most awkward" {
+  var state = new_line()
+  send_all(edit state, [
+    "MEASURE bore h1 1002",
+    "MEASURE bore h2 1009",
+    "MEASURE length s1 908",
+    "MEASURE length s2 896",
+    "MEASURE shim p1 44",
+    "MEASURE shim p2 55",
+  ])
+  expect notices.current(state, :machinists).has("SHORT shaft 900..908 1")
+
+  // The forecast had h1, s1 and p1 together, and s3 with h2 and p2. But now s2 has to go first.
+  send_all(edit state, ["MEASURE length s3 908", "READY a", "READY b"])
+  expect notices.current(state, :stations) == ["SET a 1 h1@H1 s2@S2 p2@P2 45..57"]
+  expect notices.current(state, :machinists).has("SHORT spacer 47..55 1")
+}
+
+test "a part that was asked for can take the partners of a later one, and the advice follows" {
+  var state = new_line(), larger = small_setup()
+  larger.housing.places = 4
+  larger.shaft.places = 4
+  commands.adopt(edit state, larger)
+  for n, size in [998, 996, 995, 1000] { send_all(edit state, ["MEASURE bore h{n} {size}"]) }
+  for n, size in [903, 901, 906, 903] { send_all(edit state, ["MEASURE length s{n} {size}"]) }
+  expect notices.current(state, :machinists).has("SHORT spacer 43..49 3")
+
+  send_all(edit state, ["READY a", "READY b", "READY c"])
+  for n, size in [43, 49, 49] { send_all(edit state, ["MEASURE shim p{n} {size}"]) }
+  expect state.rack.sets.size == 2
+  expect notices.current(state, :machinists).has("SHORT spacer 38..44 2")
 }
