@@ -94,6 +94,19 @@ pub type Rack {
     }
   }
 
+  // A part only comes in by being measured, and keeps its place until it's removed or built.
+  claim every method except [admit] {
+    every serial, _ in @parts { (old @parts).has(serial) }
+  }
+  claim every method except [remove, take_out_built] {
+    every serial, was in old @parts { @parts.get(serial)?.place == was.place }
+  }
+
+  // Only `release` gives a station a set.
+  claim every method except [release] {
+    every station, set in @sets { (old @sets).get(station) == set }
+  }
+
   // A set stays as it is until its station reports on it.
   claim every method except [take_back, take_back_failed, take_out_built] {
     every station, set in old @sets { @sets.get(station) == set }
@@ -129,13 +142,25 @@ pub fn Rack.adopt(edit self, setup: Setup) -> List<Name> {
 
 // ## Gauges
 
+spec fn Rack.is_taken(self, kind: Kind, place: Int) -> Bool {
+  any _, part in @parts { part.kind == kind and part.place == place }
+}
+
+spec fn Rack.is_full(self, kind: Kind) -> Bool {
+  every place in 1..=@setup.bay(kind).places { @is_taken(kind, place) }
+}
+
 fn Rack.empty_place(self, kind: Kind) -> Int? {
   claim if result is some(place) {
     1 <= place <= @setup.bay(kind).places
       and every _, part in @parts { part.kind != kind or part.place != place }
+  } else {
+    @is_full(kind)
   }
 
   for place in 1..=@setup.bay(kind).places {
+    invariant every earlier in 1..place { @is_taken(kind, earlier) }
+
     if not @parts.any((_, part) => part.kind == kind and part.place == place) { return place }
   }
 
@@ -155,6 +180,18 @@ pub fn Rack.admit(edit self, gauge_name: Name, serial: Name, size: Microns) -> P
   claim if succeeds and not (old @parts).has(serial) {
     result.kind == @setup.gauges[gauge_name].measures
       and result.standing == if @good_gauges.has(gauge_name) { :unconfirmed } else { :held }
+  }
+
+  // A new part is only refused if its gauge is unknown or its bay is full.
+  claim if not (old @parts).has(serial) {
+    succeeds
+      == (@setup.gauges.get(gauge_name) is some(gauge) and not (old self).is_full(gauge.measures))
+  }
+
+  claim every other: Name {
+    if fails or other != serial or (old @parts).has(serial) {
+      @parts.get(other) == (old @parts).get(other)
+    }
   }
 
   gauge = @setup.gauges.get(gauge_name) else fail Refusal.no_gauge
@@ -181,6 +218,13 @@ pub fn Rack.remeasure(edit self, gauge_name: Name, serial: Name, size: Microns) 
       and result.reading.size == size
       and result.reading.error == @setup.gauges[gauge_name].error
   }
+
+  // A hold can always be lifted, on a good gauge for that kind of part, once the part is back.
+  claim succeeds
+    == (@good_gauges.has(gauge_name)
+      and @setup.gauges.get(gauge_name) is some(gauge)
+      and (old @parts).get(serial)?.kind == gauge.measures
+      and not (old self).is_at_station(serial))
 
   claim every other: Name {
     if fails or other != serial { @parts.get(other) == (old @parts).get(other) }
@@ -236,12 +280,31 @@ pub fn Rack.check_gauge(edit self, gauge_name: Name, size: Microns) -> Bool {
 
 // Takes a part out of the rack, to scrap it, rework it or make room.
 pub fn Rack.remove(edit self, serial: Name) {
+  claim succeeds == ((old @parts).has(serial) and not (old self).is_at_station(serial))
+  claim every other: Name {
+    @parts.get(other) == if succeeds and other == serial { none } else { (old @parts).get(other) }
+  }
+
   if not @parts.has(serial) { fail Refusal.no_part }
   if @is_in_set(serial) { fail Refusal.in_set }
   @parts.retain((other, _) => other != serial)  // This keeps the rest in order of age.
 }
 
 // ## Sets
+
+// The claims have their own words for these two, so that a slip in the code isn't in both.
+pub spec fn Rack.is_at_station(self, serial: Name) -> Bool {
+  any _, set in @sets {
+    serial == set.housing or serial == set.shaft or serial == set.spacer
+  }
+}
+
+pub spec fn Rack.has_free(self, kind: Kind, serial: Name) -> Bool {
+  @parts.get(serial) is some(part)
+    and part.kind == kind
+    and part.standing is not :held
+    and not @is_at_station(serial)
+}
 
 pub fn Rack.is_in_set(self, serial: Name) -> Bool { @sets.any((_, set) => set.has(serial)) }
 
@@ -259,6 +322,32 @@ pub fn Rack.parts_of(self, set: PartSet) -> List<Part> {
 // Gives a station three parts as a set. Returns false, and changes nothing, if that would break a
 // rule.
 pub fn Rack.release(edit self, station: Name, housing: Name, shaft: Name, spacer: Name) -> Bool {
+  // Any three free parts that fit are accepted, for a station that has no set.
+  claim result
+    == (not (old @sets).has(station)
+      and (old self).has_free(:housing, housing)
+      and (old self).has_free(:shaft, shaft)
+      and (old self).has_free(:spacer, spacer)
+      and clearance.fits(
+        @setup.clearance,
+        @parts[housing].reading,
+        @parts[shaft].reading,
+        @parts[spacer].reading,
+      ))
+
+  // That station gets those parts, and nothing else moves.
+  claim if result {
+    @sets.get(station) == PartSet { number: @last_set_number, housing, shaft, spacer }
+  } else {
+    identical(self, old self)
+  }
+
+  claim every other: Name {
+    other == station or @sets.get(other) == (old @sets).get(other)
+  }
+
+  claim identical(@parts, old @parts)
+
   if @sets.has(station) { return false }
   housing_part = @parts.get(housing) else return false
   shaft_part = @parts.get(shaft) else return false
@@ -303,6 +392,7 @@ spec fn ends_only(
 // Takes back a set that wasn't assembled.
 pub fn Rack.take_back(edit self, station: Name, number: Int) {
   claim ends_only(old @sets, @sets, station, number, succeeds)
+  claim identical(@parts, old @parts)
 
   _ = @set_at(station, number)
   @sets.swap_remove(station)
@@ -317,6 +407,16 @@ pub fn Rack.take_back_failed(edit self, station: Name, number: Int) {
       and now.place == was.place
       and now.reading == was.reading
       and (was.failed_in is not none or now.standing == was.standing)
+  }
+
+  // The failure counts against that set's parts alone, and holds any that had failed before.
+  claim every serial, was in old @parts {
+    if succeeds and (old @sets).get(station) is some(set) and set.has(serial) {
+      @parts[serial].failed_in == number
+        and (was.failed_in is none or @parts[serial].standing is :held)
+    } else {
+      @parts.get(serial) == was
+    }
   }
 
   set = @set_at(station, number)
