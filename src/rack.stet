@@ -47,9 +47,22 @@ pub type Rack {
     }
   }
 
+  // Only the setup's gauges can be good, so one that's added later starts out untrusted.
+  claim every name in @good_gauges { @setup.gauges.has(name) }
+
   // A gauge that isn't good has no reading in use that a good check didn't follow.
   claim every _, part in @parts {
     if part.standing is :unconfirmed { @good_gauges.has(part.reading.gauge) }
+  }
+
+  // A part that's usable, or at a station, has the kind and the error that its gauge has now.
+  // allow(slow-guard): the rack is small, and only this program writes it
+  claim every serial, part in @parts {
+    if part.standing is not :held or @sets.any((_, set) => set.has(serial)) {
+      @setup.gauges.get(part.reading.gauge) is some(gauge)
+        and part.kind == gauge.measures
+        and part.reading.error == gauge.error
+    }
   }
 
   // Only remeasuring lifts a hold, however many good checks follow.
@@ -121,9 +134,43 @@ pub table Obstacle | message: LogLine {
   place_in_use     | "a part is in a place that the new setup doesn't have"
 }
 
+// Whether the new setup drops this gauge, or says anything different about it.
+pub spec fn is_changed(before: Setup, after: Setup, gauge: Name) -> Bool {
+  before.gauges.has(gauge) and after.gauges.get(gauge) != before.gauges.get(gauge)
+}
+
 // Takes up the operator's setup, and returns the gauges that it changes or drops. Nothing is known
 // about those any more, so their parts are held.
 pub fn Rack.adopt(edit self, setup: Setup) -> List<Name> {
+  claim succeeds
+    == (setup == old @setup
+      or (@sets.is_empty()
+        and every _, part in @parts { part.place <= setup.bay(part.kind).places }))
+  claim if succeeds { @setup == setup } else { identical(self, old self) }
+  claim if succeeds {
+    every name: Name { result.has(name) == is_changed(old @setup, setup, name) }
+  }
+
+  // Every part of such a gauge is held, even one that a check had confirmed, and no other part is.
+  claim if succeeds {
+    every serial, was in old @parts {
+      @parts.get(serial)
+        == if is_changed(old @setup, setup, was.reading.gauge) {
+          Part { ..was, standing: :held }
+        } else {
+          was
+        }
+    }
+  }
+
+  // Such a gauge needs a check before it's trusted again.
+  claim if succeeds {
+    every name: Name {
+      @good_gauges.has(name)
+        == ((old @good_gauges).has(name) and not is_changed(old @setup, setup, name))
+    }
+  }
+
   if setup == @setup { return [] }
   if not @sets.is_empty() { fail Obstacle.set_at_station }
   if @parts.any((_, part) => part.place > setup.bay(part.kind).places) {
@@ -138,6 +185,30 @@ pub fn Rack.adopt(edit self, setup: Setup) -> List<Name> {
   @good_gauges.retain(name => not changed.has(name))
   @setup = setup
   changed
+}
+
+// Whether a part's gauge, as the setup describes it now, could have given its reading for this
+// size.
+spec fn Rack.may_measure(self, serial: Name, true_size: Int) -> Bool {
+  reading = @parts.get(serial)?.reading else return true
+  gauge = @setup.gauges.get(reading.gauge) else return true
+  -gauge.error <= reading.size - true_size <= gauge.error
+}
+
+// SPEC.md's first rule, in terms of the operator's setup and not of the errors stored with parts.
+pub proof fn released_sets_are_within_clearance(
+  rack: Rack,
+  station: Name,
+  housing: Int,
+  shaft: Int,
+  spacer: Int,
+) {
+  claim if rack.sets.get(station) is some(set)
+      and rack.may_measure(set.housing, housing)
+      and rack.may_measure(set.shaft, shaft)
+      and rack.may_measure(set.spacer, spacer) {
+    rack.setup.clearance.min <= housing - shaft - spacer <= rack.setup.clearance.max
+  }
 }
 
 // ## Gauges
