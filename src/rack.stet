@@ -14,7 +14,7 @@ pub type Rack {
   pub readonly parts: Map<Name, Part> = Map(),
   // By the station that has the set.
   pub readonly sets: Map<Name, PartSet> = Map(),
-  last_set_number: Int = 0,
+  pub readonly last_set_number: Int = 0,
 }
   // Every released set is a housing, a shaft and a spacer that fit.
   claim every _, set in @sets {
@@ -33,6 +33,20 @@ pub type Rack {
     every other_station, other in @sets {
       station == other_station
         or not (other.has(set.housing) or other.has(set.shaft) or other.has(set.spacer))
+    }
+  }
+
+  // No set number is used twice. Each that's in use has been counted, the count never goes back,
+  // and a new set's number is beyond it.
+  claim every _, set in @sets { set.number <= @last_set_number }
+  // allow(slow-guard): there are only a few stations, and only this program writes them
+  claim every station, set in @sets {
+    every other_station, other in @sets { station == other_station or set.number != other.number }
+  }
+
+  claim every method {
+    @last_set_number >= old @last_set_number and every station, set in @sets {
+      (old @sets).get(station) == set or set.number > old @last_set_number
     }
   }
 
@@ -273,6 +287,9 @@ pub fn Rack.admit(edit self, gauge_name: Name, serial: Name, size: Microns) -> P
   }
 
   place = @empty_place(gauge.measures) else fail Refusal.full
+
+  // This place is what shows that the bay wasn't full.
+  prove not @is_taken(gauge.measures, place) and not @is_full(gauge.measures)
   standing: Standing = if @good_gauges.has(gauge_name) { :unconfirmed } else { :held }
   part = Part { serial, kind: gauge.measures, place, reading, standing }
   @parts[serial] = part
