@@ -3,11 +3,16 @@
 import ./part { Part }
 import ./protocol { Command }
 import ./refusal { Refusal }
-import ./setup { Setup }
+import ./setup { Name, Setup }
 import ./state { State }
 
 // Returns the reply.
 pub fn run(edit state: State, command: Command) -> Text {
+  claim if succeeds and (old state).is_valid() { state.is_valid() }
+  claim state.rack.reuses_no_number(old state.rack)
+  claim if (old state).is_valid() and is_owed(old state, command) { succeeds }
+  claim if succeeds and (old state).is_valid() { records_parts(old state, command, state) }
+
   reply = apply(edit state, command)
   state.stations.feed(edit state.rack)
   state.revision += 1
@@ -16,11 +21,20 @@ pub fn run(edit state: State, command: Command) -> Text {
 
 // Runs when the worker starts. A gauge that has changed counts as having failed a check.
 pub fn adopt(edit state: State, line_setup: Setup) {
+  claim if succeeds and (old state).is_valid() { state.is_valid() }
+  claim state.rack.reuses_no_number(old state.rack)
+  claim state.gearboxes.has_same_parts(old state.gearboxes)
+
   for gauge in state.rack.adopt(line_setup) { state.gearboxes.settle(gauge, false) }
   state.stations.feed(edit state.rack)
 }
 
 fn apply(edit state: State, command: Command) -> Text {
+  claim if succeeds and (old state).is_valid() { state.is_valid() }
+  claim state.rack.reuses_no_number(old state.rack)
+  claim if (old state).is_valid() and is_owed(old state, command) { succeeds }
+  claim if succeeds and (old state).is_valid() { records_parts(old state, command, state) }
+
   match command {
     :check(gauge, size) => {
       is_good = state.rack.check_gauge(gauge, size)
@@ -54,4 +68,38 @@ fn apply(edit state: State, command: Command) -> Text {
 
 fn placed(part: Part) -> Text {
   if part.standing is :held { "OK {part.label()} held" } else { "OK {part.label()}" }
+}
+
+// ## What the claims mean
+
+// The requests that the record of gearboxes mustn't stand in the way of.
+spec fn is_owed(before: State, command: Command) -> Bool {
+  match command {
+    :check(gauge, _) => before.rack.setup.gauges.has(gauge)
+    :measure(name, serial, _) => before.gearboxes.home_of(serial) is none
+      and not before.rack.parts.has(serial)
+      and before.rack.setup.gauges.get(name) is some(gauge)
+      and not before.rack.is_full(gauge.measures)
+    :built(station, number) => before.rack.sets.get(station)?.number == number
+    :passed(number) | :stripped(number) => before.gearboxes.exists(number)
+    else => false
+  }
+}
+
+// Whether this command turns the set that has this part into the gearbox `number`.
+spec fn builds_in(before: State, command: Command, number: Int, serial: Name) -> Bool {
+  command is :built(station, reported)
+    and reported == number
+    and before.rack.sets.get(station) is some(set)
+    and set.number == number
+    and set.has(serial)
+}
+
+// A gearbox has just the parts of its set, from when it's built until it's stripped.
+spec fn records_parts(before: State, command: Command, after: State) -> Bool {
+  every number: Int, serial: Name {
+    after.gearboxes.contains(number, serial)
+      == (builds_in(before, command, number, serial)
+        or (before.gearboxes.contains(number, serial) and command != :stripped(number)))
+  }
 }

@@ -24,16 +24,66 @@ pub Gearboxes is store.Tables
 
 pub fn Gearboxes.new() -> Gearboxes { Gearboxes {} }
 
-pub fn Gearboxes.has_part(self, serial: Name) -> Bool { @by_serial.has(serial) }
+// Whether this gearbox has been built, and hasn't been stripped.
+pub spec fn Gearboxes.exists(self, number: Int) -> Bool { @built.row(number) is not none }
+
+pub spec fn Gearboxes.contains(self, number: Int, serial: Name) -> Bool {
+  @built.row(number) is some(gearbox) and has_serial(gearbox.parts, serial)
+}
+
+pub spec fn has_serial(parts: [Part], serial: Name) -> Bool {
+  any part in parts { part.serial == serial }
+}
+
+// The gearbox that `by_serial` gives for a part.
+pub spec fn Gearboxes.home_of(self, serial: Name) -> Int? { @by_serial.row(serial)?.gearbox }
+
+// `by_serial` has exactly the parts that are in gearboxes, so none of them is in two.
+pub spec fn Gearboxes.is_indexed(self) -> Bool {
+  every number: Int, serial: Name { @contains(number, serial) == (@home_of(serial) == number) }
+}
+
+pub spec fn Gearboxes.has_same_parts(self, other: Gearboxes) -> Bool {
+  identical(@built, other.built) and identical(@by_serial, other.by_serial)
+}
+
+pub fn Gearboxes.has_part(self, serial: Name) -> Bool {
+  claim result == (@home_of(serial) is not none)
+
+  @by_serial.has(serial)
+}
 
 pub fn Gearboxes.was_built_at(self, station: Name, number: Int) -> Bool {
   @built.get(number)?.station == station
 }
 
 pub fn Gearboxes.add(edit self, station: Name, number: Int, parts: List<Part>) {
+  claim every other: Int {
+    @exists(other) == (other == number or (old self).exists(other))
+  }
+
+  claim every other: Int, serial: Name {
+    @contains(other, serial)
+      == if other == number {
+        has_serial(parts, serial)
+      } else {
+        (old self).contains(other, serial)
+      }
+  }
+
+  claim every serial: Name {
+    @home_of(serial)
+      == if has_serial(parts, serial) { some(number) } else { (old self).home_of(serial) }
+  }
+
   housing = parts.first_where(part => part.kind is :housing) else panic("every set has a housing")
   tag = Tag { housing: housing.serial }
-  for part in parts {
+  for done, part in parts {
+    invariant every serial: Name {
+      @home_of(serial)
+        == if has_serial(parts[..done], serial) { some(number) } else { (old self).home_of(serial) }
+    }
+
     @by_serial.insert(part.serial, BuiltIn { gearbox: number })
     match part.standing {
       :confirmed => {}
@@ -47,6 +97,8 @@ pub fn Gearboxes.add(edit self, station: Name, number: Int, parts: List<Part>) {
 
 // Does for built gearboxes what a gauge's check does for the parts in the rack.
 pub fn Gearboxes.settle(edit self, gauge: Name, is_good: Bool) {
+  claim @has_same_parts(old self)
+
   for (key, tag) in @unconfirmed.all().under(gauge).to_list() {
     @unconfirmed.remove(key)
     if not is_good { @suspects.put(key.1, tag) }
@@ -55,6 +107,9 @@ pub fn Gearboxes.settle(edit self, gauge: Name, is_good: Bool) {
 
 // The gearbox's own clearance has been measured and is right, so its parts' readings don't matter.
 pub fn Gearboxes.mark_passed(edit self, number: Int) {
+  claim succeeds == (old self).exists(number)
+  claim @has_same_parts(old self)
+
   gearbox = @built.get(number) else fail Refusal.no_gearbox
   for part in gearbox.parts { @unconfirmed.remove((part.reading.gauge, number)) }
   @suspects.remove(number)
@@ -62,8 +117,27 @@ pub fn Gearboxes.mark_passed(edit self, number: Int) {
 
 // The gearbox has been taken apart. Its parts may be measured into the rack again, as new ones are.
 pub fn Gearboxes.strip(edit self, number: Int) {
+  claim succeeds == (old self).exists(number)
+  claim every other: Int {
+    @exists(other) == (other != number and (old self).exists(other))
+  }
+
+  claim every other: Int, serial: Name {
+    @contains(other, serial) == (other != number and (old self).contains(other, serial))
+  }
+
+  claim every serial: Name {
+    @home_of(serial)
+      == if (old self).contains(number, serial) { none } else { (old self).home_of(serial) }
+  }
+
   gearbox = @built.get(number) else fail Refusal.no_gearbox
-  for part in gearbox.parts {
+  for done, part in gearbox.parts {
+    invariant every serial: Name {
+      @home_of(serial)
+        == if has_serial(gearbox.parts[..done], serial) { none } else { (old self).home_of(serial) }
+    }
+
     @unconfirmed.remove((part.reading.gauge, number))
     @by_serial.remove(part.serial)
   }

@@ -231,7 +231,7 @@ spec fn Rack.is_taken(self, kind: Kind, place: Int) -> Bool {
   any _, part in @parts { part.kind == kind and part.place == place }
 }
 
-spec fn Rack.is_full(self, kind: Kind) -> Bool {
+pub spec fn Rack.is_full(self, kind: Kind) -> Bool {
   every place in 1..=@setup.bay(kind).places { @is_taken(kind, place) }
 }
 
@@ -457,6 +457,21 @@ pub fn Rack.release(edit self, station: Name, housing: Name, shaft: Name, spacer
   true
 }
 
+// Nothing has happened to the rack, except that sets may have been released, under new numbers.
+pub spec fn Rack.only_released_since(self, before: Rack) -> Bool {
+  identical(@setup, before.setup)
+    and identical(@good_gauges, before.good_gauges)
+    and identical(@parts, before.parts)
+    and @reuses_no_number(before)
+    and every station, set in before.sets { @sets.get(station) == set }
+}
+
+pub spec fn Rack.reuses_no_number(self, before: Rack) -> Bool {
+  @last_set_number >= before.last_set_number and every station, set in @sets {
+    before.sets.get(station) == set or set.number > before.last_set_number
+  }
+}
+
 // The number keeps a late or repeated report from ending the station's next set.
 fn Rack.set_at(self, station: Name, number: Int) -> PartSet {
   set = @sets.get(station) else fail Refusal.no_set
@@ -524,6 +539,10 @@ pub fn Rack.take_out_built(edit self, station: Name, number: Int) -> List<Part> 
     every serial: Name {
       @parts.get(serial) == if set.has(serial) { none } else { (old @parts).get(serial) }
     }
+  }
+
+  claim if succeeds and (old @sets).get(station) is some(set) {
+    result == [(old @parts)[set.housing], (old @parts)[set.shaft], (old @parts)[set.spacer]]
   }
 
   set = @set_at(station, number)

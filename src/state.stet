@@ -3,6 +3,7 @@ import server/saved_state
 import server/store
 import ./gearboxes { Gearboxes }
 import ./rack { Rack }
+import ./setup { Name }
 import ./stations { Queue }
 
 pub type State {
@@ -16,10 +17,37 @@ pub type State {
 pub State is store.Tables
 
 pub State is saved_state.Stored {
-  // The rules are claims on Rack, so none is left to check here.
-  fn rules(_before: State, _after: State, edit _tx: saved_state.Tx) {}
+  // These are proved for every change that the worker can save, and cost nothing as it runs. The
+  // rules that only concern the rack are claims on Rack.
+  fn rules(before: State, after: State, edit _tx: saved_state.Tx) {
+    proved require if before.is_valid() { after.is_valid() }
+    proved require after.rack.reuses_no_number(before.rack)
+  }
 }
 
 pub const database = saved_state.Database<State>.new()
 
 pub fn State.new() -> State { State {} }
+
+// What holds between the rack and the record of gearboxes.
+pub spec fn State.is_valid(self) -> Bool {
+  @gearboxes.is_indexed()
+    and (every serial, _ in @rack.parts { @gearboxes.home_of(serial) is none })
+    and (every _, set in @rack.sets { not @gearboxes.exists(set.number) })
+    and every number: Int {
+      if @gearboxes.exists(number) { number <= @rack.last_set_number }
+    }
+}
+
+pub proof fn new_state_is_valid() { claim State.new().is_valid() }
+
+// A part that's in a gearbox isn't in another, or in the rack, or at a station.
+pub proof fn a_built_part_is_nowhere_else(state: State, number: Int, serial: Name) {
+  require state.is_valid(), state.gearboxes.contains(number, serial)
+
+  claim every other: Int {
+    other == number or not state.gearboxes.contains(other, serial)
+  }
+
+  claim not state.rack.parts.has(serial) and not state.rack.is_at_station(serial)
+}

@@ -29,9 +29,13 @@ pub fn Queue.leave(edit self, rack: Rack, station: Name) {
 // Releases sets until the stations or the sets run out. No set is chosen before a station wants it,
 // since a part that arrives later may be more awkward.
 pub fn Queue.feed(edit self, edit rack: Rack) {
+  claim rack.only_released_since(old rack)
+
   if @waiting.is_empty() { return }
   var stock = Stock.of(rack.free_parts())
   while not @waiting.is_empty() and stock.take_best(rack.setup.clearance) is some(trio) {
+    invariant rack.only_released_since(old rack)
+
     station = @waiting.remove(0)
     if not rack.release(station, trio.housing.serial, trio.shaft.serial, trio.spacer.serial) {
       panic("the matcher only proposes free parts that fit, for a station with no set")
