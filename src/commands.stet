@@ -2,6 +2,7 @@
 // discarded if the request is refused.
 import ./part { Part }
 import ./protocol { Command }
+import ./rack { is_changed }
 import ./refusal { Refusal }
 import ./setup { Name, Setup }
 import ./state { State }
@@ -12,6 +13,8 @@ pub fn run(edit state: State, command: Command) -> Text {
   claim state.rack.reuses_no_number(old state.rack)
   claim if (old state).is_valid() and is_owed(old state, command) { succeeds }
   claim if succeeds and (old state).is_valid() { records_parts(old state, command, state) }
+  claim if succeeds and (old state).is_valid() { records_checks_due(old state, command, state) }
+  claim if succeeds and (old state).is_valid() { records_suspects(old state, command, state) }
 
   reply = apply(edit state, command)
   state.stations.feed(edit state.rack)
@@ -24,8 +27,42 @@ pub fn adopt(edit state: State, line_setup: Setup) {
   claim if succeeds and (old state).is_valid() { state.is_valid() }
   claim state.rack.reuses_no_number(old state.rack)
   claim state.gearboxes.has_same_parts(old state.gearboxes)
+  claim if succeeds {
+    state.rack.setup == line_setup and every number: Int, gauge: Name {
+      state.gearboxes.awaits(number, gauge)
+        == ((old state).gearboxes.awaits(number, gauge)
+          and not is_changed((old state).rack.setup, line_setup, gauge))
+    }
+  }
 
-  for gauge in state.rack.adopt(line_setup) { state.gearboxes.settle(gauge, false) }
+  claim if succeeds {
+    every number: Int {
+      state.gearboxes.is_suspect(number)
+        == ((old state).gearboxes.is_suspect(number) or any gauge: Name {
+          (old state).gearboxes.awaits(number, gauge)
+            and is_changed((old state).rack.setup, line_setup, gauge)
+        })
+    }
+  }
+
+  changed = state.rack.adopt(line_setup)
+  spec before = state.gearboxes
+  for done, gauge in changed {
+    invariant state.gearboxes.has_same_parts(before)
+    invariant every number: Int, other: Name {
+      state.gearboxes.awaits(number, other)
+        == (before.awaits(number, other) and not changed[..done].has(other))
+    }
+
+    invariant every number: Int {
+      state.gearboxes.is_suspect(number)
+        == (before.is_suspect(number)
+          or any other in changed[..done] { before.awaits(number, other) })
+    }
+
+    state.gearboxes.settle(gauge, false)
+  }
+
   state.stations.feed(edit state.rack)
 }
 
@@ -34,6 +71,8 @@ fn apply(edit state: State, command: Command) -> Text {
   claim state.rack.reuses_no_number(old state.rack)
   claim if (old state).is_valid() and is_owed(old state, command) { succeeds }
   claim if succeeds and (old state).is_valid() { records_parts(old state, command, state) }
+  claim if succeeds and (old state).is_valid() { records_checks_due(old state, command, state) }
+  claim if succeeds and (old state).is_valid() { records_suspects(old state, command, state) }
 
   match command {
     :check(gauge, size) => {
@@ -102,4 +141,44 @@ spec fn records_parts(before: State, command: Command, after: State) -> Bool {
       == (builds_in(before, command, number, serial)
         or (before.gearboxes.contains(number, serial) and command != :stripped(number)))
   }
+}
+
+// A gearbox awaits the next check of each gauge whose reading was unconfirmed when it was built.
+spec fn records_checks_due(before: State, command: Command, after: State) -> Bool {
+  every number: Int, gauge: Name {
+    did_await = before.gearboxes.awaits(number, gauge)
+    after.gearboxes.awaits(number, gauge) == match command {
+      :built(_, _) => did_await or any serial, part in before.rack.parts {
+        builds_in(before, command, number, serial)
+          and part.standing is :unconfirmed
+          and part.reading.gauge == gauge
+      }
+      :check(checked, _) => did_await and checked != gauge
+      :passed(cleared) | :stripped(cleared) => did_await and cleared != number
+      else => did_await
+    }
+  }
+}
+
+// It's suspect if it was built with a held part, or such a check fails, until it's passed or
+// stripped.
+spec fn records_suspects(before: State, command: Command, after: State) -> Bool {
+  every number: Int {
+    was_suspect = before.gearboxes.is_suspect(number)
+    after.gearboxes.is_suspect(number) == match command {
+      :built(_, _) => was_suspect or any serial, part in before.rack.parts {
+        builds_in(before, command, number, serial) and part.standing is :held
+      }
+      :check(gauge, size) => was_suspect
+        or (before.gearboxes.awaits(number, gauge)
+          and is_beyond_error(before.rack.setup, gauge, size))
+      :passed(cleared) | :stripped(cleared) => was_suspect and cleared != number
+      else => was_suspect
+    }
+  }
+}
+
+spec fn is_beyond_error(line_setup: Setup, name: Name, size: Int) -> Bool {
+  line_setup.gauges.get(name) is some(gauge)
+    and not (gauge.master - gauge.error <= size <= gauge.master + gauge.error)
 }

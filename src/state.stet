@@ -32,6 +32,11 @@ pub fn State.new() -> State { State {} }
 // What holds between the rack and the record of gearboxes.
 pub spec fn State.is_valid(self) -> Bool {
   @gearboxes.is_indexed()
+    and @gearboxes.has_no_stray_doubts()
+    // So no change can stop trusting a gauge, and leave its gearboxes unsettled.
+    and (every number: Int, gauge: Name {
+      if @gearboxes.awaits(number, gauge) { @rack.good_gauges.has(gauge) }
+    })
     and (every serial, _ in @rack.parts { @gearboxes.home_of(serial) is none })
     and (every _, set in @rack.sets { not @gearboxes.exists(set.number) })
     and every number: Int {
