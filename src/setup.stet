@@ -60,6 +60,10 @@ pub fn Setup.bay(self, kind: Kind) -> Bay {
 
 // The error of the least accurate gauge for a kind of part, or none if there's no such gauge.
 pub fn Setup.worst_error(self, kind: Kind) -> GaugeError? {
+  claim every _, gauge in @gauges {
+    if gauge.measures == kind { result is some(worst) and gauge.error <= worst }
+  }
+
   @gauges.values().filter(gauge => gauge.measures == kind).map(gauge => gauge.error).max()
 }
 

@@ -5,7 +5,14 @@ import ./part { Part, Reading }
 import ./setup { GaugeError, Kind, Limits, Microns, Setup }
 
 // Any `count` new parts that read within `sizes` would each complete a set from what's left over.
-pub data Shortage { sizes: Limits, count: Int }
+pub data Shortage {
+  sizes: Limits,
+  count: Int,
+  partners: ProofOnly<List<Pair>>,  // The leftovers that those parts would go with.
+}
+
+// Parts of the two other kinds, in the order housing, shaft, spacer.
+pub data Pair { first: Part, second: Part }
 
 // The parts that would be left if every set that can be made now were made. Looking that far ahead
 // shows a size running short while there are still some in the rack.
@@ -26,6 +33,16 @@ pub fn parts_to_clear(line_setup: Setup, left: Stock) -> List<Part> {
 
 // The shortages of one kind of part, smallest size first. No leftover part is counted twice.
 pub fn shortages(line_setup: Setup, left: Stock, kind: Kind) -> List<Shortage> {
+  // Each part that's asked for has two partners that it would fit.
+  claim line_setup.worst_error(kind) is some(error)
+    and every shortage in result { is_sound(line_setup, kind, error, shortage) }
+
+  // The partners are all leftovers, and none is needed twice.
+  claim every part: Part {
+    uses_as_first(result, part) <= firsts_for(left, kind).count(other => other == part)
+      and uses_as_second(result, part) <= seconds_for(left, kind).count(other => other == part)
+  }
+
   error = line_setup.worst_error(kind) else panic("a setup has a gauge for each kind")
   var (firsts, seconds) = match kind {
     :housing => (left.shafts, left.spacers)
@@ -35,14 +52,24 @@ pub fn shortages(line_setup: Setup, left: Stock, kind: Kind) -> List<Shortage> {
 
   // The oldest part chooses first, and takes the partner that leaves the machinists most room.
   var found = List<Shortage>()
-  for first in firsts {
+  for done, first in firsts {
+    invariant every shortage in found { is_sound(line_setup, kind, error, shortage) }
+    invariant every part: Part {
+      uses_as_first(found, part) <= firsts[..done].count(other => other == part)
+    }
+
+    invariant every part: Part {
+      uses_as_second(found, part) + seconds.count(other => other == part)
+        == seconds_for(left, kind).count(other => other == part)
+    }
+
     options =
       seconds.map(second => sizes_needed(line_setup, kind, error, first.reading, second.reading))
     best = options.find_min_by(option => if option is some(sizes) { -width(sizes) } else { 0 })
       else break
     sizes = options[best] else continue
-    _ = seconds.remove(best)
-    add_need(edit found, sizes)
+    second = seconds.remove(best)
+    add_need(edit found, sizes, proof_only(Pair { first, second }))
   }
 
   found.sorted_by(shortage => shortage.sizes.min)
@@ -51,16 +78,35 @@ pub fn shortages(line_setup: Setup, left: Stock, kind: Kind) -> List<Shortage> {
 fn width(sizes: Limits) -> Int { sizes.max - sizes.min + 1 }
 
 // One batch is easier to make than two, so needs are merged while at least half the room remains.
-fn add_need(edit found: List<Shortage>, sizes: Limits) {
+fn add_need(edit found: List<Shortage>, sizes: Limits, pair: ProofOnly<Pair>) {
+  claim every line_setup: Setup, kind: Kind, error: GaugeError {
+    if suits(line_setup, kind, error, sizes, pair)
+        and every shortage in old found { is_sound(line_setup, kind, error, shortage) } {
+      every shortage in found { is_sound(line_setup, kind, error, shortage) }
+    }
+  }
+
+  claim every part: Part {
+    uses_as_first(found, part)
+        == uses_as_first(old found, part) + (if pair.first == part { 1 } else { 0 })
+      and uses_as_second(found, part)
+        == uses_as_second(old found, part) + (if pair.second == part { 1 } else { 0 })
+  }
+
   for edit shortage in found {
     both = overlap(shortage.sizes, sizes.min, sizes.max) else continue
     if 2 * width(both) >= max(width(sizes), width(shortage.sizes)) {
-      shortage = Shortage { sizes: both, count: shortage.count + 1 }
+      shortage = Shortage {
+        sizes: both,
+        count: shortage.count + 1,
+        partners: proof_only(shortage.partners + [pair]),
+      }
+
       return
     }
   }
 
-  found.push(Shortage { sizes, count: 1 })
+  found.push(Shortage { sizes, count: 1, partners: proof_only([pair]) })
 }
 
 fn overlap(sizes: Limits, low: Int, high: Int) -> Limits? {
@@ -100,4 +146,41 @@ fn sizes_needed(
 
   room = first.size - second.size
   overlap(makeable, room - most, room - least)
+}
+
+// ## What the claims mean
+
+spec fn firsts_for(left: Stock, kind: Kind) -> [Part] {
+  if kind is :housing { left.shafts } else { left.housings }
+}
+
+spec fn seconds_for(left: Stock, kind: Kind) -> [Part] {
+  if kind is :spacer { left.shafts } else { left.spacers }
+}
+
+// Any part that reads within `sizes`, on a gauge that's at least this good, fits with the pair.
+spec fn suits(line_setup: Setup, kind: Kind, error: GaugeError, sizes: Limits, pair: Pair) -> Bool {
+  (limits, first, second) = (line_setup.clearance, pair.first.reading, pair.second.reading)
+  every made: Reading {
+    if made.error <= error and sizes.min <= made.size <= sizes.max {
+      match kind {
+        :housing => clearance.fits(limits, made, first, second)
+        :shaft => clearance.fits(limits, first, made, second)
+        :spacer => clearance.fits(limits, first, second, made)
+      }
+    }
+  }
+}
+
+spec fn is_sound(line_setup: Setup, kind: Kind, error: GaugeError, shortage: Shortage) -> Bool {
+  shortage.count == shortage.partners.size
+    and every pair in shortage.partners { suits(line_setup, kind, error, shortage.sizes, pair) }
+}
+
+spec fn uses_as_first(found: [Shortage], part: Part) -> Int {
+  found.sum(shortage => shortage.partners.count(pair => pair.first == part))
+}
+
+spec fn uses_as_second(found: [Shortage], part: Part) -> Int {
+  found.sum(shortage => shortage.partners.count(pair => pair.second == part))
 }
