@@ -11,6 +11,7 @@ import ./state { State }
 pub fn run(edit state: State, command: Command) -> Text {
   claim if succeeds and (old state).is_valid() { state.is_valid() }
   claim state.rack.reuses_no_number(old state.rack)
+  claim if succeeds { state.stations.is_fed(state.rack) }
   claim if (old state).is_valid() and is_owed(old state, command) { succeeds }
   claim if succeeds and (old state).is_valid() { records_parts(old state, command, state) }
   claim if succeeds and (old state).is_valid() { records_checks_due(old state, command, state) }
@@ -26,6 +27,7 @@ pub fn run(edit state: State, command: Command) -> Text {
 pub fn adopt(edit state: State, line_setup: Setup) {
   claim if succeeds and (old state).is_valid() { state.is_valid() }
   claim state.rack.reuses_no_number(old state.rack)
+  claim if succeeds { state.stations.is_fed(state.rack) }
   claim state.gearboxes.has_same_parts(old state.gearboxes)
   claim if succeeds {
     state.rack.setup == line_setup and every number: Int, gauge: Name {

@@ -9,6 +9,8 @@ pub data Trio { housing: Part, shaft: Part, spacer: Part }
 pub data Stock { housings: List<Part>, shafts: List<Part>, spacers: List<Part> }
 
 pub fn Stock.of(parts: [Part]) -> Stock {
+  claim every part: Part { result.has(part) == parts.has(part) }
+
   Stock {
     housings: parts.filter(part => part.kind is :housing),
     shafts: parts.filter(part => part.kind is :shaft),
@@ -38,6 +40,21 @@ fn failed_together(housing: Part, shaft: Part, spacer: Part) -> Bool {
 // have it. The best set has the most awkward part that can be used at all, then the most awkward
 // partners for it, and then the parts that have waited longest.
 pub fn Stock.take_best(edit self, limits: Limits) -> Trio? {
+  claim if result is some(trio) {
+    is_possible(limits, trio.housing, trio.shaft, trio.spacer)
+  } else {
+    identical(self, old self) and @has_no_set(limits)
+  }
+
+  // It takes nothing else.
+  claim if result is some(trio) {
+    every part: Part {
+      if (old self).has(part) {
+        @has(part) or part == trio.housing or part == trio.shaft or part == trio.spacer
+      }
+    }
+  }
+
   var housing_uses = List.filled(@housings.size, 0)
   var shaft_uses = List.filled(@shafts.size, 0)
   var spacer_uses = List.filled(@spacers.size, 0)
@@ -66,4 +83,30 @@ Choice is Ordered
 fn ascending(a: Int, b: Int, c: Int) -> (Int, Int, Int) {
   (low, high) = (min(a, b), max(a, b))
   (min(low, c), c.clamp(low, high), max(high, c))
+}
+
+// ## What the claims mean
+
+// The three parts fit, and haven't already failed in one assembly.
+pub spec fn is_possible(limits: Limits, housing: Part, shaft: Part, spacer: Part) -> Bool {
+  clearance.fits(limits, housing.reading, shaft.reading, spacer.reading)
+    and (housing.failed_in is none
+      or housing.failed_in != shaft.failed_in
+      or housing.failed_in != spacer.failed_in)
+}
+
+pub spec fn Stock.has(self, part: Part) -> Bool {
+  match part.kind {
+    :housing => @housings.has(part)
+    :shaft => @shafts.has(part)
+    :spacer => @spacers.has(part)
+  }
+}
+
+pub spec fn Stock.has_no_set(self, limits: Limits) -> Bool {
+  every housing in @housings {
+    every shaft in @shafts {
+      every spacer in @spacers { not is_possible(limits, housing, shaft, spacer) }
+    }
+  }
 }

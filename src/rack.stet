@@ -401,7 +401,13 @@ fn Rack.is_free(self, part: Part) -> Bool {
 }
 
 // The parts that could go into a set now, with the oldest first.
-pub fn Rack.free_parts(self) -> List<Part> { @parts.values().filter(part => @is_free(part)) }
+pub fn Rack.free_parts(self) -> List<Part> {
+  claim every part: Part {
+    result.has(part) == (@parts.get(part.serial) == part and @has_free(part.kind, part.serial))
+  }
+
+  @parts.values().filter(part => @is_free(part))
+}
 
 pub fn Rack.parts_of(self, set: PartSet) -> List<Part> {
   set.serials().map(serial => @parts[serial])

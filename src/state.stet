@@ -22,6 +22,7 @@ pub State is saved_state.Stored {
   fn rules(before: State, after: State, edit _tx: saved_state.Tx) {
     proved require if before.is_valid() { after.is_valid() }
     proved require after.rack.reuses_no_number(before.rack)
+    proved require after.stations.is_fed(after.rack)
   }
 }
 
