@@ -138,6 +138,73 @@ test "the setup can't change under a set that's been released" {
   })
 }
 
+test "a gauge that's changed while the worker is stopped has its parts held and gearboxes listed" {
+  with_worker(scene: () => {
+    check_gauges()
+    for n in 1..=2 { measure_set(n) }
+    expect ask("east", "READY east").contains("SET east 1")
+    expect ask("east", "BUILT east 1").starts_with("OK")
+    send_sigterm()
+    write_file("setup.json", setup_json.replace(`"error": 2`, `"error": 1`))
+    start([])
+    expect ask("first", "WATCH gauges") == "OK\n+ CALIBRATE length\n+ REMEASURE s2@S2\n+ SUSPECTS 1"
+
+    // Going back to the old setup doesn't bring back any trust.
+    power_loss()
+    write_file("setup.json", setup_json)
+    start([])
+    expect ask("second", "WATCH gauges")
+      == "OK\n+ CALIBRATE length\n+ REMEASURE s2@S2\n+ SUSPECTS 1"
+  })
+}
+
+test "passing and stripping outlast a power cut, and a stripped gearbox's number isn't used again" {
+  with_worker(scene: () => {
+    check_gauges()
+    for n in 1..=3 {
+      measure_set(n)
+      expect ask("east", "READY east").contains("SET east {n}")
+      expect ask("east", "BUILT east {n}").starts_with("OK")
+    }
+
+    expect ask("gauges", "CHECK bore 1010") == "OK failed"
+    for request in ["PASSED 1", "STRIPPED 3"] { expect ask("inspector", request) == "OK" }
+
+    power_loss()
+    start([])
+    expect ask("after", "SUSPECTS") == "OK 1\n2 h2"
+    expect ask("after", "MEASURE bore2 h1 1000") == "ERR built"
+    for request in ["MEASURE bore2 h3 1000", "MEASURE length s3 900", "MEASURE shim p3 50"] {
+      expect ask("after", request).starts_with("OK")
+    }
+
+    expect ask("after", "READY east") == "OK\n+ SET east 4 h3@H1 s3@S1 p3@P1 46..54"
+  })
+}
+
+test "machinists are told of a shortage as it starts and ends" {
+  with_worker(scene: () => {
+    check_gauges()
+    expect ask("display", "WATCH machinists") == "OK\n+ OUT housing\n+ OUT shaft\n+ OUT spacer"
+    expect ask("gauges", "MEASURE bore h1 1000") == "OK h1@H1"
+    expect hear("display") == "- OUT housing"
+    expect ask("gauges", "MEASURE length s1 900") == "OK s1@S1"
+    expect hear("display") == "- OUT shaft\n+ SHORT spacer 46..54 1"
+    expect ask("gauges", "MEASURE shim p1 54") == "OK p1@P1"
+    expect hear("display") == "- OUT spacer\n- SHORT spacer 46..54 1"
+  })
+}
+
+test "a line may have 1,024 bytes, and one that's longer or isn't text closes the connection" {
+  with_worker(scene: () => {
+    expect ask("longest", "RACK".pad_end(1_024)) == "OK 0"
+    too_long = write_bytes("longer", "{"RACK".pad_end(1_025)}\nRACK\n", 1s)
+    expect too_long.bytes() == "" and too_long.is_closed()
+    garbled = write_bytes("garbled", concat(["RACK ", [0xff], "\nRACK\n"]), 1s)
+    expect garbled.bytes() == "ERR unknown\n" and garbled.is_closed()
+  })
+}
+
 // The sets that the stations have, each as its words without the "+ SET".
 fn released_sets() -> List<List<Text>> {
   reply = ask("observer", "WATCH stations")
