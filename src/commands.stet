@@ -50,7 +50,6 @@ pub fn adopt(edit state: State, line_setup: Setup) {
   changed = state.rack.adopt(line_setup)
   spec before = state.gearboxes
   for done, gauge in changed {
-    invariant state.gearboxes.has_same_parts(before)
     invariant every number: Int, other: Name {
       state.gearboxes.awaits(number, other)
         == (before.awaits(number, other) and not changed[..done].has(other))

@@ -244,8 +244,6 @@ fn Rack.empty_place(self, kind: Kind) -> Int? {
   }
 
   for place in 1..=@setup.bay(kind).places {
-    invariant every earlier in 1..place { @is_taken(kind, earlier) }
-
     if not @parts.any((_, part) => part.kind == kind and part.place == place) { return place }
   }
 

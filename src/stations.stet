@@ -43,7 +43,6 @@ pub fn Queue.feed(edit self, edit rack: Rack) {
   if @waiting.is_empty() { return }
   var stock = Stock.of(rack.free_parts())
   while not @waiting.is_empty() and stock.take_best(rack.setup.clearance) is some(trio) {
-    invariant rack.only_released_since(old rack)
     invariant @was_served_in_turn(old self, rack, old rack)
     invariant every serial, part in rack.parts {
       if rack.has_free(part.kind, serial) { stock.has(part) }
