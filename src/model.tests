@@ -5,7 +5,7 @@ import ./commands
 import ./helpers { new_line, send, small_setup }
 import ./notices
 import ./rack { Obstacle }
-import ./setup { Gauge, Kind, Limits, Name, Setup }
+import ./setup { Bay, Gauge, Kind, Limits, Name, Setup }
 import ./state { State }
 
 data Piece {
@@ -39,6 +39,11 @@ type Model {
   built_count: Int = 0,
   // What has happened, so that a test can tell whether it tried everything.
   seen: Set<Text> = Set(),
+}
+
+// This doesn't call Setup.bay, which the code and its claims already share.
+fn bay(line_setup: Setup, kind: Kind) -> Bay {
+  [line_setup.housing, line_setup.shaft, line_setup.spacer][Int(kind)]
 }
 
 fn Model.is_at_station(self, serial: Str) -> Bool { @jobs.any((_, job) => job.serials.has(serial)) }
@@ -99,7 +104,7 @@ fn Model.measure(edit self, edit state: State, name: Name, serial: Str, size: In
   kind = gauge.measures
   taken = @pieces.values().filter(piece => piece.kind == kind).map(piece => piece.place)
   place = List
-      .filled_by(@setup.bay(kind).places, i => i + 1)
+      .filled_by(bay(@setup, kind).places, i => i + 1)
       .first_where(n => not taken.has(n)) else {
     expect reply == "ERR full"
     return
@@ -171,7 +176,7 @@ fn Model.restart(edit self, edit state: State, next: Setup) {
     return
   }
 
-  if @pieces.any((_, piece) => piece.place > next.bay(piece.kind).places) {
+  if @pieces.any((_, piece) => piece.place > bay(next, piece.kind).places) {
     expect commands.adopt(edit state, next) fails Obstacle.place_in_use
     @seen.add("a part kept its bay from shrinking")
     return
@@ -368,7 +373,7 @@ fn Model.compare_advice(edit self, state: State) {
 
   advice = notices.current(state, :machinists)
   var expected = Kind.all.filter(kind => @free(kind).is_empty()).map(kind => "OUT {kind.name}")
-  if Kind.all.all(kind => ahead.free(kind).size == @setup.bay(kind).places) {
+  if Kind.all.all(kind => ahead.free(kind).size == bay(@setup, kind).places) {
     for kind in Kind.all { expected.push("CLEAR {@label(ahead.free(kind)[0])}") }
     @seen.add("the rack jammed")
   }
@@ -385,7 +390,7 @@ fn Model.compare_advice(edit self, state: State) {
 fn Model.compare_shortages(self, kind: Kind, shorts: [Short]) {
   [firsts, seconds] = Kind.all.filter(other => other != kind).map(other => @free(other))[..]
     else panic("there are three kinds")
-  makeable = @setup.bay(kind).sizes
+  makeable = bay(@setup, kind).sizes
   var wanted = List<Short>()
   for short in shorts {
     expect makeable.min <= short.low <= short.high <= makeable.max and short.count >= 1
