@@ -24,6 +24,8 @@ SPEC.md is a brief, so these were decided here. Each is worth the owner's look.
    to go back to.
 5. No station waits while the rack has a set for it, and the part that's hardest to match goes first.
 6. Nothing that the worker has answered or announced is forgotten in a crash or a power cut.
+7. No set number is used twice, even after its gearbox is stripped.
+8. A gearbox that rests on a failed gauge's readings is suspect until it's passed or stripped.
 
 ## Other rules
 - A gauge isn't trusted until its first good check. The worker doesn't schedule checks.

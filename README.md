@@ -65,22 +65,55 @@ reconnects and asks again is sent all that still hold.
 | | `CLEAR part` | The rack is full and nothing fits, so take out at least one of these |
 
 ## What's proved
-These are about the rack that the worker keeps (src/rack.stet), for any order of requests.
-- Every released set is within the clearance, for all true sizes within the gauges' errors of the
-  readings.
-- No part is in two sets at stations, and a set stays as it is until it's reported on.
+These hold for any order of requests and changes of setup.
+
+**The rack** (src/rack.stet)
+- Every released set is within the clearance, for all true sizes that are as close to the readings
+  as the setup now says that their gauges are.
+- No part is in two sets at stations, and a set stays as it is until it's reported on. No set number
+  is used twice.
 - A check fails exactly when it's beyond the gauge's error. That holds every part that the gauge has
   measured since its last good check, and any that it measures before its next good one. No held
-  part is released, and only remeasuring it on a good gauge lifts the hold.
-- No two parts have the same place, and a failed assembly's parts keep theirs.
+  part is released, and while it's in the rack, only remeasuring it on a good gauge lifts the hold.
+- Changing or dropping a gauge holds all of its parts and no others. A changed or added gauge isn't
+  good until it passes a check.
+- No two parts have the same place. A part keeps its place until it's removed or built, even through
+  a failed assembly, and removing or building takes out just the parts that are named.
+- The rack accepts a new part from a known gauge if its bay has room, and any three free parts that
+  fit for a station that has no set.
 
-It's also proved that the sizes worked out to complete a pair of leftover parts are exactly those
-that fit and can be machined. Choosing the pairs and merging their sizes is only tested.
+**Gearboxes** (src/state.stet, src/commands.stet)
+- A gearbox has the parts of its set until it's stripped. Meanwhile none of them is in another
+  gearbox, in the rack or at a station.
+- A gearbox becomes suspect exactly when it's built with a held part, or when a gauge whose reading
+  of one of its parts hasn't been confirmed fails a check, is changed or is dropped. It stays suspect
+  until it's passed or stripped, and a pass ends the doubt about all of its readings.
 
-The rest is only tested. That includes that a set is found whenever there is one, that awkward parts
-go first and stations in turn, that a built gearbox's parts can't return, the list of suspects, the
-text of replies and notices, and surviving crashes and power cuts. The matcher's choice isn't
-trusted: the rack checks each set on every release.
+**Stations and machinists** (src/stations.stet, src/shortage.stet)
+- No station is left waiting while three free parts fit and haven't failed together. A station joins
+  the line at the back, and sets go to those at the front.
+- Each part that a shortage asks for has two leftover parts of its own that it would fit, at any size
+  in the range and on any gauge of its kind.
+- The sizes worked out to complete a pair of leftover parts are exactly those that fit and can be
+  machined.
 
+### Where the proofs stop
+- They're about the saved state, from an empty data folder on, and take the store's word for what
+  its tables do. Reading requests, writing replies and notices (the list of suspects and a `SET`'s
+  range included) and surviving crashes and power cuts are only tested.
+- The rack's rules are about what it's told. That each request passes it the right gauge, part and
+  size is only tested.
+- They cover calls that return, so it's only tested that no request panics. The matcher's choice is
+  checked by the rack on every release, and a bad one would panic and save nothing.
+- It's only tested that awkward parts go first, that parts which failed together stay apart, and that
+  `AWAY` keeps the other stations' order.
+- For machinists, it's only tested which parts count as left over, that a shortage is reported
+  whenever one more part would help, and when `OUT` and `CLEAR` appear.
+
+Most of that is tested by random shifts against a plain model (src/model.tests), which send every
+request that changes something, change the setup, and judge every reply and notice. src/main.tests
+runs the whole worker through races, crashes and disk faults, and test/ runs the built program.
+
+## Size
 The search tries every three free parts, so it suits a small rack. With 100 places in each bay,
 choosing a set takes about 5 ms, and a forecast of shortages about 0.1 s.

@@ -29,6 +29,8 @@ pub fn adopt(edit state: State, line_setup: Setup) {
   claim state.rack.reuses_no_number(old state.rack)
   claim if succeeds { state.stations.is_fed(state.rack) }
   claim state.gearboxes.has_same_parts(old state.gearboxes)
+
+  // The gearboxes that awaited a check of such a gauge become suspect instead, and no others do.
   claim if succeeds {
     state.rack.setup == line_setup and every number: Int, gauge: Name {
       state.gearboxes.awaits(number, gauge)
