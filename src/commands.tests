@@ -56,6 +56,12 @@ test "a gauge is good up to its error either way, and no further" {
   ])
 }
 
+test "a gauge that reads nothing for its master piece has failed" {
+  var state = new_line()
+  play(edit state, [("MEASURE bore h1 1000", "OK h1@H1"), ("CHECK bore 0", "OK failed")])
+  expect held(state) == ["h1"]
+}
+
 test "a failed check holds just what that gauge measured since its last good one" {
   var state = new_line()
   play(edit state, [
