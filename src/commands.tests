@@ -62,6 +62,17 @@ test "a gauge that reads nothing for its master piece has failed" {
   expect held(state) == ["h1"]
 }
 
+test "a check is judged by the gauge's error, whatever number the gauge sends" (drawn: Int) {
+  size = each(drawn, Int.min_value(), Int.max_value())
+  is_good = 997 <= size <= 1003
+  var state = new_line()
+  play(edit state, [
+    ("MEASURE bore h1 1000", "OK h1@H1"),
+    ("CHECK bore {size}", if is_good { "OK good" } else { "OK failed" }),
+  ])
+  expect held(state).has("h1") == not is_good
+}
+
 test "a failed check holds just what that gauge measured since its last good one" {
   var state = new_line()
   play(edit state, [
