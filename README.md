@@ -32,7 +32,7 @@ spacers in P.
 
 | Request | Meaning |
 |-|-|
-| `CHECK gauge size` | What the gauge read for its master piece. `OK good`, or `OK failed` if that's beyond its error |
+| `CHECK gauge size` | What the gauge read for its master piece. `OK good`, or `OK failed` if that's beyond its error, as 0 or a negative number would be |
 | `MEASURE gauge serial size` | A new part. `OK h1@H3` says where to put it, and ends with `held` if the gauge isn't good |
 | `REMEASURE gauge serial size` | A new reading, on a good gauge, of a part in the rack. It lifts a hold |
 | `REMOVE serial` | The part has been taken out of the rack |
