@@ -1,7 +1,8 @@
 // These tests run the real main on a simulated network, disk and clock.
 import tasks
 import server/scenarios {
-  close, power_loss, run_command, send_sigterm, set_disk_fault, start, write_bytes, write_file,
+  close, kill, power_loss, run_command, send_sigterm, set_disk_fault, start, wait, write_bytes,
+  write_file,
 }
 import ./helpers { good_checks, setup_json }
 
@@ -264,6 +265,27 @@ test "whatever fails, a gearbox that's built as its gauge fails ends up suspect"
     expect ask("after", "SUSPECTS") == "OK 1\n1 h1"
     expect ask("after", "WATCH gauges") == "OK\n+ CALIBRATE bore\n+ REMEASURE h2@H2\n+ SUSPECTS 1"
     expect ask("after", "READY b") == "OK"
+  })
+}
+
+// If the check were sent again after a part had been saved, it would vouch for that part.
+test "a gauge that streams through a crash, and resends what wasn't answered, has its parts held" {
+  with_worker(scene: () => {
+    requests = ["CHECK bore 1000\n", "MEASURE bore h1 1000\n", "MEASURE bore h2 1000\n"]
+    set_disk_fault(:slow(1s))
+    var replies = write_bytes("before", requests.join(""), 100ms).bytes().utf8_lossy()
+    wait(each(0..5) * 1s + 200ms)
+    kill()
+    replies.add(hear("before"))
+    set_disk_fault(:ok)
+    start([])
+
+    for request in requests[replies.count("OK")..] {
+      expect ask("after", request.trim_end()).starts_with("OK")
+    }
+
+    expect ask("after", "CHECK bore 1010") == "OK failed"
+    expect ask("after", "RACK") == "OK 2\nh1@H1 1000 bore held\nh2@H2 1000 bore held"
   })
 }
 
