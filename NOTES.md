@@ -16,6 +16,10 @@ SPEC.md is a brief, so these were decided here. Each is worth the owner's look.
 - **Should a check that isn't a whole number, such as `CHECK bore OVER`, fail the gauge?** It gets
   `ERR bad` and changes nothing, so that a typing slip makes no gearbox suspect. A gauge that reports
   its faults in words has to send 0 instead, or its parts stay in use.
+- **Should requests be numbered?** They aren't, so the worker can't tell a repeated `CHECK` from a new
+  one. If a gauge streams parts after a good check, loses the replies on the network and sends them
+  all again, those parts count as confirmed, and the next failed check misses them. Waiting for each
+  check's reply avoids it. Numbers would rule it out, but every gauge would have to send them.
 
 ## What must always hold
 1. Every set that's released is within its clearance, even if all three gauges were as wrong as

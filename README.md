@@ -45,9 +45,12 @@ spacers in P.
 | `RACK`, `SUSPECTS` | `OK n`, and then a line for each part, or each suspect gearbox and its housing |
 | `WATCH topic` | Turns on the notices for `gauges`, `stations` or `machinists` |
 
-After `ERR down` or no reply, reconnect and send that request again before any other. A gauge has to
-send its readings in the order that it took them. So if a part got `ERR full` and the gauge has been
-checked since, measure the part again.
+After `ERR down` or no reply, reconnect and send that request again before any other. Requests may be
+streamed, but a gauge should wait for the reply to a `CHECK`: if the network lost that reply, the
+repeated check would confirm the parts that were sent after it.
+
+A gauge has to send its readings in the order that it took them. So if a part got `ERR full` and the
+gauge has been checked since, measure the part again.
 
 ## Notices
 A notice arrives as `+ notice` when it starts to hold, and `- notice` when it stops. A client that

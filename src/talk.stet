@@ -37,7 +37,10 @@ pub fn handle_connection(edit connection: listener.Connection) {
       }
     }
 
+    // The reply mustn't wait for later requests. A crash would lose it after they were saved, and
+    // a check that's then sent again would confirm the readings that followed it.
     connection.send("{reply}\n")
+    connection.flush()
   }
 }
 
@@ -45,7 +48,6 @@ pub fn handle_connection(edit connection: listener.Connection) {
 // ahead to the latest ones, so it holds nobody up.
 fn next_line(edit connection: listener.Connection, edit board: Board) -> List<u8> {
   while board.follows_any() {
-    connection.flush()
     (news, revision) = look(edit board)
     connection.send(news)
     change = database.watch(state => state.revision != revision) catch failure {
