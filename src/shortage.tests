@@ -1,5 +1,5 @@
 import ./commands
-import ./helpers { new_line, play, send_all, small_setup }
+import ./helpers { measure_set, new_line, play, send_all, small_setup }
 import ./notices
 
 fn advice(requests: [Str]) -> List<Text> {
@@ -72,6 +72,27 @@ test "a rack that's full of parts that don't fit says which to take out" {
   send_all(edit state, ["REMOVE p1", "MEASURE shim thin 30"])
   expect not notices.current(state, :machinists).any(line => line.starts_with("CLEAR"))
   play(edit state, [("READY a", "OK"), ("REMOVE thin", "ERR in_set")])
+}
+
+test "a set that's left at a station doesn't hide a jam from the stations that are waiting" {
+  var state = new_line()
+  send_all(edit state, ["READY gone"])
+  measure_set(edit state, 1)
+  for n in 2..=3 {
+    send_all(edit state, [
+      "MEASURE bore h{n} 1000",
+      "MEASURE length s{n} 920",
+      "MEASURE shim p{n} 50",
+    ])
+  }
+
+  expect not notices.current(state, :machinists).any(line => line.starts_with("CLEAR"))
+  play(edit state, [("READY a", "OK"), ("MEASURE shim thin 30", "ERR full")])
+  expect notices.current(state, :machinists).last_items(3)
+    == ["CLEAR h2@H2", "CLEAR s2@S2", "CLEAR p2@P2"]
+
+  send_all(edit state, ["REMOVE p2", "MEASURE shim thin 30"])
+  expect notices.current(state, :station("a")) == ["SET a 2 h2@H2 s2@S2 thin@P2 44..56"]
 }
 
 // The next two are the cases in NOTES.md where the matcher makes fewer sets than a notice allows.
