@@ -387,6 +387,24 @@ fn Model.compare_advice(edit self, state: State) {
   }
 }
 
+// If a station is waiting and no part can come in, then someone has to be asked to remeasure or
+// take out a part, without counting on another station to report. That only can't help when all of
+// one kind are at stations.
+fn Model.expect_no_silent_stall(edit self, state: State) {
+  is_stalled = not @waiting.is_empty() and Kind.all.all(kind => {
+    places = bay(@setup, kind).places
+    @pieces.count((_, piece) => piece.kind == kind) == places and @jobs.size < places
+  })
+
+  if not is_stalled { return }
+
+  lines = notices.current(state, :gauges) + notices.current(state, :machinists)
+  expect lines.any(line => line.starts_with("REMEASURE") or line.starts_with("CLEAR"))
+  if not @jobs.is_empty() and not lines.any(line => line.starts_with("REMEASURE")) {
+    @seen.add("the rack jammed around a station's set")
+  }
+}
+
 fn Model.compare_shortages(self, kind: Kind, shorts: [Short]) {
   [firsts, seconds] = Kind.all.filter(other => other != kind).map(other => @free(other))[..]
     else panic("there are three kinds")
@@ -529,6 +547,7 @@ fn Model.step(edit self, edit state: State, edit rng: random.Rng) {
   @read_sets(state)
   @compare(edit state)
   @compare_advice(state)
+  @expect_no_silent_stall(state)
 }
 
 fn play_shift(seed: Int) -> Model {
@@ -561,6 +580,7 @@ test "whole shifts agree with the model" {
     "several parts of a size were short",
     "several sizes of a kind were short",
     "the rack jammed",
+    "the rack jammed around a station's set",
   ]
 }
 
