@@ -45,6 +45,8 @@ SPEC.md is a brief, so these were decided here. Each is worth the owner's look.
 - A part whose size is outside the setup's `sizes` is still taken. Those only limit the advice.
 - Shortages are worked out from what would be left after every possible set, and allow for the
   least accurate gauge of that kind.
+- `CLEAR` appears when every place has a part that's left over. While a station is waiting, the places
+  of other stations' sets count too. A held part's place doesn't, since remeasuring comes first.
 - The setup is read at the start. It's refused if a kind has no gauge, or if the worst gauges' errors
   leave no room in the clearance.
 - The setup can't change while a station has a set, or so as to take a place from under a part.

@@ -373,7 +373,8 @@ fn Model.compare_advice(edit self, state: State) {
 
   advice = notices.current(state, :machinists)
   var expected = Kind.all.filter(kind => @free(kind).is_empty()).map(kind => "OUT {kind.name}")
-  if Kind.all.all(kind => ahead.free(kind).size == bay(@setup, kind).places) {
+  kept_places = if @waiting.is_empty() { 0 } else { @jobs.size }
+  if Kind.all.all(kind => 0 < ahead.free(kind).size == bay(@setup, kind).places - kept_places) {
     for kind in Kind.all { expected.push("CLEAR {@label(ahead.free(kind)[0])}") }
     @seen.add("the rack jammed")
   }

@@ -11,7 +11,7 @@ import ./state { State }
 pub fn current(state: State, topic: Topic) -> List<Text> {
   match topic {
     :gauges => for_gauges(state.rack, state.gearboxes.suspects.size())
-    :machinists => for_machinists(state.rack)
+    :machinists => for_machinists(state.rack, not state.stations.waiting.is_empty())
     :stations => state.rack.sets.map((station, set) => for_set(state.rack, station, set))
     :station(name) => if state.rack.sets.get(name) is some(set) {
       [for_set(state.rack, name, set)]
@@ -38,7 +38,7 @@ fn for_gauges(rack: Rack, suspect_count: Int) -> List<Text> {
   lines
 }
 
-fn for_machinists(rack: Rack) -> List<Text> {
+fn for_machinists(rack: Rack, has_waiting_station: Bool) -> List<Text> {
   free = rack.free_parts()
   left = shortage.leftovers(rack.setup, free)
   var lines = List<Text>()
@@ -49,7 +49,12 @@ fn for_machinists(rack: Rack) -> List<Text> {
     }
   }
 
-  for part in shortage.parts_to_clear(rack.setup, left) { lines.push("CLEAR {part.label()}") }
+  // A station may never report on its set, so one that's waiting can't count on those places.
+  stuck_sets = if has_waiting_station { rack.sets.size } else { 0 }
+  for part in shortage.parts_to_clear(rack.setup, left, stuck_sets) {
+    lines.push("CLEAR {part.label()}")
+  }
+
   lines
 }
 

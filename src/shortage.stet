@@ -22,13 +22,21 @@ pub fn leftovers(line_setup: Setup, free_parts: [Part]) -> Stock {
   stock
 }
 
-// If every place has a part that's left over, nothing can come in and no set can go out. Then this
-// returns the oldest part of each kind, which have had the most chances, for someone to take out.
-pub fn parts_to_clear(line_setup: Setup, left: Stock) -> List<Part> {
-  is_jammed = left.housings.size == line_setup.housing.places
-    and left.shafts.size == line_setup.shaft.places
-    and left.spacers.size == line_setup.spacer.places
-  if is_jammed { [left.housings[0], left.shafts[0], left.spacers[0]] } else { [] }
+// If every place has a part that's left over, or is kept for one of `stuck_sets` sets at stations,
+// nothing can come in and no set can go out. Then this returns the oldest leftover of each kind,
+// which have had the most chances, for someone to take out.
+pub fn parts_to_clear(line_setup: Setup, left: Stock, stuck_sets: Size) -> List<Part> {
+  is_jammed = left.housings.size == line_setup.housing.places - stuck_sets
+    and left.shafts.size == line_setup.shaft.places - stuck_sets
+    and left.spacers.size == line_setup.spacer.places - stuck_sets
+
+  // If all of one kind are at stations, then taking out the others wouldn't help.
+  if is_jammed
+      and not (left.housings.is_empty() or left.shafts.is_empty() or left.spacers.is_empty()) {
+    [left.housings[0], left.shafts[0], left.spacers[0]]
+  } else {
+    []
+  }
 }
 
 // The shortages of one kind of part, smallest size first. No leftover part is counted twice.
