@@ -106,6 +106,20 @@ test "a hold outlasts a good check and a repeated reading, and ends at a remeasu
   expect held(state) == ["h1", "h2"]
 }
 
+test "a part that waited for a place while its gauge failed is held when it gets one" {
+  var state = new_line()
+  for n in 1..=3 { measure_set(edit state, n) }
+  play(edit state, [
+    ("MEASURE bore h4 1000", "ERR full"),
+    ("CHECK bore 1030", "OK failed"),
+    ("CHECK bore 1000", "OK good"),
+    ("MEASURE bore h4 1000", "ERR full"),
+    ("REMOVE h1", "OK"),
+    ("MEASURE bore h4 1000", "OK h4@H1 held"),
+    ("REMEASURE bore h4 1000", "OK h4@H1"),
+  ])
+}
+
 test "the rack is listed by bay and place" {
   var state = new_line()
   play(edit state, [
