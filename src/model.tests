@@ -20,6 +20,7 @@ data Piece {
   failures: List<Int> = [],
 }
 
+data Refused { gauge: Name, serial: Text, size: Int }
 data Job { number: Int, serials: List<Text> }
 data Gearbox { station: Text, pieces: Map<Text, Piece>, has_passed: Bool = false }
 
@@ -31,6 +32,8 @@ type Model {
   last_good_check: Map<Name, Int> = Map(),
   failed_gauges: Set<Name> = Set(),
   pieces: Map<Text, Piece> = Map(),
+  // The readings that were refused, and whether their gauge has been untrusted at any time since.
+  refused: Map<Refused, Bool> = Map(),
   jobs: Map<Text, Job> = Map(),
   waiting: List<Text> = [],
   gearboxes: Map<Int, Gearbox> = Map(),
@@ -74,6 +77,9 @@ fn Model.fail_gauge(edit self, gauge: Name) {
   since = @last_good_check.get(gauge) else 0
   hold(edit @pieces, gauge, since)
   for _, edit gearbox in @gearboxes { hold(edit gearbox.pieces, gauge, since) }
+  for reading, edit is_doubtful in @refused {
+    if reading.gauge == gauge { is_doubtful = true }
+  }
 }
 
 fn hold(edit pieces: Map<Text, Piece>, gauge: Name, since: Int) {
@@ -84,6 +90,12 @@ fn hold(edit pieces: Map<Text, Piece>, gauge: Name, since: Int) {
 
 fn Model.measure(edit self, edit state: State, name: Name, serial: Str, size: Int) {
   reply = send(edit state, "MEASURE {name} {serial} {size}")
+
+  // A reading is as old as the first time that it was sent.
+  reading = Refused { gauge: name, serial, size }
+  is_held = @failed_gauges.has(name) or @refused.get(reading) == true
+  if reply.starts_with("OK") { @refused.swap_remove(reading) } else { @refused[reading] = is_held }
+
   if @gearboxes.any((_, gearbox) => gearbox.pieces.has(serial)) {
     expect reply == "ERR built"
     @seen.add("a built part was refused")
@@ -110,7 +122,7 @@ fn Model.measure(edit self, edit state: State, name: Name, serial: Str, size: In
     return
   }
 
-  is_held = @failed_gauges.has(name)
+  if is_held and not @failed_gauges.has(name) { @seen.add("a refused reading outlasted a failure") }
   @pieces[serial] = Piece {
     kind,
     place,
@@ -526,7 +538,7 @@ fn Model.step(edit self, edit state: State, edit rng: random.Rng) {
   known = rng.choice(@pieces.keys()) else fresh
   station = ["a", "b", "c"][rng.below(3)]
   recent_set = max(@set_count + 1 - rng.below(6), 0)
-  match rng.below(36) {
+  match rng.below(38) {
     0 => @check(edit state, gauge, size)
     1..=3 => @check(edit state, gauge, master)
     4..=14 => @measure(edit state, gauge, fresh, size)
@@ -541,6 +553,9 @@ fn Model.step(edit self, edit state: State, edit rng: random.Rng) {
     33 => @strip(edit state, recent_set)
     34 => if @pieces.get(known) is some(piece) {
       @measure(edit state, piece.gauge, known, piece.size)
+    }
+    35 | 36 => if rng.choice(@refused.keys()) is some(again) {
+      @measure(edit state, again.gauge, again.serial, again.size)
     }
     else => @restart(edit state, altered(@setup, edit rng))
   }
@@ -573,6 +588,7 @@ test "whole shifts agree with the model" {
     "a gearbox was reported twice",
     "a new setup made a suspect",
     "a part kept its bay from shrinking",
+    "a refused reading outlasted a failure",
     "a set kept the setup from changing",
     "a stripped part came back",
     "a suspect passed",
