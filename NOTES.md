@@ -20,13 +20,17 @@ SPEC.md is a brief, so these were decided here. Each is worth the owner's look.
   one. If a gauge streams parts after a good check, loses the replies on the network and sends them
   all again, those parts count as confirmed, and the next failed check misses them. Waiting for each
   check's reply avoids it. Numbers would rule it out, but every gauge would have to send them.
+- **Should a `REMEASURE` that was refused be distrusted when it's sent again?** It isn't, since a true
+  remeasurement often gives the same size, and has to lift the hold. So a gauge that gets
+  `ERR unchecked`, passes a check and then repeats its old reading frees the part on a bad reading.
 
 ## What must always hold
 1. Every set that's released is within its clearance, even if all three gauges were as wrong as
    they're allowed to be.
 2. No part is in two sets, or goes into a second gearbox while it's still in the first.
 3. When a gauge fails a check, every part that it has measured since its last good check is held,
-   and no held part is released until it's remeasured on a good gauge.
+   and no held part is released until it's remeasured on a good gauge. That includes a part that was
+   refused at first, and is only let in afterwards.
 4. No two parts are given the same place, and a part from a failed assembly always has its place
    to go back to.
 5. No station waits while the rack has a set for it, and the part that's hardest to match goes first.
@@ -36,6 +40,8 @@ SPEC.md is a brief, so these were decided here. Each is worth the owner's look.
 
 ## Other rules
 - A gauge isn't trusted until its first good check. The worker doesn't schedule checks.
+- A `MEASURE` with the same gauge, serial and size as one that was refused counts as that reading.
+  It's held if the gauge has been untrusted at any time since, even if a good check came first.
 - A part is awkward if few of the sets that could be made now have it. Ties go to the oldest parts.
 - A set is chosen only when a station wants one, and the station that has waited longest gets it.
 - A station keeps its turn and its set when it disconnects. Anyone can send its `AWAY` or `RETURN`.

@@ -33,7 +33,7 @@ spacers in P.
 | Request | Meaning |
 |-|-|
 | `CHECK gauge size` | What the gauge read for its master piece. `OK good`, or `OK failed` if that's beyond its error, as 0 or a negative number would be |
-| `MEASURE gauge serial size` | A new part. `OK h1@H3` says where to put it, and ends with `held` if the gauge isn't good |
+| `MEASURE gauge serial size` | A new part. `OK h1@H3` says where to put it, and ends with `held` if it has to be remeasured |
 | `REMEASURE gauge serial size` | A new reading, on a good gauge, of a part in the rack. It lifts a hold |
 | `REMOVE serial` | The part has been taken out of the rack |
 | `READY station`, `AWAY station` | The station wants one set, or no longer does. `READY` also turns on its own `SET` and `STOP` notices |
@@ -49,8 +49,9 @@ After `ERR down` or no reply, reconnect and send that request again before any o
 streamed, but a gauge should wait for the reply to a `CHECK`: if the network lost that reply, the
 repeated check would confirm the parts that were sent after it.
 
-A gauge has to send its readings in the order that it took them. So if a part got `ERR full` and the
-gauge has been checked since, measure the part again.
+A gauge has to send its readings in the order that it took them. A `MEASURE` that was refused, as with
+`ERR full`, may be sent again later, and the part is held if the gauge has failed meanwhile. A
+`REMEASURE` is taken at its word, so if one is refused, measure the part afresh.
 
 ## Notices
 A notice arrives as `+ notice` when it starts to hold, and `- notice` when it stops. A client that
@@ -78,6 +79,8 @@ These hold for any order of requests and changes of setup.
 - A check fails exactly when it's beyond the gauge's error. That holds every part that the gauge has
   measured since its last good check, and any that it measures before its next good one. No held
   part is released, and while it's in the rack, only remeasuring it on a good gauge lifts the hold.
+- A new part is held exactly when its gauge isn't good, or the same reading was refused earlier and
+  the gauge hasn't been good throughout since then (src/commands.stet).
 - Changing or dropping a gauge holds all of its parts and no others. A changed or added gauge isn't
   good until it passes a check.
 - No two parts have the same place. A part keeps its place until it's removed or built, even through

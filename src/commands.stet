@@ -1,10 +1,10 @@
 // Carries out the requests that change something. Each one edits a draft of the State, which is
-// discarded if the request is refused.
-import ./part { Part }
+// discarded if it fails with a Refusal.
+import ./part { Part, Reading }
 import ./protocol { Command }
 import ./rack { is_changed }
 import ./refusal { Refusal }
-import ./setup { Name, Setup }
+import ./setup { Microns, Name, Setup }
 import ./state { State }
 
 // Returns the reply.
@@ -16,6 +16,9 @@ pub fn run(edit state: State, command: Command) -> Text {
   claim if succeeds and (old state).is_valid() { records_parts(old state, command, state) }
   claim if succeeds and (old state).is_valid() { records_checks_due(old state, command, state) }
   claim if succeeds and (old state).is_valid() { records_suspects(old state, command, state) }
+  claim if succeeds and (old state).is_valid() { records_refusals(old state, command, state) }
+  claim if succeeds and (old state).is_valid() { admits_as_sent(old state, command, state) }
+  claim if fails { is_known_refusal(old state, command) }
 
   reply = apply(edit state, command)
   state.stations.feed(edit state.rack)
@@ -29,6 +32,7 @@ pub fn adopt(edit state: State, line_setup: Setup) {
   claim state.rack.reuses_no_number(old state.rack)
   claim if succeeds { state.stations.is_fed(state.rack) }
   claim state.gearboxes.has_same_parts(old state.gearboxes)
+  claim identical(state.refused, old state.refused)
 
   // The gearboxes that awaited a check of such a gauge become suspect instead, and no others do.
   claim if succeeds {
@@ -76,17 +80,19 @@ fn apply(edit state: State, command: Command) -> Text {
   claim if succeeds and (old state).is_valid() { records_parts(old state, command, state) }
   claim if succeeds and (old state).is_valid() { records_checks_due(old state, command, state) }
   claim if succeeds and (old state).is_valid() { records_suspects(old state, command, state) }
+  claim if succeeds and (old state).is_valid() { records_refusals(old state, command, state) }
+  claim if succeeds and (old state).is_valid() { admits_as_sent(old state, command, state) }
+  claim if fails { is_known_refusal(old state, command) }
 
   match command {
     :check(gauge, size) => {
+      was_good = state.rack.good_gauges.has(gauge)
       is_good = state.rack.check_gauge(gauge, size)
+      if is_good and not was_good { state.refused.start_spell(gauge) }
       state.gearboxes.settle(gauge, is_good)
       return if is_good { "OK good" } else { "OK failed" }
     }
-    :measure(gauge, serial, size) => {
-      if state.gearboxes.has_part(serial) { fail Refusal.built }
-      return placed(state.rack.admit(gauge, serial, size))
-    }
+    :measure(gauge, serial, size) => return measure(edit state, gauge, serial, size)
     :remeasure(gauge, serial, size) => return placed(state.rack.remeasure(gauge, serial, size))
     :remove(serial) => state.rack.remove(serial)
     :ready(station) => state.stations.join(state.rack, station)
@@ -106,6 +112,34 @@ fn apply(edit state: State, command: Command) -> Text {
   }
 
   "OK"
+}
+
+// A refusal is returned the first time, and doesn't fail, so that the reading's age is saved.
+fn measure(edit state: State, gauge: Name, serial: Name, size: Microns) -> Text {
+  claim if (old state).is_valid() { state.is_valid() }
+  claim state.rack.reuses_no_number(old state.rack)
+  claim identical(state.gearboxes, old state.gearboxes)
+
+  claim if fails { is_known_refusal(old state, :measure(gauge, serial, size)) }
+  claim if is_owed(old state, :measure(gauge, serial, size)) { succeeds }
+  claim if succeeds and (old state).is_valid() {
+    records_refusals(old state, :measure(gauge, serial, size), state)
+  }
+
+  claim if succeeds {
+    admits_as_sent(old state, :measure(gauge, serial, size), state)
+  }
+
+  part = {
+    if state.gearboxes.has_part(serial) { fail Refusal.built }
+    state.rack.admit(gauge, serial, size, state.refused.is_stale(gauge, serial, size))
+  } catch reason {
+    if not state.refused.add(gauge, serial, size) { fail reason }
+    return "ERR {reason.name}"
+  }
+
+  state.refused.remove(gauge, serial, size)
+  placed(part)
 }
 
 fn placed(part: Part) -> Text {
@@ -184,4 +218,50 @@ spec fn records_suspects(before: State, command: Command, after: State) -> Bool 
 spec fn is_beyond_error(line_setup: Setup, name: Name, size: Int) -> Bool {
   line_setup.gauges.get(name) is some(gauge)
     and not (gauge.master - gauge.error <= size <= gauge.master + gauge.error)
+}
+
+// Whether this reading was refused, and its gauge has been untrusted at any time since.
+spec fn is_doubtful(state: State, gauge: Name, serial: Name, size: Int) -> Bool {
+  state.refused.has(gauge, serial, size)
+    and (not state.rack.good_gauges.has(gauge)
+      or state.refused.is_from_earlier_spell(gauge, serial, size))
+}
+
+// A reading is only refused without anything being saved if it's remembered already.
+spec fn is_known_refusal(before: State, command: Command) -> Bool {
+  if command is :measure(gauge, serial, size) { before.refused.has(gauge, serial, size) }
+}
+
+// A refused reading is remembered until it's accepted, and no good check ends a doubt about it.
+spec fn records_refusals(before: State, command: Command, after: State) -> Bool {
+  every gauge: Name, serial: Name, size: Microns {
+    is_refused = if command == :measure(gauge, serial, size) {
+      not (after.rack.parts.get(serial) is some(part)
+        and after.rack.setup.gauges.get(gauge) is some(known)
+        and part.reading == Reading { gauge, size, error: known.error })
+    } else {
+      before.refused.has(gauge, serial, size)
+    }
+
+    after.refused.has(gauge, serial, size) == is_refused
+      and is_doubtful(after, gauge, serial, size)
+        == (is_refused
+          and (is_doubtful(before, gauge, serial, size)
+            or not before.rack.good_gauges.has(gauge)
+            or not after.rack.good_gauges.has(gauge)))
+  }
+}
+
+// A new part that's owed a place gets one, with the reading that was sent. It's held exactly if its
+// gauge isn't good, or that reading is doubtful.
+spec fn admits_as_sent(before: State, command: Command, after: State) -> Bool {
+  if command is :measure(gauge, serial, size) and not before.rack.parts.has(serial) {
+    after.rack.parts.has(serial) == is_owed(before, command)
+      and if after.rack.parts.get(serial) is some(part) {
+        part.reading.gauge == gauge
+          and part.reading.size == size
+          and (part.standing is :held)
+            == (not before.rack.good_gauges.has(gauge) or is_doubtful(before, gauge, serial, size))
+      }
+  }
 }

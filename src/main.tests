@@ -98,6 +98,24 @@ fn measure_set(n: Int) {
   }
 }
 
+test "a reading that was refused before its gauge failed is still held after a power cut" {
+  with_worker(scene: () => {
+    check_gauges()
+    for n in 1..=3 { measure_set(n) }
+    expect ask("before", "MEASURE bore h4 1000") == "ERR full"
+    expect ask("before", "MEASURE bore2 h5 1000") == "ERR full"
+    power_loss()
+    start([])
+    expect ask("after", "CHECK bore 1030") == "OK failed"
+    for request in ["CHECK bore 1000", "CHECK bore2 1000", "REMOVE h1", "REMOVE h2"] {
+      expect ask("after", request).starts_with("OK")
+    }
+
+    expect ask("after", "MEASURE bore h4 1000") == "OK h4@H1 held"
+    expect ask("after", "MEASURE bore2 h5 1000") == "OK h5@H2"
+  })
+}
+
 test "a waiting station is sent its set, has it again after a restart, and is told to stop" {
   with_worker(scene: () => {
     check_gauges()

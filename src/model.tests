@@ -568,7 +568,7 @@ fn Model.step(edit self, edit state: State, edit rng: random.Rng) {
 
 fn play_shift(seed: Int) -> Model {
   var rng = random.new(seed), state = new_line(), model = Model {}
-  for _ in 0..1_000 { model.step(edit state, edit rng) }
+  for _ in 0..1_500 { model.step(edit state, edit rng) }
   model
 }
 

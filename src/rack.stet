@@ -251,8 +251,14 @@ fn Rack.empty_place(self, kind: Kind) -> Int? {
 }
 
 // Gives a newly measured part a place. A gauge that missed the answer may send the same reading
-// again, and that changes nothing.
-pub fn Rack.admit(edit self, gauge_name: Name, serial: Name, size: Microns) -> Part {
+// again, and that changes nothing. A stale reading was made before the gauge last became good.
+pub fn Rack.admit(
+  edit self,
+  gauge_name: Name,
+  serial: Name,
+  size: Microns,
+  is_stale: Bool,
+) -> Part {
   claim if succeeds {
     @parts.get(serial) == result
       and result.reading.gauge == gauge_name
@@ -262,7 +268,8 @@ pub fn Rack.admit(edit self, gauge_name: Name, serial: Name, size: Microns) -> P
 
   claim if succeeds and not (old @parts).has(serial) {
     result.kind == @setup.gauges[gauge_name].measures
-      and result.standing == if @good_gauges.has(gauge_name) { :unconfirmed } else { :held }
+      and result.standing
+        == if @good_gauges.has(gauge_name) and not is_stale { :unconfirmed } else { :held }
   }
 
   // A new part is only refused if its gauge is unknown or its bay is full.
@@ -288,7 +295,12 @@ pub fn Rack.admit(edit self, gauge_name: Name, serial: Name, size: Microns) -> P
 
   // This place is what shows that the bay wasn't full.
   prove not @is_taken(gauge.measures, place) and not @is_full(gauge.measures)
-  standing: Standing = if @good_gauges.has(gauge_name) { :unconfirmed } else { :held }
+  standing: Standing = if @good_gauges.has(gauge_name) and not is_stale {
+    :unconfirmed
+  } else {
+    :held
+  }
+
   part = Part { serial, kind: gauge.measures, place, reading, standing }
   @parts[serial] = part
   part

@@ -3,6 +3,7 @@ import server/saved_state
 import server/store
 import ./gearboxes { Gearboxes }
 import ./rack { Rack }
+import ./refused { RefusedReadings }
 import ./setup { Name }
 import ./stations { Queue }
 
@@ -10,7 +11,8 @@ pub type State {
   pub rack: Rack = Rack(),
   pub stations: Queue = Queue(),
   pub gearboxes: Gearboxes = Gearboxes(),
-  // Counts the commands that were accepted, so that a watcher can tell when to look again.
+  pub refused: RefusedReadings = RefusedReadings(),
+  // Counts the commands that were saved, so that a watcher can tell when to look again.
   pub revision: Int = 0,
 }
 
@@ -30,9 +32,10 @@ pub const database = saved_state.Database<State>.new()
 
 pub fn State.new() -> State { State {} }
 
-// What holds between the rack and the record of gearboxes.
+// What holds of the records, and between them and the rack.
 pub spec fn State.is_valid(self) -> Bool {
-  @gearboxes.is_indexed()
+  @refused.has_none_from_the_future()
+    and @gearboxes.is_indexed()
     and @gearboxes.has_no_stray_doubts()
     // So no change can stop trusting a gauge, and leave its gearboxes unsettled.
     and (every number: Int, gauge: Name {
