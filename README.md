@@ -79,6 +79,8 @@ These hold for any order of requests and changes of setup.
 - A check fails exactly when it's beyond the gauge's error. That holds every part that the gauge has
   measured since its last good check, and any that it measures before its next good one. No held
   part is released, and while it's in the rack, only remeasuring it on a good gauge lifts the hold.
+- A reading is only confirmed by a good `CHECK` of its own gauge, and only replaced by a `REMEASURE`
+  of that part (src/commands.stet).
 - A new part is held exactly when its gauge isn't good, or the same reading was refused earlier and
   the gauge hasn't been good throughout since then (src/commands.stet).
 - Changing or dropping a gauge holds all of its parts and no others. A changed or added gauge isn't
@@ -107,8 +109,8 @@ These hold for any order of requests and changes of setup.
 - They're about the saved state, from an empty data folder on, and take the store's word for what
   its tables do. Reading requests, writing replies and notices (the list of suspects and a `SET`'s
   range included) and surviving crashes and power cuts are only tested.
-- The rack's rules are about what it's told. That each request passes it the right gauge, part and
-  size is only tested.
+- That a station's request is carried out for that station, and that `FAILED` counts as a failure, is
+  only tested. So is that a valid `REMEASURE`, `REMOVE` or `RETURN` is carried out at all.
 - They cover calls that return, so it's only tested that no request panics. The matcher's choice is
   checked by the rack on every release, and a bad one would panic and save nothing.
 - It's only tested that awkward parts go first, that parts which failed together stay apart, and that

@@ -19,6 +19,7 @@ pub fn run(edit state: State, command: Command) -> Text {
   claim if succeeds and (old state).is_valid() { records_refusals(old state, command, state) }
   claim if succeeds and (old state).is_valid() { admits_as_sent(old state, command, state) }
   claim if fails { is_known_refusal(old state, command) }
+  claim if succeeds { records_readings(old state, command, state) }
 
   reply = apply(edit state, command)
   state.stations.feed(edit state.rack)
@@ -83,6 +84,7 @@ fn apply(edit state: State, command: Command) -> Text {
   claim if succeeds and (old state).is_valid() { records_refusals(old state, command, state) }
   claim if succeeds and (old state).is_valid() { admits_as_sent(old state, command, state) }
   claim if fails { is_known_refusal(old state, command) }
+  claim if succeeds { records_readings(old state, command, state) }
 
   match command {
     :check(gauge, size) => {
@@ -218,6 +220,32 @@ spec fn records_suspects(before: State, command: Command, after: State) -> Bool 
 spec fn is_beyond_error(line_setup: Setup, name: Name, size: Int) -> Bool {
   line_setup.gauges.get(name) is some(gauge)
     and not (gauge.master - gauge.error <= size <= gauge.master + gauge.error)
+}
+
+// What each request does to the readings in the rack. So only REMEASURE lifts a hold, and only a
+// good check of a reading's own gauge puts it beyond the reach of a failed one.
+spec fn records_readings(before: State, command: Command, after: State) -> Bool {
+  every serial, was in before.rack.parts {
+    if after.rack.parts.get(serial) is some(now) {
+      match command {
+        :remeasure(gauge, named, size) if named == serial => before.rack.good_gauges.has(gauge)
+          and now.reading.gauge == gauge
+          and now.reading.size == size
+          and now.standing is :unconfirmed
+        :check(gauge, size)
+          if gauge == was.reading.gauge and was.standing is :unconfirmed => now.reading
+              == was.reading
+            and now.standing
+              == if is_beyond_error(before.rack.setup, gauge, size) { :held } else { :confirmed }
+        :failed(_, _) =>
+          now.reading == was.reading and (now.standing == was.standing or now.standing is :held)
+        else => now == was
+      }
+    } else {
+      command == :remove(serial)
+        or (command is :built(_, number) and builds_in(before, command, number, serial))
+    }
+  }
 }
 
 // Whether this reading was refused, and its gauge has been untrusted at any time since.
