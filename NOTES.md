@@ -23,6 +23,12 @@ SPEC.md is a brief, so these were decided here. Each is worth the owner's look.
 - **Should a `REMEASURE` that was refused be distrusted when it's sent again?** It isn't, since a true
   remeasurement often gives the same size, and has to lift the hold. So a gauge that gets
   `ERR unchecked`, passes a check and then repeats its old reading frees the part on a bad reading.
+- **Should the line stop when a failed check can't be saved?** It doesn't. The gauge gets `ERR down`,
+  and until it has sent the check again, nothing is stopped and its parts can still be released.
+- **Should one full bay be enough for `CLEAR`?** It isn't. So `SHORT` can ask for a part that then
+  gets `ERR full`, and nobody is told to make room until the other two bays have filled.
+- **Should only a station be able to `RETURN` its set?** Anyone can, so that a dead station's parts
+  can be freed. If it had really built them, they go out again, and its `BUILT` gets `ERR no_set`.
 
 ## What must always hold
 1. Every set that's released is within its clearance, even if all three gauges were as wrong as

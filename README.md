@@ -23,7 +23,9 @@ Among the lines that come back are `+ SHORT spacer 1968..1992 1`, then
 that can be machined, and each gauge's error and the size of its master piece. All lengths are whole
 microns, and **clearance = housing − shaft − spacer**. There's no sign-in, so listen only on the
 line's own network. SIGTERM stops the worker, and it carries on from the data folder after any stop.
-It exits with 2 for a bad option or setup, 3 if the folder is in use, and 4 if it's damaged.
+It exits with 2 for a bad option or setup, 3 if the folder is in use, and 4 if it's damaged. But
+a journal that's been cut short after a crash can pass for an unfinished write, and the worker then
+starts without its latest changes.
 
 ## Requests
 Each is one line, and gets `OK …` or `ERR reason` ([the reasons](src/refusal.stet)) once it's on
@@ -109,8 +111,8 @@ These hold for any order of requests and changes of setup.
 - They're about the saved state, from an empty data folder on, and take the store's word for what
   its tables do. Reading requests, writing replies and notices (the list of suspects and a `SET`'s
   range included) and surviving crashes and power cuts are only tested.
-- That a station's request is carried out for that station, and that `FAILED` counts as a failure, is
-  only tested. So is that a valid `REMEASURE`, `REMOVE` or `RETURN` is carried out at all.
+- It's only tested that `READY`, `AWAY`, `RETURN` and `FAILED` pass the right station and set to the
+  proved code, and that a valid `REMEASURE` or `REMOVE` request is never turned down or ignored.
 - They cover calls that return, so it's only tested that no request panics. The matcher's choice is
   checked by the rack on every release, and a bad one would panic and save nothing.
 - It's only tested that awkward parts go first, that parts which failed together stay apart, and that
@@ -124,4 +126,5 @@ runs the whole worker through races, crashes and disk faults, and test/ runs the
 
 ## Size
 The search tries every three free parts, so it suits a small rack. With 100 places in each bay,
-choosing a set takes about 5 ms, and a forecast of shortages about 0.1 s.
+choosing a set takes about 5 ms, and a forecast of shortages about 0.1 s. That grows steeply: a
+forecast takes about 4 s with 200 places, and over a minute with 400.
