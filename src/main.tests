@@ -10,12 +10,12 @@ with scenarios
 
 const arguments = "--setup setup.json --data data --listen 127.0.0.1:8090"
 
-fn with_worker(autostart: Bool = true, scene: fn()) {
+fn with_worker(autostart: Bool = true, setup_file: Str = setup_json, scene: fn()) {
   scenarios.run(
     main,
     autostart: autostart,
     settings: arguments.words().list(),
-    files: [("setup.json", setup_json.bytes)],
+    files: [("setup.json", setup_file.bytes)],
     scene,
   )
 }
@@ -64,7 +64,7 @@ test "the worker won't start with a setup that's wrong" {
     (`"shim"`, `"a b"`, "letters"),
     (`"master"`, `"mastr"`, "mastr"),
   )
-  with_worker(autostart: false, () => {
+  with_worker(autostart: false, scene: () => {
     write_file("setup.json", setup_json.replace(before, after))
     result = run_command(arguments)
     expect result.exit_code == 2 and result.stderr.contains(message)
@@ -317,4 +317,90 @@ test "a request that can't be saved ends the connection, and releases nothing" {
     expect reply.bytes() == "ERR down\n" and reply.is_closed()
     expect hear("observer") == ""
   })
+}
+
+// ## A faulty gauge on the example line
+
+const example_setup: Str = embed "../example/setup.json"
+
+// Each step is a request and all that should come back.
+fn converse(connection: Str, steps: [(Str, Str)]) {
+  for (request, reply) in steps {
+    expect (request, ask(connection, request)) == (request, reply)
+  }
+}
+
+// Starts with three good gauges, and h1, s1 and p1, which fit.
+fn with_example_line(scene: fn()) {
+  with_worker(setup_file: example_setup, scene: () => {
+    converse("start", [
+      ("CHECK bore 62000", "OK good"),
+      ("CHECK length 60000", "OK good"),
+      ("CHECK shim 2000", "OK good"),
+      ("MEASURE bore h1 62000", "OK h1@H1"),
+      ("MEASURE length s1 59960", "OK s1@S1"),
+      ("MEASURE shim p1 1980", "OK p1@P1"),
+    ])
+    scene()
+  })
+}
+
+test "a remeasurement that a failed gauge sent leaves its part held, until it's sent once more" {
+  mishap = each("nothing", "kill", "power cut")
+  with_example_line(() => {
+    converse("before", [
+      ("CHECK bore 62030", "OK failed"),
+      ("REMEASURE bore h1 62005", "ERR unchecked"),
+    ])
+    if mishap != "nothing" {
+      if mishap == "kill" { kill() } else { power_loss() }
+      start([])
+    }
+
+    converse("after", [
+      ("CHECK bore 62000", "OK good"),
+      ("REMEASURE bore h1 62005", "OK h1@H1 held"),
+    ])
+    expect ask("after", "RACK").lines().has("h1@H1 62005 bore held")
+    expect ask("east", "READY east") == "OK"
+    expect ask("after", "REMEASURE bore h1 62005") == "OK h1@H1"
+    expect hear("east") == "+ SET east 1 h1@H1 s1@S1 p1@P1 57..73"
+  })
+}
+
+test "a remeasurement with another size than the refused one frees its part at once" {
+  with_example_line(() => converse("line", [
+    ("CHECK bore 62030", "OK failed"),
+    ("REMEASURE bore h1 62005", "ERR unchecked"),
+    ("CHECK bore 62000", "OK good"),
+    ("REMEASURE bore h1 61998", "OK h1@H1"),
+    ("READY east", "OK\n+ SET east 1 h1@H1 s1@S1 p1@P1 50..66"),
+  ]))
+}
+
+test "a remeasurement that waited for its part to come back is held if its gauge failed meanwhile" {
+  has_failed = each(false, true)
+  with_example_line(() => {
+    expect ask("east", "READY east") == "OK\n+ SET east 1 h1@H1 s1@S1 p1@P1 52..68"
+    expect ask("bore", "REMEASURE bore h1 62005") == "ERR in_set"
+    if has_failed {
+      converse("bore", [("CHECK bore 62030", "OK failed"), ("CHECK bore 62000", "OK good")])
+    }
+
+    converse("bore", [
+      ("RETURN east 1", "OK"),
+      ("REMEASURE bore h1 62005", if has_failed { "OK h1@H1 held" } else { "OK h1@H1" }),
+    ])
+  })
+}
+
+test "a refused reading is the same reading, whichever request carries it" {
+  with_example_line(() => converse("bore", [
+    ("CHECK bore 62030", "OK failed"),
+    ("MEASURE bore h1 62005", "ERR in_rack"),
+    ("REMEASURE bore h2 62005", "ERR no_part"),
+    ("CHECK bore 62000", "OK good"),
+    ("REMEASURE bore h1 62005", "OK h1@H1 held"),
+    ("MEASURE bore h2 62005", "OK h2@H2 held"),
+  ]))
 }
