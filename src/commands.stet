@@ -20,6 +20,7 @@ pub fn run(edit state: State, command: Command) -> Text {
   claim if succeeds and (old state).is_valid() { admits_as_sent(old state, command, state) }
   claim if fails { is_known_refusal(old state, command) }
   claim if succeeds { records_readings(old state, command, state) }
+  claim if succeeds { state.trusts_no_doubtful_reading(old state) }
 
   reply = apply(edit state, command)
   state.stations.feed(edit state.rack)
@@ -34,6 +35,7 @@ pub fn adopt(edit state: State, line_setup: Setup) {
   claim if succeeds { state.stations.is_fed(state.rack) }
   claim state.gearboxes.has_same_parts(old state.gearboxes)
   claim identical(state.refused, old state.refused)
+  claim if succeeds { state.trusts_no_doubtful_reading(old state) }
 
   // The gearboxes that awaited a check of such a gauge become suspect instead, and no others do.
   claim if succeeds {
@@ -85,6 +87,7 @@ fn apply(edit state: State, command: Command) -> Text {
   claim if succeeds and (old state).is_valid() { admits_as_sent(old state, command, state) }
   claim if fails { is_known_refusal(old state, command) }
   claim if succeeds { records_readings(old state, command, state) }
+  claim if succeeds { state.trusts_no_doubtful_reading(old state) }
 
   match command {
     :check(gauge, size) => {
@@ -248,13 +251,6 @@ spec fn records_readings(before: State, command: Command, after: State) -> Bool 
   }
 }
 
-// Whether this reading was refused, and its gauge has been untrusted at any time since.
-spec fn is_doubtful(state: State, gauge: Name, serial: Name, size: Int) -> Bool {
-  state.refused.has(gauge, serial, size)
-    and (not state.rack.good_gauges.has(gauge)
-      or state.refused.is_from_earlier_spell(gauge, serial, size))
-}
-
 // A reading is only refused without anything being saved if it's remembered already.
 spec fn is_known_refusal(before: State, command: Command) -> Bool {
   if command is :measure(gauge, serial, size) { before.refused.has(gauge, serial, size) }
@@ -272,9 +268,9 @@ spec fn records_refusals(before: State, command: Command, after: State) -> Bool 
     }
 
     after.refused.has(gauge, serial, size) == is_refused
-      and is_doubtful(after, gauge, serial, size)
+      and after.is_doubtful(gauge, serial, size)
         == (is_refused
-          and (is_doubtful(before, gauge, serial, size)
+          and (before.is_doubtful(gauge, serial, size)
             or not before.rack.good_gauges.has(gauge)
             or not after.rack.good_gauges.has(gauge)))
   }
@@ -289,7 +285,7 @@ spec fn admits_as_sent(before: State, command: Command, after: State) -> Bool {
         part.reading.gauge == gauge
           and part.reading.size == size
           and (part.standing is :held)
-            == (not before.rack.good_gauges.has(gauge) or is_doubtful(before, gauge, serial, size))
+            == (not before.rack.good_gauges.has(gauge) or before.is_doubtful(gauge, serial, size))
       }
   }
 }

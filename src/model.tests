@@ -88,14 +88,17 @@ fn hold(edit pieces: Map<Text, Piece>, gauge: Name, since: Int) {
   }
 }
 
-fn Model.measure(edit self, edit state: State, name: Name, serial: Str, size: Int) {
-  reply = send(edit state, "MEASURE {name} {serial} {size}")
-
-  // A reading is as old as the first time that it was sent.
-  reading = Refused { gauge: name, serial, size }
-  is_held = @failed_gauges.has(name) or @refused.get(reading) == true
+// Returns the reply, and whether the gauge has been untrusted since the reading was first sent, by
+// either request.
+fn Model.send_reading(edit self, edit state: State, verb: Str, reading: Refused) -> (Text, Bool) {
+  reply = send(edit state, "{verb} {reading.gauge} {reading.serial} {reading.size}")
+  is_held = @failed_gauges.has(reading.gauge) or @refused.get(reading) == true
   if reply.starts_with("OK") { @refused.swap_remove(reading) } else { @refused[reading] = is_held }
+  (reply, is_held)
+}
 
+fn Model.measure(edit self, edit state: State, name: Name, serial: Str, size: Int) {
+  (reply, is_held) = @send_reading(edit state, "MEASURE", Refused { gauge: name, serial, size })
   if @gearboxes.any((_, gearbox) => gearbox.pieces.has(serial)) {
     expect reply == "ERR built"
     @seen.add("a built part was refused")
@@ -142,7 +145,9 @@ fn Model.placed(self, serial: Str) -> Text {
 }
 
 fn Model.remeasure(edit self, edit state: State, name: Name, serial: Str, size: Int) {
-  reply = send(edit state, "REMEASURE {name} {serial} {size}")
+  reading = Refused { gauge: name, serial, size }
+  was_refused = @refused.has(reading)
+  (reply, is_held) = @send_reading(edit state, "REMEASURE", reading)
   if not @setup.gauges.has(name) {
     expect reply == "ERR no_gauge"
   } else if not @pieces.has(serial) {
@@ -163,10 +168,13 @@ fn Model.remeasure(edit self, edit state: State, name: Name, serial: Str, size: 
       size,
       error_then,
       measured_at: @now,
-      is_held: false,
+      is_held,
     }
 
     expect reply == @placed(serial)
+    if was_refused {
+      @seen.add("a refused reading {if is_held { "held" } else { "freed" }} a remeasured part")
+    }
   }
 }
 
@@ -538,7 +546,7 @@ fn Model.step(edit self, edit state: State, edit rng: random.Rng) {
   known = rng.choice(@pieces.keys()) else fresh
   station = ["a", "b", "c"][rng.below(3)]
   recent_set = max(@set_count + 1 - rng.below(6), 0)
-  match rng.below(38) {
+  match rng.below(40) {
     0 => @check(edit state, gauge, size)
     1..=3 => @check(edit state, gauge, master)
     4..=14 => @measure(edit state, gauge, fresh, size)
@@ -556,6 +564,10 @@ fn Model.step(edit self, edit state: State, edit rng: random.Rng) {
     }
     35 | 36 => if rng.choice(@refused.keys()) is some(again) {
       @measure(edit state, again.gauge, again.serial, again.size)
+    }
+    37 | 38 => if rng.choice(@refused.keys().filter(sent => @pieces.has(sent.serial)))
+        is some(again) {
+      @remeasure(edit state, again.gauge, again.serial, again.size)
     }
     else => @restart(edit state, altered(@setup, edit rng))
   }
@@ -588,6 +600,8 @@ test "whole shifts agree with the model" {
     "a gearbox was reported twice",
     "a new setup made a suspect",
     "a part kept its bay from shrinking",
+    "a refused reading freed a remeasured part",
+    "a refused reading held a remeasured part",
     "a refused reading outlasted a failure",
     "a set kept the setup from changing",
     "a stripped part came back",

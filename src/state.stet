@@ -25,6 +25,7 @@ pub State is saved_state.Stored {
     proved require if before.is_valid() { after.is_valid() }
     proved require after.rack.reuses_no_number(before.rack)
     proved require after.stations.is_fed(after.rack)
+    proved require after.trusts_no_doubtful_reading(before)
   }
 }
 
@@ -46,6 +47,24 @@ pub spec fn State.is_valid(self) -> Bool {
     and every number: Int {
       if @gearboxes.exists(number) { number <= @rack.last_set_number }
     }
+}
+
+// Whether this reading was refused, and its gauge has been untrusted at any time since.
+pub spec fn State.is_doubtful(self, gauge: Name, serial: Name, size: Int) -> Bool {
+  @refused.has(gauge, serial, size)
+    and (not @rack.good_gauges.has(gauge) or @refused.is_from_earlier_spell(gauge, serial, size))
+}
+
+// No part has become usable on a doubtful reading, by whatever route.
+pub spec fn State.trusts_no_doubtful_reading(self, before: State) -> Bool {
+  every serial, now in @rack.parts {
+    if now.standing is not :held
+        and before.is_doubtful(now.reading.gauge, serial, now.reading.size) {
+      before.rack.parts.get(serial) is some(was)
+        and was.standing is not :held
+        and was.reading == now.reading
+    }
+  }
 }
 
 pub proof fn new_state_is_valid() { claim State.new().is_valid() }
