@@ -20,9 +20,6 @@ SPEC.md is a brief, so these were decided here. Each is worth the owner's look.
   one. If a gauge streams parts after a good check, loses the replies on the network and sends them
   all again, those parts count as confirmed, and the next failed check misses them. Waiting for each
   check's reply avoids it. Numbers would rule it out, but every gauge would have to send them.
-- **Should a `REMEASURE` that was refused be distrusted when it's sent again?** It isn't, since a true
-  remeasurement often gives the same size, and has to lift the hold. So a gauge that gets
-  `ERR unchecked`, passes a check and then repeats its old reading frees the part on a bad reading.
 - **Should the line stop when a failed check can't be saved?** It doesn't. The gauge gets `ERR down`,
   and until it has sent the check again, nothing is stopped and its parts can still be released.
 - **Should one full bay be enough for `CLEAR`?** It isn't. So `SHORT` can ask for a part that then
@@ -43,11 +40,16 @@ SPEC.md is a brief, so these were decided here. Each is worth the owner's look.
 6. Nothing that the worker has answered or announced is forgotten in a crash or a power cut.
 7. No set number is used twice, even after its gearbox is stripped.
 8. A gearbox that rests on a failed gauge's readings is suspect until it's passed or stripped.
+9. A `REMEASURE` with a remembered reading never frees a part if its gauge has been untrusted since
+   that reading was first sent.
+10. A held part that isn't at a station can always be freed by sending one remeasurement from a good
+    gauge, twice at most.
 
 ## Other rules
 - A gauge isn't trusted until its first good check. The worker doesn't schedule checks.
-- A `MEASURE` with the same gauge, serial and size as one that was refused counts as that reading.
-  It's held if the gauge has been untrusted at any time since, even if a good check came first.
+- A refused reading is doubted if its gauge has been untrusted at any time since, even if a good
+  check came first. A `REMEASURE` with such a reading holds even a part that was free.
+- Any `OK` accepts a reading, so it's also forgotten by a `MEASURE` that repeats what the rack has.
 - A part is awkward if few of the sets that could be made now have it. Ties go to the oldest parts.
 - A set is chosen only when a station wants one, and the station that has waited longest gets it.
 - A station keeps its turn and its set when it disconnects. Anyone can send its `AWAY` or `RETURN`.

@@ -36,7 +36,7 @@ spacers in P.
 |-|-|
 | `CHECK gauge size` | What the gauge read for its master piece. `OK good`, or `OK failed` if that's beyond its error, as 0 or a negative number would be |
 | `MEASURE gauge serial size` | A new part. `OK h1@H3` says where to put it, and ends with `held` if it has to be remeasured |
-| `REMEASURE gauge serial size` | A new reading, on a good gauge, of a part in the rack. It lifts a hold |
+| `REMEASURE gauge serial size` | A new reading, on a good gauge, of a part in the rack. It lifts a hold, unless the reply ends with `held` |
 | `REMOVE serial` | The part has been taken out of the rack |
 | `READY station`, `AWAY station` | The station wants one set, or no longer does. `READY` also turns on its own `SET` and `STOP` notices |
 | `BUILT station set` | The set is now a gearbox, with the same number. `OK suspect` if it had been stopped |
@@ -51,9 +51,15 @@ After `ERR down` or no reply, reconnect and send that request again before any o
 streamed, but a gauge should wait for the reply to a `CHECK`: if the network lost that reply, the
 repeated check would confirm the parts that were sent after it.
 
-A gauge has to send its readings in the order that it took them. A `MEASURE` that was refused, as with
-`ERR full`, may be sent again later, and the part is held if the gauge has failed meanwhile. A
-`REMEASURE` is taken at its word, so if one is refused, measure the part afresh.
+A gauge has to send its readings in the order that it took them. A reading is its gauge, serial and
+size, whether `MEASURE` or `REMEASURE` carries it. A well-formed one that's refused, for any reason but
+`ERR down`, is remembered until it's accepted, and may be sent again later. If its gauge has been
+untrusted at any time since it was first sent, the part then gets that reading and is held. The
+reading is forgotten, so the next `REMEASURE` lifts the hold, even with the same size.
+- The worker can't tell a repeated line from a fresh reading, so a true remeasurement that happens to
+  match a remembered one costs one more.
+- It can't know the age of a reading that it was never sent, or that got `ERR down`. So after a failed
+  check, a gauge has to drop any such readings and measure those parts afresh.
 
 ## Notices
 A notice arrives as `+ notice` when it starts to hold, and `- notice` when it stops. A client that
@@ -83,8 +89,12 @@ These hold for any order of requests and changes of setup.
   part is released, and while it's in the rack, only remeasuring it on a good gauge lifts the hold.
 - A reading is only confirmed by a good `CHECK` of its own gauge, and only replaced by a `REMEASURE`
   of that part (src/commands.stet).
-- A new part is held exactly when its gauge isn't good, or the same reading was refused earlier and
-  the gauge hasn't been good throughout since then (src/commands.stet).
+- A refused reading is remembered until it's accepted, whichever request carries it. It's doubtful if
+  its gauge hasn't been good throughout since it was first sent, and no part becomes usable on a
+  doubtful reading (src/commands.stet, src/state.stet).
+- A new part is held exactly when its gauge isn't good or its reading is doubtful. A `REMEASURE` on a
+  good gauge of the right kind is accepted for any part that's in the rack and not at a station, and
+  leaves it held exactly when the reading is doubtful (src/commands.stet).
 - Changing or dropping a gauge holds all of its parts and no others. A changed or added gauge isn't
   good until it passes a check.
 - No two parts have the same place. A part keeps its place until it's removed or built, even through
@@ -112,7 +122,7 @@ These hold for any order of requests and changes of setup.
   its tables do. Reading requests, writing replies and notices (the list of suspects and a `SET`'s
   range included) and surviving crashes and power cuts are only tested.
 - It's only tested that `READY`, `AWAY`, `RETURN` and `FAILED` pass the right station and set to the
-  proved code, and that a valid `REMEASURE` or `REMOVE` request is never turned down or ignored.
+  proved code, and that a valid `REMOVE` request is never turned down or ignored.
 - They cover calls that return, so it's only tested that no request panics. The matcher's choice is
   checked by the rack on every release, and a bad one would panic and save nothing.
 - It's only tested that awkward parts go first, that parts which failed together stay apart, and that

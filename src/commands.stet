@@ -97,8 +97,8 @@ fn apply(edit state: State, command: Command) -> Text {
       state.gearboxes.settle(gauge, is_good)
       return if is_good { "OK good" } else { "OK failed" }
     }
-    :measure(gauge, serial, size) => return measure(edit state, gauge, serial, size)
-    :remeasure(gauge, serial, size) => return placed(state.rack.remeasure(gauge, serial, size))
+    :measure(gauge, serial, size) | :remeasure(gauge, serial, size) =>
+      return take_reading(edit state, command, gauge, serial, size)
     :remove(serial) => state.rack.remove(serial)
     :ready(station) => state.stations.join(state.rack, station)
     :away(station) => state.stations.leave(state.rack, station)
@@ -119,25 +119,35 @@ fn apply(edit state: State, command: Command) -> Text {
   "OK"
 }
 
-// A refusal is returned the first time, and doesn't fail, so that the reading's age is saved.
-fn measure(edit state: State, gauge: Name, serial: Name, size: Microns) -> Text {
+// Carries out a MEASURE or a REMEASURE. A refusal is returned the first time, and doesn't fail, so
+// that the reading's age is saved.
+fn take_reading(
+  edit state: State,
+  command: Command,
+  gauge: Name,
+  serial: Name,
+  size: Microns,
+) -> Text {
+  proved require carries(command, gauge, serial, size)
+
   claim if (old state).is_valid() { state.is_valid() }
   claim state.rack.reuses_no_number(old state.rack)
   claim identical(state.gearboxes, old state.gearboxes)
 
-  claim if fails { is_known_refusal(old state, :measure(gauge, serial, size)) }
-  claim if is_owed(old state, :measure(gauge, serial, size)) { succeeds }
-  claim if succeeds and (old state).is_valid() {
-    records_refusals(old state, :measure(gauge, serial, size), state)
-  }
+  claim if fails { is_known_refusal(old state, command) }
+  claim if is_owed(old state, command) { succeeds }
+  claim if succeeds and (old state).is_valid() { records_refusals(old state, command, state) }
+  claim if succeeds { admits_as_sent(old state, command, state) }
+  claim if succeeds { records_readings(old state, command, state) }
 
-  claim if succeeds {
-    admits_as_sent(old state, :measure(gauge, serial, size), state)
-  }
-
+  is_stale = state.refused.is_stale(gauge, serial, size)
   part = {
-    if state.gearboxes.has_part(serial) { fail Refusal.built }
-    state.rack.admit(gauge, serial, size, state.refused.is_stale(gauge, serial, size))
+    if command is :remeasure(_, _, _) {
+      state.rack.remeasure(gauge, serial, size, is_stale)
+    } else {
+      if state.gearboxes.has_part(serial) { fail Refusal.built }
+      state.rack.admit(gauge, serial, size, is_stale)
+    }
   } catch reason {
     if not state.refused.add(gauge, serial, size) { fail reason }
     return "ERR {reason.name}"
@@ -153,7 +163,7 @@ fn placed(part: Part) -> Text {
 
 // ## What the claims mean
 
-// The requests that the record of gearboxes mustn't stand in the way of.
+// The requests that the records of gearboxes and refused readings mustn't stand in the way of.
 spec fn is_owed(before: State, command: Command) -> Bool {
   match command {
     :check(gauge, _) => before.rack.setup.gauges.has(gauge)
@@ -161,6 +171,10 @@ spec fn is_owed(before: State, command: Command) -> Bool {
       and not before.rack.parts.has(serial)
       and before.rack.setup.gauges.get(name) is some(gauge)
       and not before.rack.is_full(gauge.measures)
+    :remeasure(name, serial, _) => before.rack.good_gauges.has(name)
+      and before.rack.setup.gauges.get(name) is some(gauge)
+      and before.rack.parts.get(serial)?.kind == gauge.measures
+      and not before.rack.is_at_station(serial)
     :built(station, number) => before.rack.sets.get(station)?.number == number
     :passed(number) | :stripped(number) => before.gearboxes.exists(number)
     else => false
@@ -231,10 +245,11 @@ spec fn records_readings(before: State, command: Command, after: State) -> Bool 
   every serial, was in before.rack.parts {
     if after.rack.parts.get(serial) is some(now) {
       match command {
-        :remeasure(gauge, named, size) if named == serial => before.rack.good_gauges.has(gauge)
-          and now.reading.gauge == gauge
-          and now.reading.size == size
-          and now.standing is :unconfirmed
+        :remeasure(gauge, named, size)
+          if named == serial and is_owed(before, command) => now.reading.gauge == gauge
+            and now.reading.size == size
+            and now.standing
+              == if before.is_doubtful(gauge, serial, size) { :held } else { :unconfirmed }
         :check(gauge, size)
           if gauge == was.reading.gauge and was.standing is :unconfirmed => now.reading
               == was.reading
@@ -251,9 +266,15 @@ spec fn records_readings(before: State, command: Command, after: State) -> Bool 
   }
 }
 
+spec fn carries(command: Command, gauge: Name, serial: Name, size: Microns) -> Bool {
+  command == :measure(gauge, serial, size) or command == :remeasure(gauge, serial, size)
+}
+
 // A reading is only refused without anything being saved if it's remembered already.
 spec fn is_known_refusal(before: State, command: Command) -> Bool {
-  if command is :measure(gauge, serial, size) { before.refused.has(gauge, serial, size) }
+  if command is :measure(gauge, serial, size) | :remeasure(gauge, serial, size) {
+    before.refused.has(gauge, serial, size)
+  }
 }
 
 // A refused reading is remembered until it's accepted, and no good check ends a doubt about it.
@@ -263,6 +284,8 @@ spec fn records_refusals(before: State, command: Command, after: State) -> Bool 
       not (after.rack.parts.get(serial) is some(part)
         and after.rack.setup.gauges.get(gauge) is some(known)
         and part.reading == Reading { gauge, size, error: known.error })
+    } else if command == :remeasure(gauge, serial, size) {
+      not is_owed(before, command)
     } else {
       before.refused.has(gauge, serial, size)
     }

@@ -306,18 +306,25 @@ pub fn Rack.admit(
   part
 }
 
-// Replaces a part's reading, which lifts any hold on it.
-pub fn Rack.remeasure(edit self, gauge_name: Name, serial: Name, size: Microns) -> Part {
+// Replaces a part's reading. That holds the part if the reading is stale, and otherwise lifts any
+// hold on it.
+pub fn Rack.remeasure(
+  edit self,
+  gauge_name: Name,
+  serial: Name,
+  size: Microns,
+  is_stale: Bool,
+) -> Part {
   claim if succeeds {
     @good_gauges.has(gauge_name)
       and @parts.get(serial) == result
-      and result.standing is :unconfirmed
+      and result.standing == (if is_stale { :held } else { :unconfirmed })
       and result.reading.gauge == gauge_name
       and result.reading.size == size
       and result.reading.error == @setup.gauges[gauge_name].error
   }
 
-  // A hold can always be lifted, on a good gauge for that kind of part, once the part is back.
+  // A part can always be remeasured, on a good gauge for its kind, once it's back.
   claim succeeds
     == (@good_gauges.has(gauge_name)
       and @setup.gauges.get(gauge_name) is some(gauge)
@@ -335,7 +342,8 @@ pub fn Rack.remeasure(edit self, gauge_name: Name, serial: Name, size: Microns) 
   if @is_in_set(serial) { fail Refusal.in_set }
 
   reading = Reading { gauge: gauge_name, size, error: gauge.error }
-  part = Part { ..known, reading, standing: :unconfirmed, failed_in: none }
+  standing: Standing = if is_stale { :held } else { :unconfirmed }
+  part = Part { ..known, reading, standing, failed_in: none }
   @parts[serial] = part
   part
 }

@@ -1,5 +1,6 @@
-// The readings of new parts that were refused, usually because their bay was full. A gauge may send
-// one again much later, and it's then no better than the gauge has been in the meantime.
+// The readings that were refused, as when a bay was full or a gauge had failed. A gauge may send
+// one again much later, by either request, and it's then no better than the gauge has been
+// meanwhile.
 import server/store
 import ./setup { Name }
 
