@@ -94,7 +94,8 @@ These hold for any order of requests and changes of setup.
   doubtful reading (src/commands.stet, src/state.stet).
 - A new part is held exactly when its gauge isn't good or its reading is doubtful. A `REMEASURE` on a
   good gauge of the right kind is accepted for any part that's in the rack and not at a station, and
-  leaves it held exactly when the reading is doubtful (src/commands.stet).
+  leaves it held exactly when the reading is doubtful. Sending it once more then frees the part
+  (src/commands.stet).
 - Changing or dropping a gauge holds all of its parts and no others. A changed or added gauge isn't
   good until it passes a check.
 - No two parts have the same place. A part keeps its place until it's removed or built, even through

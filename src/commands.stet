@@ -21,6 +21,8 @@ pub fn run(edit state: State, command: Command) -> Text {
   claim if fails { is_known_refusal(old state, command) }
   claim if succeeds { records_readings(old state, command, state) }
   claim if succeeds { state.trusts_no_doubtful_reading(old state) }
+  claim if succeeds { records_trust(old state, command, state) }
+  claim if succeeds { state.rack.released_no_held_part(old state.rack) }
 
   reply = apply(edit state, command)
   state.stations.feed(edit state.rack)
@@ -88,6 +90,8 @@ fn apply(edit state: State, command: Command) -> Text {
   claim if fails { is_known_refusal(old state, command) }
   claim if succeeds { records_readings(old state, command, state) }
   claim if succeeds { state.trusts_no_doubtful_reading(old state) }
+  claim if succeeds { records_trust(old state, command, state) }
+  claim every station, set in state.rack.sets { (old state).rack.sets.get(station) == set }
 
   match command {
     :check(gauge, size) => {
@@ -163,6 +167,19 @@ fn placed(part: Part) -> Text {
 
 // ## What the claims mean
 
+// No doubt keeps a part held for good: the same remeasurement frees it by the second time. Only the
+// prover uses this, which isn't a `proof fn` because it edits the state.
+pub fn two_remeasurements_free_a_part(edit state: State, gauge: Name, serial: Name, size: Microns) {
+  claim if (old state).is_valid() and is_owed(old state, :remeasure(gauge, serial, size)) {
+    succeeds and state.rack.parts.get(serial) is some(part) and part.standing is not :held
+  }
+
+  _ = run(edit state, :remeasure(gauge, serial, size))
+  if state.rack.parts.get(serial)?.standing == :held {
+    _ = run(edit state, :remeasure(gauge, serial, size))
+  }
+}
+
 // The requests that the records of gearboxes and refused readings mustn't stand in the way of.
 spec fn is_owed(before: State, command: Command) -> Bool {
   match command {
@@ -234,6 +251,17 @@ spec fn records_suspects(before: State, command: Command, after: State) -> Bool 
   }
 }
 
+// Only a gauge's own check changes whether it's trusted, and no request changes the setup.
+spec fn records_trust(before: State, command: Command, after: State) -> Bool {
+  identical(after.rack.setup, before.rack.setup) and every gauge: Name {
+    after.rack.good_gauges.has(gauge) == match command {
+      :check(checked, size) if checked == gauge =>
+        not is_beyond_error(before.rack.setup, gauge, size)
+      else => before.rack.good_gauges.has(gauge)
+    }
+  }
+}
+
 spec fn is_beyond_error(line_setup: Setup, name: Name, size: Int) -> Bool {
   line_setup.gauges.get(name) is some(gauge)
     and not (gauge.master - gauge.error <= size <= gauge.master + gauge.error)
@@ -248,6 +276,7 @@ spec fn records_readings(before: State, command: Command, after: State) -> Bool 
         :remeasure(gauge, named, size)
           if named == serial and is_owed(before, command) => now.reading.gauge == gauge
             and now.reading.size == size
+            and now.kind == was.kind
             and now.standing
               == if before.is_doubtful(gauge, serial, size) { :held } else { :unconfirmed }
         :check(gauge, size)

@@ -490,6 +490,12 @@ pub spec fn Rack.only_released_since(self, before: Rack) -> Bool {
     and every station, set in before.sets { @sets.get(station) == set }
 }
 
+pub spec fn Rack.released_no_held_part(self, before: Rack) -> Bool {
+  every serial, part in @parts {
+    if part.standing is :held and @is_at_station(serial) { before.is_at_station(serial) }
+  }
+}
+
 pub spec fn Rack.reuses_no_number(self, before: Rack) -> Bool {
   @last_set_number >= before.last_set_number and every station, set in @sets {
     before.sets.get(station) == set or set.number > before.last_set_number

@@ -37,6 +37,7 @@ pub fn Queue.leave(edit self, rack: Rack, station: Name) {
 // since a part that arrives later may be more awkward.
 pub fn Queue.feed(edit self, edit rack: Rack) {
   claim rack.only_released_since(old rack)
+  claim rack.released_no_held_part(old rack)
   claim @is_fed(rack)
   claim @was_served_in_turn(old self, rack, old rack)
 
