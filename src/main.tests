@@ -404,3 +404,32 @@ test "a refused reading is the same reading, whichever request carries it" {
     ("MEASURE bore h2 62005", "OK h2@H2 held"),
   ]))
 }
+
+test "a gauge that reports a fault has its set stopped, and the gearbox is suspect" {
+  with_example_line(() => {
+    expect ask("east", "READY east") == "OK\n+ SET east 1 h1@H1 s1@S1 p1@P1 52..68"
+    expect ask("bore", "CHECK bore OVER") == "OK failed"
+    expect hear("east") == "- SET east 1 h1@H1 s1@S1 p1@P1 52..68\n+ STOP east 1 h1@H1 s1@S1 p1@P1"
+    expect ask("east", "BUILT east 1") == "OK suspect\n- STOP east 1 h1@H1 s1@S1 p1@P1"
+  })
+}
+
+test "a check that isn't one whole number fails its gauge" {
+  rest = each("", " 62030.5", " 62000.0", " 62000 LOW BATTERY", " 99999999999999999999")
+  with_example_line(() => converse("bore", [
+    ("CHECK bore{rest}", "OK failed"),
+    ("WATCH gauges", "OK\n+ CALIBRATE bore\n+ REMEASURE h1@H1"),
+  ]))
+}
+
+test "a fault that isn't a known gauge's check fails no gauge" {
+  with_example_line(() => converse("line", [
+    ("CHECK ruler OVER", "ERR no_gauge"),
+    ("CHECK ruler", "ERR no_gauge"),
+    ("CHECK", "ERR bad"),
+    ("CHECK b@re OVER", "ERR bad"),
+    ("MEASURE bore h2 OVER", "ERR bad"),
+    ("REMEASURE bore h1 OVER", "ERR bad"),
+    ("READY east", "OK\n+ SET east 1 h1@H1 s1@S1 p1@P1 52..68"),
+  ]))
+}
