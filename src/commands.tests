@@ -74,6 +74,44 @@ test "a check is judged by the gauge's error, whatever number the gauge sends" (
   expect held(state).has("h1") == not is_good
 }
 
+// What a gauge might write after its name.
+table Scrap | text: Str {
+  master    | "1000"
+  lowest    | "997"
+  high      | "1004"
+  zero      | "0"
+  plus      | "+"
+  minus     | "-"
+  point     | "."
+  space     | " "
+  tab       | "\t"
+  word      | "OVER"
+  unit      | "µm"
+}
+
+test "only one whole number within its error keeps a gauge good, whatever the line says" (
+  scraps: List<Scrap>,
+  drawn: Text,
+) {
+  written = scraps.map(scrap => scrap.text).join("")
+  rest = each(written, "1000{written}", "{written}1000", drawn.replace("\n", ""))
+
+  // This compares spellings, so as not to share the worker's way of reading a number.
+  var digits = rest.trim().trim_prefix("+")
+  while digits.starts_with("0") { digits = digits[1..] }
+  is_good = digits is "997" | "998" | "999" | "1000" | "1001" | "1002" | "1003"
+
+  var state = new_line()
+  play(edit state, [
+    ("MEASURE bore h1 1000", "OK h1@H1"),
+    ("CHECK bore {rest}", if is_good { "OK good" } else { "OK failed" }),
+    ("CHECK ruler {rest}", "ERR no_gauge"),
+    ("CHECK b@re {rest}", "ERR bad"),
+    ("MEASURE bore h2 1000", if is_good { "OK h2@H2" } else { "OK h2@H2 held" }),
+  ])
+  expect held(state).has("h1") == not is_good
+}
+
 test "a failed check holds just what that gauge measured since its last good one" {
   var state = new_line()
   play(edit state, [

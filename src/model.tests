@@ -72,6 +72,15 @@ fn Model.check(edit self, edit state: State, name: Name, size: Int) {
   }
 }
 
+// The gauge sends something other than one whole number for its check.
+fn Model.report_fault(edit self, edit state: State, name: Name, fault: Str) {
+  expect send(edit state, "CHECK {name} {fault}")
+    == if @setup.gauges.has(name) { "OK failed" } else { "ERR no_gauge" }
+  suspect_count = @suspects().size
+  @fail_gauge(name)
+  if @suspects().size > suspect_count { @seen.add("a reported fault made a suspect") }
+}
+
 fn Model.fail_gauge(edit self, gauge: Name) {
   @failed_gauges.add(gauge)
   since = @last_good_check.get(gauge) else 0
@@ -547,7 +556,11 @@ fn Model.step(edit self, edit state: State, edit rng: random.Rng) {
   station = ["a", "b", "c"][rng.below(3)]
   recent_set = max(@set_count + 1 - rng.below(6), 0)
   match rng.below(40) {
-    0 => @check(edit state, gauge, size)
+    0 => if rng.below(4) == 0 {
+      @report_fault(edit state, gauge, ["", "OVER", "{master}.0", "{master} LOW"][rng.below(4)])
+    } else {
+      @check(edit state, gauge, size)
+    }
     1..=3 => @check(edit state, gauge, master)
     4..=14 => @measure(edit state, gauge, fresh, size)
     15..=19 => @remeasure(edit state, gauge, known, size)
@@ -603,6 +616,7 @@ test "whole shifts agree with the model" {
     "a refused reading freed a remeasured part",
     "a refused reading held a remeasured part",
     "a refused reading outlasted a failure",
+    "a reported fault made a suspect",
     "a set kept the setup from changing",
     "a stripped part came back",
     "a suspect passed",
