@@ -13,9 +13,6 @@ SPEC.md is a brief, so these were decided here. Each is worth the owner's look.
 - **Does a part that machinists were asked for have to go with the parts that it was meant for?** It
   doesn't. Nothing is reserved, and the most awkward part still goes first. So the n parts of a
   `SHORT` notice sometimes give fewer than n more sets, and the notices then follow what's left.
-- **Should a check that isn't a whole number, such as `CHECK bore OVER`, fail the gauge?** It gets
-  `ERR bad` and changes nothing, so that a typing slip makes no gearbox suspect. A gauge that reports
-  its faults in words has to send 0 instead, or its parts stay in use.
 - **Should requests be numbered?** They aren't, so the worker can't tell a repeated `CHECK` from a new
   one. If a gauge streams parts after a good check, loses the replies on the network and sends them
   all again, those parts count as confirmed, and the next failed check misses them. Waiting for each
@@ -44,6 +41,7 @@ SPEC.md is a brief, so these were decided here. Each is worth the owner's look.
    that reading was first sent.
 10. A held part that isn't at a station can always be freed by sending one remeasurement from a good
     gauge, twice at most.
+11. A gauge whose last check wasn't a whole number within its error isn't trusted.
 
 ## Other rules
 - A gauge isn't trusted until its first good check. The worker doesn't schedule checks.
@@ -68,5 +66,5 @@ SPEC.md is a brief, so these were decided here. Each is worth the owner's look.
   readings since its last good check. So check it just before.
 - Names and serials are 1 to 64 letters, digits or `- _ . /`, and case matters. A length is 1 micron
   to 1 km, a line is at most 1,024 bytes, and at most 1,000 stations can wait.
-- A check's reading may be any 64-bit whole number, with or without a sign.
+- A good check's number may have a plus sign or leading zeros.
 - `ERR unknown`, `ERR down` and a line that's too long each close the connection.

@@ -34,7 +34,7 @@ spacers in P.
 
 | Request | Meaning |
 |-|-|
-| `CHECK gauge size` | What the gauge read for its master piece. `OK good`, or `OK failed` if that's beyond its error, as 0 or a negative number would be |
+| `CHECK gauge size` | What the gauge read for its master piece. `OK good` if the rest of the line is one whole number within its error, and `OK failed` for anything else or nothing, even a typing slip |
 | `MEASURE gauge serial size` | A new part. `OK h1@H3` says where to put it, and ends with `held` if it has to be remeasured |
 | `REMEASURE gauge serial size` | A new reading, on a good gauge, of a part in the rack. It lifts a hold, unless the reply ends with `held` |
 | `REMOVE serial` | The part has been taken out of the rack |
@@ -46,6 +46,9 @@ spacers in P.
 | `STRIPPED gearbox` | It's been taken apart. Its parts can be `MEASURE`d in again |
 | `RACK`, `SUSPECTS` | `OK n`, and then a line for each part, or each suspect gearbox and its housing |
 | `WATCH topic` | Turns on the notices for `gauges`, `stations` or `machinists` |
+
+A `CHECK` fails no gauge if its name is missing or malformed (`ERR bad`) or isn't in the setup
+(`ERR no_gauge`). Nor does a line that's over 1,024 bytes or isn't UTF-8, which closes the connection.
 
 After `ERR down` or no reply, reconnect and send that request again before any other. Requests may be
 streamed, but a gauge should wait for the reply to a `CHECK`: if the network lost that reply, the
@@ -84,9 +87,12 @@ These hold for any order of requests and changes of setup.
   as the setup now says that their gauges are.
 - No part is in two sets at stations, and a set stays as it is until it's reported on. No set number
   is used twice.
-- A check fails exactly when it's beyond the gauge's error. That holds every part that the gauge has
-  measured since its last good check, and any that it measures before its next good one. No held
-  part is released, and while it's in the rack, only remeasuring it on a good gauge lifts the hold.
+- A check fails exactly when it has no number, or one beyond the gauge's error. That holds every part
+  that the gauge has measured since its last good check, and any that it measures before its next
+  good one. No held part is released, and while it's in the rack, only remeasuring it on a good gauge
+  lifts the hold.
+- Only a gauge's own good `CHECK` makes it trusted, and any other `CHECK` of it ends that trust
+  (src/commands.stet). Finding the gauge's name and number in the line is only tested.
 - A reading is only confirmed by a good `CHECK` of its own gauge, and only replaced by a `REMEASURE`
   of that part (src/commands.stet).
 - A refused reading is remembered until it's accepted, whichever request carries it. It's doubtful if

@@ -244,7 +244,7 @@ spec fn records_suspects(before: State, command: Command, after: State) -> Bool 
       }
       :check(gauge, size) => was_suspect
         or (before.gearboxes.awaits(number, gauge)
-          and is_beyond_error(before.rack.setup, gauge, size))
+          and is_failed_check(before.rack.setup, gauge, size))
       :passed(cleared) | :stripped(cleared) => was_suspect and cleared != number
       else => was_suspect
     }
@@ -256,15 +256,16 @@ spec fn records_trust(before: State, command: Command, after: State) -> Bool {
   identical(after.rack.setup, before.rack.setup) and every gauge: Name {
     after.rack.good_gauges.has(gauge) == match command {
       :check(checked, size) if checked == gauge =>
-        not is_beyond_error(before.rack.setup, gauge, size)
+        not is_failed_check(before.rack.setup, gauge, size)
       else => before.rack.good_gauges.has(gauge)
     }
   }
 }
 
-spec fn is_beyond_error(line_setup: Setup, name: Name, size: Int) -> Bool {
+spec fn is_failed_check(line_setup: Setup, name: Name, size: Int?) -> Bool {
   line_setup.gauges.get(name) is some(gauge)
-    and not (gauge.master - gauge.error <= size <= gauge.master + gauge.error)
+    and not (size is some(microns)
+      and gauge.master - gauge.error <= microns <= gauge.master + gauge.error)
 }
 
 // What each request does to the readings in the rack. So only REMEASURE lifts a hold, and only a
@@ -283,7 +284,7 @@ spec fn records_readings(before: State, command: Command, after: State) -> Bool 
           if gauge == was.reading.gauge and was.standing is :unconfirmed => now.reading
               == was.reading
             and now.standing
-              == if is_beyond_error(before.rack.setup, gauge, size) { :held } else { :confirmed }
+              == if is_failed_check(before.rack.setup, gauge, size) { :held } else { :confirmed }
         :failed(_, _) =>
           now.reading == was.reading and (now.standing == was.standing or now.standing is :held)
         else => now == was

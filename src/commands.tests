@@ -37,7 +37,7 @@ test "a malformed request is told why" {
     ("MEASURE bore h1 1000000001", "ERR bad"),
     ("MEASURE bore h1 99999999999999999999", "ERR bad"),
     ("MEASURE bore h@1 1000", "ERR bad"),
-    ("CHECK bore OVER", "ERR bad"),
+    ("CHECK b@re OVER", "ERR bad"),
     ("MEASURE ruler h1 1000", "ERR no_gauge"),
   ])
 }

@@ -10,7 +10,8 @@ pub type Topic = gauges | machinists | stations | station(Name)
 
 // The requests that change something.
 pub type Command =
-  | check(gauge: Name, size: Int)  // A broken gauge can read anything, and that has to fail it.
+  // A broken gauge can send anything, and that has to fail it. The size is none if it isn't an Int.
+  | check(gauge: Name, size: Int?)
   | measure(gauge: Name, serial: Name, size: Microns)
   | remeasure(gauge: Name, serial: Name, size: Microns)
   | remove(serial: Name)
@@ -25,7 +26,8 @@ pub type Command =
 pub fn parse(line: [u8]) -> Request {
   text = line.utf8() else fail Refusal.unknown
   match text.words().list()[..] {
-    ["CHECK", gauge, size] => :command(:check(name(gauge), signed(size)))
+    ["CHECK", gauge, size] => :command(:check(name(gauge), size.to_int()))
+    ["CHECK", gauge, ..] => :command(:check(name(gauge), none))
     ["MEASURE", gauge, serial, size] => :command(:measure(name(gauge), name(serial), microns(size)))
     ["REMEASURE", gauge, serial, size] =>
       :command(:remeasure(name(gauge), name(serial), microns(size)))
@@ -54,5 +56,4 @@ fn is_verb(word: Str) -> Bool {
 
 fn name(word: Str) -> Name { Name.of(word) else fail Refusal.bad }
 fn number(word: Str) -> Int { word.parse_digits(10) else fail Refusal.bad }
-fn signed(word: Str) -> Int { word.to_int() else fail Refusal.bad }
 fn microns(word: Str) -> Microns { Microns.of(number(word)) else fail Refusal.bad }

@@ -348,12 +348,15 @@ pub fn Rack.remeasure(
   part
 }
 
-// Takes a gauge's reading of its master piece, and returns whether the gauge is still good. That
-// settles each reading that it has made since its last good check, one way or the other.
-pub fn Rack.check_gauge(edit self, gauge_name: Name, size: Int) -> Bool {
+// Takes a gauge's reading of its master piece, if it gave one, and returns whether the gauge is
+// still good. That settles each reading that it has made since its last good check, one way or the
+// other.
+pub fn Rack.check_gauge(edit self, gauge_name: Name, size: Int?) -> Bool {
   claim succeeds == (old @setup).gauges.has(gauge_name)
   claim if succeeds and (old @setup).gauges.get(gauge_name) is some(gauge) {
-    result == (gauge.master - gauge.error <= size <= gauge.master + gauge.error)
+    result
+        == (size is some(microns)
+          and gauge.master - gauge.error <= microns <= gauge.master + gauge.error)
       and @good_gauges.has(gauge_name) == result
   }
 
@@ -373,7 +376,7 @@ pub fn Rack.check_gauge(edit self, gauge_name: Name, size: Int) -> Bool {
   }
 
   gauge = @setup.gauges.get(gauge_name) else fail Refusal.no_gauge
-  is_good = (i128(size) - gauge.master).abs() <= gauge.error
+  is_good = size is some(microns) and (i128(microns) - gauge.master).abs() <= gauge.error
   for _, edit part in @parts {
     if part.reading.gauge == gauge_name and part.standing is :unconfirmed {
       part.standing = if is_good { :confirmed } else { :held }
