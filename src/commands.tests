@@ -158,6 +158,29 @@ test "a part that waited for a place while its gauge failed is held when it gets
   ])
 }
 
+test "a refused reading is forgotten once it's accepted, even as a repeat of what the rack has" {
+  var state = new_line()
+  play(edit state, [
+    ("MEASURE bore h1 1000", "OK h1@H1"),
+    ("CHECK bore 1030", "OK failed"),
+    ("REMEASURE bore h1 1000", "ERR unchecked"),
+    ("CHECK bore 1000", "OK good"),
+    ("MEASURE bore h1 1000", "OK h1@H1 held"),
+    ("REMEASURE bore h1 1000", "OK h1@H1"),
+  ])
+}
+
+test "a doubtful remeasurement holds even a part that was free" {
+  var state = new_line()
+  play(edit state, [
+    ("MEASURE bore2 h1 1000", "OK h1@H1"),
+    ("CHECK bore 1030", "OK failed"),
+    ("REMEASURE bore h1 1005", "ERR unchecked"),
+    ("CHECK bore 1000", "OK good"),
+    ("REMEASURE bore h1 1005", "OK h1@H1 held"),
+  ])
+}
+
 test "the rack is listed by bay and place" {
   var state = new_line()
   play(edit state, [

@@ -368,6 +368,27 @@ test "a remeasurement that a failed gauge sent leaves its part held, until it's 
   })
 }
 
+test "whatever fails, a remeasurement that's refused as its gauge is put right isn't trusted later" {
+  with_example_line(() => {
+    expect ask("before", "CHECK bore OVER") == "OK failed"
+    requests = ["REMEASURE bore h1 62005", "CHECK bore 62000", "READY east"]
+    var replies = List<Text>()
+    simulate(() => {
+      replies = tasks.map(requests, request => ask(request, request))
+    })
+
+    power_loss()
+    start([])
+    if replies[0] == "ERR unchecked" {
+      converse("after", [
+        ("CHECK bore 62000", "OK good"),
+        ("READY east", "OK"),
+        ("REMEASURE bore h1 62005", "OK h1@H1 held"),
+      ])
+    }
+  })
+}
+
 test "a remeasurement with another size than the refused one frees its part at once" {
   with_example_line(() => converse("line", [
     ("CHECK bore 62030", "OK failed"),

@@ -12,6 +12,7 @@ from worker import NOMINAL, Client, start
 
 PLACES = 100
 STATIONS = 1000
+REFUSALS = 3000
 GEARBOXES = int(sys.argv[1]) if len(sys.argv) > 1 else 3000
 
 
@@ -28,6 +29,11 @@ def build_gearboxes():
             assert client.ask(f"MEASURE {kind} {kind}{number} {size}").startswith("OK")
         assert client.ask("READY a") == "OK"
         assert client.ask(f"BUILT a {number}") == "OK"
+
+
+def refuse_remeasurements():
+    for size in range(1, REFUSALS + 1):
+        assert client.ask(f"REMEASURE shaft shaft-0 {size}") == "ERR unchecked"
 
 
 worker = start(PLACES)
@@ -49,10 +55,19 @@ try:
     timed("one set from a full rack", lambda: client.ask("READY s0"))
     timed(f"{STATIONS} stations", lambda: [client.ask(f"READY s{n}") for n in range(STATIONS)])
     assert len(Client().watch("stations")) == PLACES
+    longest_fault = "CHECK shaft ".ljust(1024, "9")
+    assert timed("the longest check", lambda: client.ask(longest_fault)) == "OK failed"
+    timed(f"{REFUSALS} refused remeasurements", refuse_remeasurements)
 
     worker.kill()
     worker.wait()
     worker = timed("a restart", lambda: start(PLACES))
     assert len(Client().listing("RACK")) == 3 * PLACES
+    client.check_gauges()
+    for _, station, number, *_ in client.watch("stations"):
+        assert client.ask(f"RETURN {station} {number}") == "OK"
+    for size in [1, REFUSALS]:
+        assert client.ask(f"REMEASURE shaft shaft-0 {size}") == "OK shaft-0@S1 held"
+    assert client.ask(f"REMEASURE shaft shaft-0 {REFUSALS}") == "OK shaft-0@S1"
 finally:
     worker.kill()
