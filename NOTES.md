@@ -1,28 +1,10 @@
 # Notes
 
 ## Open questions
-SPEC.md is a brief, so these were decided here. Each is worth the owner's look.
-- **Is the clearance the housing less the shaft less one spacer?** It's taken to be.
-- **May a part be used before its gauge's next check?** It may, since a small rack would otherwise
-  stall between checks. So a failed check can come too late. Then a set that's at a station is
-  stopped, and a gearbox that's already built is listed as suspect.
-- **How do the gauges and stations talk?** By lines of text over TCP, with no sign-in, so the worker
-  belongs on the line's own network.
-- **What happens to a part when its bay is full?** It's refused, and waits at the gauge. The worker
-  never throws a part out by itself.
-- **Does a part that machinists were asked for have to go with the parts that it was meant for?** It
-  doesn't. Nothing is reserved, and the most awkward part still goes first. So the n parts of a
-  `SHORT` notice sometimes give fewer than n more sets, and the notices then follow what's left.
-- **Should requests be numbered?** They aren't, so the worker can't tell a repeated `CHECK` from a new
-  one. If a gauge streams parts after a good check, loses the replies on the network and sends them
-  all again, those parts count as confirmed, and the next failed check misses them. Waiting for each
-  check's reply avoids it. Numbers would rule it out, but every gauge would have to send them.
-- **Should the line stop when a failed check can't be saved?** It doesn't. The gauge gets `ERR down`,
-  and until it has sent the check again, nothing is stopped and its parts can still be released.
-- **Should one full bay be enough for `CLEAR`?** It isn't. So `SHORT` can ask for a part that then
-  gets `ERR full`, and nobody is told to make room until the other two bays have filled.
-- **Should only a station be able to `RETURN` its set?** Anyone can, so that a dead station's parts
-  can be freed. If it had really built them, they go out again, and its `BUILT` gets `ERR no_set`.
+- **What if the reply `OK … held` to a `REMEASURE` is lost, in a crash or on the network?** The reading
+  has been forgotten by then, so a gauge that resends the line frees the part on the doubted reading.
+  The worker can't tell that from the second remeasurement that has to lift the hold. README.md tells
+  gauges to measure afresh instead of resending. Only numbered requests would rule it out.
 
 ## What must always hold
 1. Every set that's released is within its clearance, even if all three gauges were as wrong as
@@ -44,13 +26,21 @@ SPEC.md is a brief, so these were decided here. Each is worth the owner's look.
 11. A gauge whose last check wasn't a whole number within its error isn't trusted.
 
 ## Other rules
+- The clearance has one spacer.
+- A part may be used before its gauge's next check, since a small rack would otherwise stall.
+- Requests are unnumbered lines with no sign-in. Anyone may `RETURN` a set, so that a dead station's
+  parts can be freed.
+- A part waits at its gauge when its bay is full. The worker never throws a part out by itself, and one
+  full bay isn't enough for `CLEAR`.
+- `SHORT` is advice, and reserves nothing. The most awkward part still goes first.
+- A check that got `ERR down` has no effect until it's sent again.
 - A gauge isn't trusted until its first good check. The worker doesn't schedule checks.
 - A refused reading is doubted if its gauge has been untrusted at any time since, even if a good
   check came first. A `REMEASURE` with such a reading holds even a part that was free.
 - Any `OK` accepts a reading, so it's also forgotten by a `MEASURE` that repeats what the rack has.
 - A part is awkward if few of the sets that could be made now have it. Ties go to the oldest parts.
 - A set is chosen only when a station wants one, and the station that has waited longest gets it.
-- A station keeps its turn and its set when it disconnects. Anyone can send its `AWAY` or `RETURN`.
+- A station keeps its turn and its set when it disconnects. Anyone can send its `AWAY`.
 - A part that's at a station keeps its place, and can't be remeasured or removed until it's back.
 - Three parts that failed together aren't put together again, unless one of them is remeasured.
 - A part that has been in two failed assemblies since it was last measured is held.

@@ -47,22 +47,15 @@ spacers in P.
 | `RACK`, `SUSPECTS` | `OK n`, and then a line for each part, or each suspect gearbox and its housing |
 | `WATCH topic` | Turns on the notices for `gauges`, `stations` or `machinists` |
 
-A `CHECK` fails no gauge if its name is missing or malformed (`ERR bad`) or isn't in the setup
-(`ERR no_gauge`). Nor does a line that's over 1,024 bytes or isn't UTF-8, which closes the connection.
-
 After `ERR down` or no reply, reconnect and send that request again before any other. Requests may be
-streamed, but a gauge should wait for the reply to a `CHECK`: if the network lost that reply, the
-repeated check would confirm the parts that were sent after it.
+streamed, and a gauge has to send its readings in the order that it took them. See the
+[limits](#limits-to-work-around) for `CHECK` and `REMEASURE`.
 
-A gauge has to send its readings in the order that it took them. A reading is its gauge, serial and
-size, whether `MEASURE` or `REMEASURE` carries it. A well-formed one that's refused, for any reason but
-`ERR down`, is remembered until it's accepted, and may be sent again later. If its gauge has been
-untrusted at any time since it was first sent, the part then gets that reading and is held. The
-reading is forgotten, so the next `REMEASURE` lifts the hold, even with the same size.
-- The worker can't tell a repeated line from a fresh reading, so a true remeasurement that happens to
-  match a remembered one costs one more.
-- It can't know the age of a reading that it was never sent, or that got `ERR down`. So after a failed
-  check, a gauge has to drop any such readings and measure those parts afresh.
+A reading is its gauge, serial and size, whether `MEASURE` or `REMEASURE` carries it. A well-formed one
+that's refused, for any reason but `ERR down`, is remembered until it's accepted, and may be sent again
+later. If its gauge has been untrusted at any time since it was first sent, the part then gets that
+reading and is held. The reading is forgotten, so the next `REMEASURE` lifts the hold, even with the
+same size.
 
 ## Notices
 A notice arrives as `+ notice` when it starts to hold, and `- notice` when it stops. A client that
@@ -78,6 +71,32 @@ reconnects and asks again is sent all that still hold.
 | machinists | `SHORT kind low..high n` | Any n parts of these sizes could each complete a set, with parts that would otherwise be left over. The matcher may pair them differently, and make fewer. Shortages of different kinds are alternatives |
 | | `OUT kind` | No part of that kind is free |
 | | `CLEAR part` | The rack is full and nothing fits, so take out at least one of these |
+
+## Limits to work around
+**Gauges**
+- The worker can't tell a repeated line from a fresh reading. So a true remeasurement that happens to
+  match a remembered, doubtful reading leaves the part held, and costs one more.
+- It can't know the age of a reading that it was never sent, or that got `ERR down`. After a failed
+  check, drop any such readings and measure those parts afresh.
+- Requests aren't numbered, so wait for the reply to a `CHECK`. If the network lost that reply, the
+  repeated check would confirm the parts that were sent after it.
+- For the same reason, if a `REMEASURE` gets no reply and its gauge has been untrusted since the reading
+  was taken, measure the part afresh. If the lost reply ended with `held`, the same line would free it.
+- A check that gets `ERR down` has no effect. Nothing is stopped, and the gauge's parts can still be
+  released, until it's sent again.
+- A `CHECK` fails no gauge if its name is missing or malformed (`ERR bad`) or isn't in the setup
+  (`ERR no_gauge`). Nor does a line that's over 1,024 bytes or isn't UTF-8, which closes the connection.
+
+**Stations and the rack**
+- A set has exactly one spacer.
+- A part may be used before its gauge's next check, so a failed check can come too late. Return the
+  sets that get `STOP`, deal with the `SUSPECTS`, and check often to keep them few.
+- Anyone may `RETURN` a set, so first make sure that it wasn't built. If it was, its parts go out
+  again, and its station's `BUILT` gets `ERR no_set`.
+- A part whose bay is full gets `ERR full`, and waits at its gauge until it's sent again. `CLEAR` only
+  appears once all three bays are full, so `REMOVE` a part if one bay is holding up the line.
+- `SHORT` is advice, and reserves neither parts nor places. A part that it asks for can get
+  `ERR full`, or go into another set than the one that it was meant for.
 
 ## What's proved
 These hold for any order of requests and changes of setup.
