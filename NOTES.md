@@ -1,10 +1,7 @@
 # Notes
 
 ## Open questions
-- **What if the reply `OK … held` to a `REMEASURE` is lost, in a crash or on the network?** The reading
-  has been forgotten by then, so a gauge that resends the line frees the part on the doubted reading.
-  The worker can't tell that from the second remeasurement that has to lift the hold. README.md tells
-  gauges to measure afresh instead of resending. Only numbered requests would rule it out.
+None.
 
 ## What must always hold
 1. Every set that's released is within its clearance, even if all three gauges were as wrong as
@@ -21,23 +18,38 @@
 8. A gearbox that rests on a failed gauge's readings is suspect until it's passed or stripped.
 9. A `REMEASURE` with a remembered reading never frees a part if its gauge has been untrusted since
    that reading was first sent.
-10. A held part that isn't at a station can always be freed by sending one remeasurement from a good
-    gauge, twice at most.
+10. The hold on a part that isn't at a station can always be lifted by sending one remeasurement from
+    a good gauge, twice at most. If that leaves it pending, the gauge's next good check frees it.
 11. A gauge whose last check wasn't a whole number within its error isn't trusted.
+12. A failed check stops or makes suspect no more sets and gearboxes, taken together, than the
+    allowance that the gauge's last good check gave it.
+13. No pending part is released, and its gauge is `DUE` for as long as it's pending.
+14. Changing only `allowance` or `warn` never holds a part or makes a gearbox suspect.
 
 ## Other rules
 - The clearance has one spacer.
-- A part may be used before its gauge's next check, since a small rack would otherwise stall.
+- A part may be used before its gauge's next check, since a small rack would otherwise stall. Each good
+  check says how many may: the gauge's `allowance`, any number if it has none, or 0 if it's drifting.
+- Each new part and each accepted `REMEASURE` uses one of that allowance, unless it leaves the part
+  held. When none is left the part is pending, until its gauge's next check confirms or holds it.
+- A pending part goes into no set and doesn't make other parts less awkward, but it counts as free for
+  `OUT`, `SHORT` and `CLEAR`.
+- A good check is drifting if it's more than the gauge's `warn` from the master.
+- `DUE` starts when a reading uses the last of the allowance or leaves a part pending, or when a trusted
+  gauge's `allowance` or `warn` changes. It and `DRIFT` stand until the gauge's next check, or until the
+  gauge is changed or dropped.
 - Requests are unnumbered lines with no sign-in. Anyone may `RETURN` a set, so that a dead station's
   parts can be freed.
 - A part waits at its gauge when its bay is full. The worker never throws a part out by itself, and one
   full bay isn't enough for `CLEAR`.
 - `SHORT` is advice, and reserves nothing. The most awkward part still goes first.
 - A check that got `ERR down` has no effect until it's sent again.
-- A gauge isn't trusted until its first good check. The worker doesn't schedule checks.
+- A gauge isn't trusted until its first good check. The worker calls for checks by counting readings,
+  and never by the clock.
 - A refused reading is doubted if its gauge has been untrusted at any time since, even if a good
   check came first. A `REMEASURE` with such a reading holds even a part that was free.
-- Any `OK` accepts a reading, so it's also forgotten by a `MEASURE` that repeats what the rack has.
+- Any `OK` accepts a reading, so it's also forgotten by a `MEASURE` that repeats what the rack has. And
+  a `REMEASURE` that's resent after its `held` reply was lost lifts the hold.
 - A part is awkward if few of the sets that could be made now have it. Ties go to the oldest parts.
 - A set is chosen only when a station wants one, and the station that has waited longest gets it.
 - A station keeps its turn and its set when it disconnects. Anyone can send its `AWAY`.
@@ -54,6 +66,8 @@
 - The setup can't change while a station has a set, or so as to take a place from under a part.
 - Changing or dropping a gauge holds all its parts, and makes suspect the gearboxes that rest on its
   readings since its last good check. So check it just before.
+- Adding, changing or dropping only `allowance` or `warn` isn't changing the gauge, and takes effect at
+  its next check. In a data folder from before allowances, a trusted gauge has no limit until then.
 - Names and serials are 1 to 64 letters, digits or `- _ . /`, and case matters. A length is 1 micron
   to 1 km, a line is at most 1,024 bytes, and at most 1,000 stations can wait.
 - A good check's number may have a plus sign or leading zeros.
