@@ -203,6 +203,30 @@ test "a gauge that the setup changes has its parts held, and its unconfirmed gea
   play(edit state, [("SUSPECTS", "OK 1\n1 h1")])
 }
 
+test "a new allowance or warn holds no part, makes no suspect and casts no doubt on a refusal" {
+  var state = new_line(), changed = small_setup()
+  for n in 1..=2 { measure_set(edit state, n) }
+  send_all(edit state, ["READY a", "BUILT a 1"])
+  play(edit state, [("REMEASURE bore h3 1000", "ERR no_part")])
+  if each(true, false) {
+    changed.gauges["bore"].allowance = 0
+  } else {
+    changed.gauges["bore"].warn = 0
+  }
+
+  for next in [changed, small_setup()] {
+    adopt(edit state, next)
+    expect held(state) == [] and state.rack.good_gauges.has("bore")
+    play(edit state, [("SUSPECTS", "OK 0")])
+  }
+
+  play(edit state, [("MEASURE bore h3 1000", "OK h3@H1"), ("READY a", "OK")])
+  expect adopt(edit state, changed) fails Obstacle.set_at_station
+
+  // The gearbox is still waiting for the check.
+  play(edit state, [("CHECK bore 1004", "OK failed"), ("SUSPECTS", "OK 1\n1 h1")])
+}
+
 test "a wider clearance feeds a station that was waiting" {
   var state = new_line(), wider = small_setup()
   send_all(edit state, [

@@ -454,3 +454,41 @@ test "a fault that isn't a known gauge's check fails no gauge" {
     ("READY east", "OK\n+ SET east 1 h1@H1 s1@S1 p1@P1 52..68"),
   ]))
 }
+
+// ## Allowances and drift on the example line
+
+// The example setup, with these fields on bore.
+fn setup_with(fields: Str) -> Text {
+  example_setup.replace(`"master": 62000`, `"master": 62000, ` + fields)
+}
+
+test "the worker won't start with an allowance or a warn that isn't a whole number in its range" {
+  (field, value) = each(
+    ("allowance", "-1"),
+    ("allowance", "2.5"),
+    ("allowance", "null"),
+    ("allowance", `"2"`),
+    ("warn", "-1"),
+    ("warn", "4"),
+    ("warn", "0.5"),
+    ("warn", "null"),
+    ("warn", "true"),
+  )
+  with_worker(autostart: false, setup_file: setup_with("\"{field}\": {value}"), scene: () => {
+    result = run_command(arguments)
+    expect result.exit_code == 2 and result.stderr.contains(field)
+  })
+}
+
+test "the worker starts with an allowance or a warn at either end of its range" {
+  fields = each(
+    `"allowance": 2, "warn": 0`,
+    `"allowance": 2, "warn": 3`,
+    `"warn": 1`,
+    `"allowance": 0`,
+    `"allowance": 9223372036854775807`,
+  )
+  with_worker(setup_file: setup_with(fields), scene: () => {
+    expect ask("bore", "CHECK bore 62000") == "OK good"
+  })
+}

@@ -148,9 +148,11 @@ pub table Obstacle | message: LogLine {
   place_in_use     | "a part is in a place that the new setup doesn't have"
 }
 
-// Whether the new setup drops this gauge, or says anything different about it.
+// Whether the new setup drops this gauge, or changes more about it than `allowance` and `warn`.
 pub spec fn is_changed(before: Setup, after: Setup, gauge: Name) -> Bool {
-  before.gauges.has(gauge) and after.gauges.get(gauge) != before.gauges.get(gauge)
+  before.gauges.get(gauge) is some(was)
+    and not (after.gauges.get(gauge) is some(now)
+      and (now.measures, now.error, now.master) == (was.measures, was.error, was.master))
 }
 
 // Takes up the operator's setup, and returns the gauges that it changes or drops. Nothing is known
@@ -191,7 +193,10 @@ pub fn Rack.adopt(edit self, setup: Setup) -> List<Name> {
     fail Obstacle.place_in_use
   }
 
-  changed = @setup.gauges.keys().filter(name => setup.gauges.get(name) != @setup.gauges.get(name))
+  changed = @setup.gauges.keys().filter(name => {
+    setup.gauges.get(name) is not some(gauge) or not gauge.reads_like(@setup.gauges[name])
+  })
+
   for _, edit part in @parts {
     if changed.has(part.reading.gauge) { part.standing = :held }
   }

@@ -6,6 +6,7 @@ const kilometer = 1_000_000_000
 pub type Microns = Int where 1 <= it <= kilometer
 pub type GaugeError = Int where 0 <= it <= kilometer
 pub type Places = Int where it >= 1
+pub type Allowance = Int where it >= 0
 
 // The name of a gauge or a station, or the serial that's marked on a part.
 pub type Name = Text where is_name(it), "must be 1 to 64 letters, digits, or any of - _ . /"
@@ -30,7 +31,20 @@ pub data Bay { places: Places, sizes: Limits }
 
 // A good gauge reads within `error` of the truth, either way. It's checked by measuring a master
 // piece, whose true size is `master`.
-pub data Gauge { measures: Kind, error: GaugeError, master: Microns }
+pub data Gauge {
+  measures: Kind,
+  error: GaugeError,
+  master: Microns,
+  allowance: Allowance? = none,  // How many readings may be used between its checks.
+  warn: GaugeError? = none,      // How far from its master it may read without a warning.
+} where (warn else 0) <= error, "warn is above the gauge's error"
+
+pub Gauge is Json { null_is_none = false }
+
+// `allowance` and `warn` only say when to check a gauge, so they have no bearing on its readings.
+pub fn Gauge.reads_like(self, other: Gauge) -> Bool {
+  @measures == other.measures and @error == other.error and @master == other.master
+}
 
 pub data Setup {
   clearance: Limits,
