@@ -162,7 +162,10 @@ fn take_reading(
 }
 
 fn placed(part: Part) -> Text {
-  if part.standing is :held { "OK {part.label()} held" } else { "OK {part.label()}" }
+  match part.standing {
+    :held | :pending => "OK {part.label()} {part.standing.name}"
+    :unconfirmed | :confirmed => "OK {part.label()}"
+  }
 }
 
 // ## What the claims mean
@@ -274,14 +277,14 @@ spec fn records_readings(before: State, command: Command, after: State) -> Bool 
   every serial, was in before.rack.parts {
     if after.rack.parts.get(serial) is some(now) {
       match command {
-        :remeasure(gauge, named, size)
-          if named == serial and is_owed(before, command) => now.reading.gauge == gauge
+        :remeasure(gauge, named, size) if named == serial and is_owed(before, command) =>
+          now.reading.gauge == gauge
             and now.reading.size == size
             and now.kind == was.kind
             and now.standing
-              == if before.is_doubtful(gauge, serial, size) { :held } else { :unconfirmed }
+              == before.rack.standing_for(gauge, before.is_doubtful(gauge, serial, size))
         :check(gauge, size)
-          if gauge == was.reading.gauge and was.standing is :unconfirmed => now.reading
+          if gauge == was.reading.gauge and was.standing is :unconfirmed | :pending => now.reading
               == was.reading
             and now.standing
               == if is_failed_check(before.rack.setup, gauge, size) { :held } else { :confirmed }
@@ -330,15 +333,15 @@ spec fn records_refusals(before: State, command: Command, after: State) -> Bool 
 }
 
 // A new part that's owed a place gets one, with the reading that was sent. It's held exactly if its
-// gauge isn't good, or that reading is doubtful.
+// gauge isn't good, or that reading is doubtful. Otherwise it's pending if no allowance is left.
 spec fn admits_as_sent(before: State, command: Command, after: State) -> Bool {
   if command is :measure(gauge, serial, size) and not before.rack.parts.has(serial) {
     after.rack.parts.has(serial) == is_owed(before, command)
       and if after.rack.parts.get(serial) is some(part) {
         part.reading.gauge == gauge
           and part.reading.size == size
-          and (part.standing is :held)
-            == (not before.rack.good_gauges.has(gauge) or before.is_doubtful(gauge, serial, size))
+          and part.standing
+            == before.rack.standing_for(gauge, before.is_doubtful(gauge, serial, size))
       }
   }
 }

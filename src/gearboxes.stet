@@ -87,6 +87,7 @@ pub fn Gearboxes.add(edit self, station: Name, number: Int, parts: List<Part>) {
       :confirmed => {}
       :unconfirmed => @unconfirmed.put((part.reading.gauge, number), tag)
       :held => @suspects.put(number, tag)  // The station was told to stop, but too late.
+      :pending => panic("no set has a pending part")
     }
   }
 

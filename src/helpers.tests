@@ -31,9 +31,9 @@ pub const good_checks: List<Text> = [
 ]
 
 // An empty rack, with every gauge good.
-pub fn new_line() -> State {
+pub fn new_line(line_setup: Setup = small_setup()) -> State {
   var state = State()
-  commands.adopt(edit state, small_setup())
+  commands.adopt(edit state, line_setup)
   for check in good_checks { expect send(edit state, check) == "OK good" }
   state
 }

@@ -17,6 +17,7 @@ data Piece {
   error_then: Int,
   measured_at: Int,
   is_held: Bool,
+  is_over_allowance: Bool,
   failures: List<Int> = [],
 }
 
@@ -29,7 +30,11 @@ fn Gearbox.is_suspect(self) -> Bool { not @has_passed and @pieces.any((_, piece)
 type Model {
   now: Int = 0,
   setup: Setup = small_setup(),
+  has_allowances: Bool,  // Whether this shift's setups give the gauges any.
   last_good_check: Map<Name, Int> = Map(),
+  // What each gauge's last good check allowed it, if that was limited, and its readings since then.
+  allowed: Map<Name, Int> = Map(),
+  reading_counts: Map<Name, Int> = Map(),
   failed_gauges: Set<Name> = Set(),
   pieces: Map<Text, Piece> = Map(),
   // The readings that were refused, and whether their gauge has been untrusted at any time since.
@@ -51,6 +56,22 @@ fn bay(line_setup: Setup, kind: Kind) -> Bay {
 
 fn Model.is_at_station(self, serial: Str) -> Bool { @jobs.any((_, job) => job.serials.has(serial)) }
 
+fn Model.awaits_check(self, piece: Piece) -> Bool {
+  not piece.is_held and piece.measured_at > (@last_good_check.get(piece.gauge) else 0)
+}
+
+fn Model.is_pending(self, piece: Piece) -> Bool { piece.is_over_allowance and @awaits_check(piece) }
+
+fn Model.has_pending(self, gauge: Name) -> Bool {
+  @pieces.any((_, piece) => piece.gauge == gauge and @is_pending(piece))
+}
+
+// Counts a reading that doesn't leave its part held, and returns whether it's one too many.
+fn Model.count_reading(edit self, gauge: Name) -> Bool {
+  @reading_counts.increment(gauge)
+  @allowed.get(gauge) is some(allowed) and @reading_counts[gauge] > allowed
+}
+
 fn Model.label(self, serial: Str) -> Text {
   "{serial}@{@pieces[serial].kind.letter}{@pieces[serial].place}"
 }
@@ -64,11 +85,30 @@ fn Model.check(edit self, edit state: State, name: Name, size: Int) {
 
   if gauge.master - gauge.error <= size <= gauge.master + gauge.error {
     expect reply == "OK good"
+    if @has_pending(name) { @seen.add("a check confirmed a pending part") }
     @failed_gauges.swap_remove(name)
     @last_good_check[name] = @now
+    @reading_counts[name] = 0
+    @allowed.swap_remove(name)
+    if gauge.allowance is some(allowance) { @allowed[name] = allowance }
   } else {
     expect reply == "OK failed"
-    @fail_gauge(name)
+    @fail_check(name)
+  }
+}
+
+// The sets that have been stopped, and the gearboxes that are suspect.
+fn Model.damage(self) -> Int {
+  @jobs.count((_, job) => job.serials.any(serial => @pieces[serial].is_held)) + @suspects().size
+}
+
+fn Model.fail_check(edit self, gauge: Name) {
+  damage = @damage()
+  @fail_gauge(gauge)
+  allowed = @allowed.get(gauge) else return
+  expect @damage() - damage <= allowed
+  if @damage() - damage == allowed and allowed > 0 {
+    @seen.add("a failed check cost its whole allowance")
   }
 }
 
@@ -77,11 +117,12 @@ fn Model.report_fault(edit self, edit state: State, name: Name, fault: Str) {
   expect send(edit state, "CHECK {name} {fault}")
     == if @setup.gauges.has(name) { "OK failed" } else { "ERR no_gauge" }
   suspect_count = @suspects().size
-  @fail_gauge(name)
+  @fail_check(name)
   if @suspects().size > suspect_count { @seen.add("a reported fault made a suspect") }
 }
 
 fn Model.fail_gauge(edit self, gauge: Name) {
+  if @has_pending(gauge) { @seen.add("a pending part was held") }
   @failed_gauges.add(gauge)
   since = @last_good_check.get(gauge) else 0
   hold(edit @pieces, gauge, since)
@@ -135,6 +176,7 @@ fn Model.measure(edit self, edit state: State, name: Name, serial: Str, size: In
   }
 
   if is_held and not @failed_gauges.has(name) { @seen.add("a refused reading outlasted a failure") }
+  is_over_allowance = not is_held and @count_reading(name)
   @pieces[serial] = Piece {
     kind,
     place,
@@ -143,6 +185,7 @@ fn Model.measure(edit self, edit state: State, name: Name, serial: Str, size: In
     error_then: gauge.error,
     measured_at: @now,
     is_held,
+    is_over_allowance,
   }
 
   expect reply == @placed(serial)
@@ -150,7 +193,9 @@ fn Model.measure(edit self, edit state: State, name: Name, serial: Str, size: In
 }
 
 fn Model.placed(self, serial: Str) -> Text {
-  "OK {@label(serial)}{if @pieces[serial].is_held { " held" } else { "" }}"
+  piece = @pieces[serial]
+  ending = if piece.is_held { " held" } else if @is_pending(piece) { " pending" } else { "" }
+  "OK {@label(serial)}{ending}"
 }
 
 fn Model.remeasure(edit self, edit state: State, name: Name, serial: Str, size: Int) {
@@ -170,6 +215,8 @@ fn Model.remeasure(edit self, edit state: State, name: Name, serial: Str, size: 
   } else {
     (kind, place, error_then) =
       (@pieces[serial].kind, @pieces[serial].place, @setup.gauges[name].error)
+    is_over_allowance = not is_held and @count_reading(name)
+    if is_over_allowance and @pieces[serial].is_held { @seen.add("a held part became pending") }
     @pieces[serial] = Piece {
       kind,
       place,
@@ -178,6 +225,7 @@ fn Model.remeasure(edit self, edit state: State, name: Name, serial: Str, size: 
       error_then,
       measured_at: @now,
       is_held,
+      is_over_allowance,
     }
 
     expect reply == @placed(serial)
@@ -214,6 +262,13 @@ fn Model.restart(edit self, edit state: State, next: Setup) {
   commands.adopt(edit state, next)
   for name in gauge_names {
     if next.gauges.get(name) == @setup.gauges.get(name) { continue }
+    if next.gauges.get(name) is some(now)
+        and @setup.gauges.get(name)
+          == Gauge { ..now, allowance: @setup.gauges.get(name)?.allowance } {
+      @seen.add("only a gauge's allowance changed")
+      continue
+    }
+
     if @pieces.any((_, piece) => piece.gauge == name and not piece.is_held) {
       @seen.add(
         if next.gauges.has(name) { "a gauge in use changed" } else { "a gauge in use was dropped" }
@@ -310,7 +365,7 @@ fn Model.allows(self, clearance: (Int, Int)) -> Bool {
 }
 
 fn Model.is_free(self, serial: Str) -> Bool {
-  not @pieces[serial].is_held and not @is_at_station(serial)
+  not @pieces[serial].is_held and not @is_pending(@pieces[serial]) and not @is_at_station(serial)
 }
 
 fn Model.could_be_released(self, serials: [Text]) -> Bool {
@@ -393,15 +448,21 @@ fn parse_short(line: Str) -> Short? {
 
 // The advice is about the parts that are left once every possible set has gone. So this sends them
 // all to spare stations, on a copy of the line, and judges the advice by what's still free there.
+// Pending parts count as free, so their gauges are checked first, with no station waiting.
 fn Model.compare_advice(edit self, state: State) {
   var ahead = copy self, state_ahead = copy state
+  for station in @waiting { ahead.leave(edit state_ahead, station) }
+  for name, gauge in @setup.gauges {
+    if @has_pending(name) { ahead.check(edit state_ahead, name, gauge.master) }
+  }
+
+  var expected = Kind.all.filter(kind => ahead.free(kind).is_empty()).map(kind => "OUT {kind.name}")
   while not ahead.possible_sets().is_empty() {
     ahead.work(edit state_ahead, "spare{ahead.set_count}", "BUILT")
     ahead.read_sets(state_ahead)
   }
 
   advice = notices.current(state, :machinists)
-  var expected = Kind.all.filter(kind => @free(kind).is_empty()).map(kind => "OUT {kind.name}")
   kept_places = if @waiting.is_empty() { 0 } else { @jobs.size }
   if Kind.all.all(kind => 0 < ahead.free(kind).size == bay(@setup, kind).places - kept_places) {
     for kind in Kind.all { expected.push("CLEAR {@label(ahead.free(kind)[0])}") }
@@ -426,7 +487,7 @@ fn Model.expect_no_silent_stall(edit self, state: State) {
     @pieces.count((_, piece) => piece.kind == kind) == places and @jobs.size < places
   })
 
-  if not is_stalled { return }
+  if not is_stalled or gauge_names.any(name => @has_pending(name)) { return }
 
   lines = notices.current(state, :gauges) + notices.current(state, :machinists)
   expect lines.any(line => line.starts_with("REMEASURE") or line.starts_with("CLEAR"))
@@ -511,7 +572,9 @@ fn Model.describe(self, serial: Str) -> Text {
   piece = @pieces[serial]
   standing = if piece.is_held {
     "held"
-  } else if piece.measured_at > (@last_good_check.get(piece.gauge) else 0) {
+  } else if @is_pending(piece) {
+    "pending"
+  } else if @awaits_check(piece) {
     "unconfirmed"
   } else {
     "confirmed"
@@ -540,6 +603,16 @@ fn altered(line_setup: Setup, edit rng: random.Rng) -> Setup {
     }
     8 => next.spacer.sizes = Limits { min: 20 + rng.below(35), max: 55 + rng.below(25) }
     else => {}
+  }
+
+  next
+}
+
+// Gives one gauge another allowance, or none.
+fn rescheduled(line_setup: Setup, edit rng: random.Rng) -> Setup {
+  var next = copy line_setup
+  if edit next.gauges.get(gauge_names[rng.below(4)]) is some(gauge) {
+    gauge.allowance = if rng.below(6) == 0 { none } else { rng.below(5) }
   }
 
   next
@@ -582,7 +655,11 @@ fn Model.step(edit self, edit state: State, edit rng: random.Rng) {
         is some(again) {
       @remeasure(edit state, again.gauge, again.serial, again.size)
     }
-    else => @restart(edit state, altered(@setup, edit rng))
+    else => if @has_allowances and rng.below(2) == 0 {
+      @restart(edit state, rescheduled(@setup, edit rng))
+    } else {
+      @restart(edit state, altered(@setup, edit rng))
+    }
   }
 
   @read_sets(state)
@@ -591,8 +668,14 @@ fn Model.step(edit self, edit state: State, edit rng: random.Rng) {
   @expect_no_silent_stall(state)
 }
 
-fn play_shift(seed: Int) -> Model {
-  var rng = random.new(seed), state = new_line(), model = Model {}
+fn play_shift(seed: Int, has_allowances: Bool = false) -> Model {
+  var rng = random.new(seed), state = new_line(), model = Model { has_allowances }
+  if has_allowances {
+    for _ in 0..8 {
+      model.restart(edit state, rescheduled(model.setup, edit rng))
+    }
+  }
+
   for _ in 0..1_500 { model.step(edit state, edit rng) }
   model
 }
@@ -629,8 +712,33 @@ test "whole shifts agree with the model" {
   ]
 }
 
-// `stet test --for 5m` gives this one new seeds for as long as it runs.
+test "whole shifts with allowances agree with the model" {
+  set_time_limit(120s)
+  var seen = Set<Text>()
+  for seed in 0..20 {
+    model = play_shift(seed, has_allowances: true)
+    expect model.built_count >= 5
+    seen.add_all(model.seen)
+  }
+
+  for event in [
+    "a check confirmed a pending part",
+    "a failed check cost its whole allowance",
+    "a held part became pending",
+    "a pending part was held",
+    "only a gauge's allowance changed",
+  ] {
+    expect seen.has(event)
+  }
+}
+
+// `stet test --for 5m` gives these new seeds for as long as it runs.
 test "any shift agrees with the model" (seed: Int) {
   set_time_limit(120s)
   _ = play_shift(seed)
+}
+
+test "any shift with allowances agrees with the model" (seed: Int) {
+  set_time_limit(120s)
+  _ = play_shift(seed, has_allowances: true)
 }

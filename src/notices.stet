@@ -39,7 +39,7 @@ fn for_gauges(rack: Rack, suspect_count: Int) -> List<Text> {
 }
 
 fn for_machinists(rack: Rack, has_waiting_station: Bool) -> List<Text> {
-  free = rack.free_parts()
+  free = rack.free_or_pending_parts()
   left = shortage.leftovers(rack.setup, free)
   var lines = List<Text>()
   for kind in Kind.all {

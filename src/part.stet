@@ -9,6 +9,7 @@ pub type Standing =
   | unconfirmed  // Its gauge was good before the reading, and hasn't been checked since.
   | confirmed    // Its gauge passed the checks on both sides of the reading.
   | held         // It has to be remeasured before it's used.
+  | pending      // It's unconfirmed, and beyond its gauge's allowance, so it waits for a check.
 
 pub data Part {
   serial: Name,

@@ -3,7 +3,7 @@ import server/store
 import ./clearance
 import ./part { Part, PartSet, Reading, Standing }
 import ./refusal { Refusal }
-import ./setup { Kind, Microns, Name, Setup }
+import ./setup { Allowance, Kind, Microns, Name, Setup }
 
 pub type Rack {
   pub readonly setup: Setup = Setup.blank(),
@@ -15,6 +15,8 @@ pub type Rack {
   // By the station that has the set.
   pub readonly sets: Map<Name, PartSet> = Map(),
   pub readonly last_set_number: Int = 0,
+  // What remains of each good gauge's allowance. One that has no limit isn't here.
+  pub readonly readings_left: Map<Name, Allowance> = Map(),
 }
   // Every released set is a housing, a shaft and a spacer that fit.
   claim every _, set in @sets {
@@ -63,13 +65,20 @@ pub type Rack {
 
   // Only the setup's gauges can be good, so one that's added later starts out untrusted.
   claim every name in @good_gauges { @setup.gauges.has(name) }
+  claim every name, _ in @readings_left { @good_gauges.has(name) }
 
   // A gauge that isn't good has no reading in use that a good check didn't follow.
   claim every _, part in @parts {
-    if part.standing is :unconfirmed { @good_gauges.has(part.reading.gauge) }
+    if part.standing is :unconfirmed | :pending { @good_gauges.has(part.reading.gauge) }
   }
 
-  // A part that's usable, or at a station, has the kind and the error that its gauge has now.
+  // No pending part is released, and no part becomes pending at a station.
+  // allow(slow-guard): the rack is small, and only this program writes it
+  claim every serial, part in @parts {
+    if part.standing is :pending { not @sets.any((_, set) => set.has(serial)) }
+  }
+
+  // A part that isn't held, or is at a station, has the kind and the error that its gauge has now.
   // allow(slow-guard): the rack is small, and only this program writes it
   claim every serial, part in @parts {
     if part.standing is not :held or @sets.any((_, set) => set.has(serial)) {
@@ -202,6 +211,7 @@ pub fn Rack.adopt(edit self, setup: Setup) -> List<Name> {
   }
 
   @good_gauges.retain(name => not changed.has(name))
+  @readings_left.retain((name, _) => not changed.has(name))
   @setup = setup
   changed
 }
@@ -255,6 +265,26 @@ fn Rack.empty_place(self, kind: Kind) -> Int? {
   none
 }
 
+// The standing of a part whose reading is accepted now.
+pub spec fn Rack.standing_for(self, gauge: Name, is_doubtful: Bool) -> Standing {
+  if is_doubtful or not @good_gauges.has(gauge) {
+    :held
+  } else if @readings_left.get(gauge) == 0 {
+    :pending
+  } else {
+    :unconfirmed
+  }
+}
+
+// Counts an accepted reading against its gauge's allowance, and returns its part's standing.
+fn Rack.count_reading(edit self, gauge: Name, is_stale: Bool) -> Standing {
+  if is_stale or not @good_gauges.has(gauge) { return :held }
+  left = @readings_left.get(gauge) else return :unconfirmed
+  if left == 0 { return :pending }
+  @readings_left[gauge] = left - 1
+  :unconfirmed
+}
+
 // Gives a newly measured part a place. A gauge that missed the answer may send the same reading
 // again, and that changes nothing. A stale reading was made before the gauge last became good.
 pub fn Rack.admit(
@@ -273,8 +303,7 @@ pub fn Rack.admit(
 
   claim if succeeds and not (old @parts).has(serial) {
     result.kind == @setup.gauges[gauge_name].measures
-      and result.standing
-        == if @good_gauges.has(gauge_name) and not is_stale { :unconfirmed } else { :held }
+      and result.standing == (old self).standing_for(gauge_name, is_stale)
   }
 
   // A new part is only refused if its gauge is unknown or its bay is full.
@@ -300,12 +329,7 @@ pub fn Rack.admit(
 
   // This place is what shows that the bay wasn't full.
   prove not @is_taken(gauge.measures, place) and not @is_full(gauge.measures)
-  standing: Standing = if @good_gauges.has(gauge_name) and not is_stale {
-    :unconfirmed
-  } else {
-    :held
-  }
-
+  standing = @count_reading(gauge_name, is_stale)
   part = Part { serial, kind: gauge.measures, place, reading, standing }
   @parts[serial] = part
   part
@@ -323,7 +347,7 @@ pub fn Rack.remeasure(
   claim if succeeds {
     @good_gauges.has(gauge_name)
       and @parts.get(serial) == result
-      and result.standing == (if is_stale { :held } else { :unconfirmed })
+      and result.standing == (old self).standing_for(gauge_name, is_stale)
       and result.reading.gauge == gauge_name
       and result.reading.size == size
       and result.reading.error == @setup.gauges[gauge_name].error
@@ -347,7 +371,7 @@ pub fn Rack.remeasure(
   if @is_in_set(serial) { fail Refusal.in_set }
 
   reading = Reading { gauge: gauge_name, size, error: gauge.error }
-  standing: Standing = if is_stale { :held } else { :unconfirmed }
+  standing = @count_reading(gauge_name, is_stale)
   part = Part { ..known, reading, standing, failed_in: none }
   @parts[serial] = part
   part
@@ -355,7 +379,7 @@ pub fn Rack.remeasure(
 
 // Takes a gauge's reading of its master piece, if it gave one, and returns whether the gauge is
 // still good. That settles each reading that it has made since its last good check, one way or the
-// other.
+// other. A good gauge gets its allowance afresh.
 pub fn Rack.check_gauge(edit self, gauge_name: Name, size: Int?) -> Bool {
   claim succeeds == (old @setup).gauges.has(gauge_name)
   claim if succeeds and (old @setup).gauges.get(gauge_name) is some(gauge) {
@@ -372,7 +396,7 @@ pub fn Rack.check_gauge(edit self, gauge_name: Name, size: Int?) -> Bool {
   claim if succeeds {
     every serial, was in old @parts {
       @parts.get(serial) is some(now)
-        and if was.reading.gauge == gauge_name and was.standing is :unconfirmed {
+        and if was.reading.gauge == gauge_name and was.standing is :unconfirmed | :pending {
           now.standing == if result { :confirmed } else { :held }
         } else {
           now == was
@@ -383,12 +407,14 @@ pub fn Rack.check_gauge(edit self, gauge_name: Name, size: Int?) -> Bool {
   gauge = @setup.gauges.get(gauge_name) else fail Refusal.no_gauge
   is_good = size is some(microns) and (i128(microns) - gauge.master).abs() <= gauge.error
   for _, edit part in @parts {
-    if part.reading.gauge == gauge_name and part.standing is :unconfirmed {
+    if part.reading.gauge == gauge_name and part.standing is :unconfirmed | :pending {
       part.standing = if is_good { :confirmed } else { :held }
     }
   }
 
   if is_good { @good_gauges.add(gauge_name) } else { @good_gauges.swap_remove(gauge_name) }
+  @readings_left.swap_remove(gauge_name)
+  if is_good and gauge.allowance is some(allowance) { @readings_left[gauge_name] = allowance }
   is_good
 }
 
@@ -416,14 +442,14 @@ pub spec fn Rack.is_at_station(self, serial: Name) -> Bool {
 pub spec fn Rack.has_free(self, kind: Kind, serial: Name) -> Bool {
   @parts.get(serial) is some(part)
     and part.kind == kind
-    and part.standing is not :held
+    and part.standing is :unconfirmed | :confirmed
     and not @is_at_station(serial)
 }
 
 pub fn Rack.is_in_set(self, serial: Name) -> Bool { @sets.any((_, set) => set.has(serial)) }
 
 fn Rack.is_free(self, part: Part) -> Bool {
-  part.standing is not :held and not @is_in_set(part.serial)
+  part.standing is :unconfirmed | :confirmed and not @is_in_set(part.serial)
 }
 
 // The parts that could go into a set now, with the oldest first.
@@ -433,6 +459,11 @@ pub fn Rack.free_parts(self) -> List<Part> {
   }
 
   @parts.values().filter(part => @is_free(part))
+}
+
+// The parts that could go into a set once their gauges have passed a check, with the oldest first.
+pub fn Rack.free_or_pending_parts(self) -> List<Part> {
+  @parts.values().filter(part => part.standing is :pending or @is_free(part))
 }
 
 pub fn Rack.parts_of(self, set: PartSet) -> List<Part> {

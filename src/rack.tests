@@ -1,0 +1,91 @@
+import ./commands
+import ./helpers { measure_set, new_line, play, send_all, small_setup }
+import ./notices
+
+fn setup_with(allowance: Allowance?) -> Setup {
+  var line_setup = small_setup()
+  line_setup.gauges["bore"].allowance = allowance
+  line_setup
+}
+
+test "a new part and a remeasurement each use one reading, and only a check gives any back" {
+  var state = new_line(setup_with(3))
+  play(edit state, [
+    ("MEASURE bore h1 1000", "OK h1@H1"),
+    ("MEASURE bore h1 1000", "OK h1@H1"),
+    ("MEASURE bore h1 1001", "ERR in_rack"),
+    ("REMEASURE bore h2 1000", "ERR no_part"),
+    ("REMEASURE bore h1 1000", "OK h1@H1"),
+    ("REMOVE h1", "OK"),
+    ("MEASURE bore h2 1000", "OK h2@H1"),
+    ("CHECK bore2 1000", "OK good"),
+    ("MEASURE bore h3 1000", "OK h3@H2 pending"),
+    ("MEASURE bore h3 1000", "OK h3@H2 pending"),
+    ("MEASURE bore h2 1000", "OK h2@H1"),
+    ("REMEASURE bore h2 1000", "OK h2@H1 pending"),
+    ("CHECK bore 1000", "OK good"),
+    ("RACK", "OK 2\nh2@H1 1000 bore confirmed\nh3@H2 1000 bore confirmed"),
+    ("MEASURE bore h4 1000", "OK h4@H3"),
+  ])
+}
+
+test "a pending part can be remeasured on a gauge that has readings left" {
+  var state = new_line(setup_with(0))
+  measure_set(edit state, 1)
+  send_all(edit state, ["READY a", "CHECK bore2 1000"])
+  expect notices.current(state, :stations) == []
+
+  play(edit state, [("REMEASURE bore2 h1 1000", "OK h1@H1"), ("CHECK bore 1009", "OK failed")])
+  expect notices.current(state, :stations) == ["SET a 1 h1@H1 s1@S1 p1@P1 46..54"]
+}
+
+test "a pending part is held when its gauge fails, is changed or is dropped" {
+  var state = new_line(setup_with(0)), next = setup_with(0)
+  play(edit state, [("MEASURE bore h1 1000", "OK h1@H1 pending")])
+  match each("fails", "changed", "dropped") {
+    "fails" => send_all(edit state, ["CHECK bore 1004"])
+    "changed" => next.gauges["bore"].master = 1001
+    else => { next.gauges.swap_remove("bore") }
+  }
+
+  commands.adopt(edit state, next)
+  play(edit state, [("RACK", "OK 1\nh1@H1 1000 bore held")])
+}
+
+test "a pending part doesn't make the shaft that it would fit less awkward" {
+  var state = new_line(setup_with(0))
+  send_all(edit state, [
+    "MEASURE bore2 h1 1000",
+    "MEASURE bore2 h2 996",
+    "MEASURE bore h3 1008",
+    "MEASURE length s1 896",
+    "MEASURE length s2 904",
+    "MEASURE shim p1 50",
+  ])
+
+  // h1 fits both shafts, h2 only fits s1, and h3 only fits s2. So s2 is awkward until h3 is free.
+  has_check = each(false, true)
+  if has_check { send_all(edit state, ["CHECK bore 1000"]) }
+  send_all(edit state, ["READY a"])
+  expect notices.current(state, :stations) == [
+    if has_check { "SET a 1 h2@H2 s1@S1 p1@P1 46..54" } else { "SET a 1 h1@H1 s2@S2 p1@P1 42..50" },
+  ]
+}
+
+test "machinists are told the same of pending parts as of free ones" {
+  var state = new_line(setup_with(each(none, 0)))
+  send_all(edit state, ["MEASURE bore h1 1000", "MEASURE length s1 920"])
+  expect notices.current(state, :machinists) == ["OUT spacer", "SHORT spacer 26..34 1"]
+
+  send_all(edit state, ["MEASURE shim p1 50"])
+  for n in 2..=3 {
+    send_all(edit state, [
+      "MEASURE bore h{n} 1000",
+      "MEASURE length s{n} 920",
+      "MEASURE shim p{n} 50",
+    ])
+  }
+
+  expect notices.current(state, :machinists).last_items(3)
+    == ["CLEAR h1@H1", "CLEAR s1@S1", "CLEAR p1@P1"]
+}
