@@ -35,6 +35,7 @@ type Model {
   // What each gauge's last good check allowed it, if that was limited, and its readings since then.
   allowed: Map<Name, Int> = Map(),
   reading_counts: Map<Name, Int> = Map(),
+  due: Set<Name> = Set(),
   failed_gauges: Set<Name> = Set(),
   pieces: Map<Text, Piece> = Map(),
   // The readings that were refused, and whether their gauge has been untrusted at any time since.
@@ -69,7 +70,9 @@ fn Model.has_pending(self, gauge: Name) -> Bool {
 // Counts a reading that doesn't leave its part held, and returns whether it's one too many.
 fn Model.count_reading(edit self, gauge: Name) -> Bool {
   @reading_counts.increment(gauge)
-  @allowed.get(gauge) is some(allowed) and @reading_counts[gauge] > allowed
+  allowed = @allowed.get(gauge) else return false
+  if @reading_counts[gauge] >= allowed { @due.add(gauge) }
+  @reading_counts[gauge] > allowed
 }
 
 fn Model.label(self, serial: Str) -> Text {
@@ -89,6 +92,7 @@ fn Model.check(edit self, edit state: State, name: Name, size: Int) {
     @failed_gauges.swap_remove(name)
     @last_good_check[name] = @now
     @reading_counts[name] = 0
+    @due.swap_remove(name)
     @allowed.swap_remove(name)
     if gauge.allowance is some(allowance) { @allowed[name] = allowance }
   } else {
@@ -124,6 +128,7 @@ fn Model.report_fault(edit self, edit state: State, name: Name, fault: Str) {
 fn Model.fail_gauge(edit self, gauge: Name) {
   if @has_pending(gauge) { @seen.add("a pending part was held") }
   @failed_gauges.add(gauge)
+  @due.swap_remove(gauge)
   since = @last_good_check.get(gauge) else 0
   hold(edit @pieces, gauge, since)
   for _, edit gearbox in @gearboxes { hold(edit gearbox.pieces, gauge, since) }
@@ -266,6 +271,7 @@ fn Model.restart(edit self, edit state: State, next: Setup) {
         and @setup.gauges.get(name)
           == Gauge { ..now, allowance: @setup.gauges.get(name)?.allowance } {
       @seen.add("only a gauge's allowance changed")
+      if not @failed_gauges.has(name) { @due.add(name) }
       continue
     }
 
@@ -479,17 +485,18 @@ fn Model.compare_advice(edit self, state: State) {
 }
 
 // If a station is waiting and no part can come in, then someone has to be asked to remeasure or
-// take out a part, without counting on another station to report. That only can't help when all of
-// one kind are at stations.
+// take out a part, or to check a pending part's gauge, without counting on another station to
+// report. That only can't help when all of one kind are at stations.
 fn Model.expect_no_silent_stall(edit self, state: State) {
   is_stalled = not @waiting.is_empty() and Kind.all.all(kind => {
     places = bay(@setup, kind).places
     @pieces.count((_, piece) => piece.kind == kind) == places and @jobs.size < places
   })
 
-  if not is_stalled or gauge_names.any(name => @has_pending(name)) { return }
+  if not is_stalled { return }
 
   lines = notices.current(state, :gauges) + notices.current(state, :machinists)
+  if gauge_names.any(name => @has_pending(name) and lines.has("DUE {name}")) { return }
   expect lines.any(line => line.starts_with("REMEASURE") or line.starts_with("CLEAR"))
   if not @jobs.is_empty() and not lines.any(line => line.starts_with("REMEASURE")) {
     @seen.add("the rack jammed around a station's set")
@@ -546,6 +553,7 @@ fn Model.suspects(self) -> List<Int> {
 fn Model.compare(self, edit state: State) {
   expect @waiting.is_empty() or @possible_sets().is_empty()
   expect notices.current(state, :gauges).sorted() == @gauge_notices().sorted()
+  for name in gauge_names { expect @due.has(name) or not @has_pending(name) }
 
   serials = @pieces.keys().sorted_by(serial => (Int(@pieces[serial].kind), @pieces[serial].place))
   expect send(edit state, "RACK") == listing(serials.map(serial => @describe(serial)))
@@ -558,6 +566,7 @@ fn Model.gauge_notices(self) -> List<Text> {
     if @setup.gauges.has(name) { lines.push("CALIBRATE {name}") }
   }
 
+  for name in @due { lines.push("DUE {name}") }
   for serial, piece in @pieces {
     if piece.is_held and not @is_at_station(serial) { lines.push("REMEASURE {@label(serial)}") }
   }

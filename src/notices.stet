@@ -25,6 +25,7 @@ fn for_gauges(rack: Rack, suspect_count: Int) -> List<Text> {
   var lines = List<Text>()
   for name, _ in rack.setup.gauges {
     if not rack.good_gauges.has(name) { lines.push("CALIBRATE {name}") }
+    if rack.due_gauges.has(name) { lines.push("DUE {name}") }
   }
 
   for _, part in rack.parts {

@@ -17,6 +17,8 @@ pub type Rack {
   pub readonly last_set_number: Int = 0,
   // What remains of each good gauge's allowance. One that has no limit isn't here.
   pub readonly readings_left: Map<Name, Allowance> = Map(),
+  // The good gauges that someone has been asked to check.
+  pub readonly due_gauges: Set<Name> = Set(),
 }
   // Every released set is a housing, a shaft and a spacer that fit.
   claim every _, set in @sets {
@@ -65,7 +67,10 @@ pub type Rack {
 
   // Only the setup's gauges can be good, so one that's added later starts out untrusted.
   claim every name in @good_gauges { @setup.gauges.has(name) }
+
+  // One that isn't good needs a check anyway, so it has no allowance and isn't due.
   claim every name, _ in @readings_left { @good_gauges.has(name) }
+  claim every name in @due_gauges { @good_gauges.has(name) }
 
   // A gauge that isn't good has no reading in use that a good check didn't follow.
   claim every _, part in @parts {
@@ -76,6 +81,11 @@ pub type Rack {
   // allow(slow-guard): the rack is small, and only this program writes it
   claim every serial, part in @parts {
     if part.standing is :pending { not @sets.any((_, set) => set.has(serial)) }
+  }
+
+  // A pending part's gauge is due.
+  claim every _, part in @parts {
+    if part.standing is :pending { @due_gauges.has(part.reading.gauge) }
   }
 
   // A part that isn't held, or is at a station, has the kind and the error that its gauge has now.
@@ -212,6 +222,13 @@ pub fn Rack.adopt(edit self, setup: Setup) -> List<Name> {
 
   @good_gauges.retain(name => not changed.has(name))
   @readings_left.retain((name, _) => not changed.has(name))
+  @due_gauges.retain(name => not changed.has(name))
+
+  // A new allowance or warn only takes effect at a check, so ask for one.
+  for name in @good_gauges {
+    if setup.gauges.get(name) != @setup.gauges.get(name) { @due_gauges.add(name) }
+  }
+
   @setup = setup
   changed
 }
@@ -280,6 +297,7 @@ pub spec fn Rack.standing_for(self, gauge: Name, is_doubtful: Bool) -> Standing 
 fn Rack.count_reading(edit self, gauge: Name, is_stale: Bool) -> Standing {
   if is_stale or not @good_gauges.has(gauge) { return :held }
   left = @readings_left.get(gauge) else return :unconfirmed
+  if left <= 1 { @due_gauges.add(gauge) }
   if left == 0 { return :pending }
   @readings_left[gauge] = left - 1
   :unconfirmed
@@ -413,6 +431,7 @@ pub fn Rack.check_gauge(edit self, gauge_name: Name, size: Int?) -> Bool {
   }
 
   if is_good { @good_gauges.add(gauge_name) } else { @good_gauges.swap_remove(gauge_name) }
+  @due_gauges.swap_remove(gauge_name)
   @readings_left.swap_remove(gauge_name)
   if is_good and gauge.allowance is some(allowance) { @readings_left[gauge_name] = allowance }
   is_good

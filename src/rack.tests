@@ -89,3 +89,39 @@ test "machinists are told the same of pending parts as of free ones" {
   expect notices.current(state, :machinists).last_items(3)
     == ["CLEAR h1@H1", "CLEAR s1@S1", "CLEAR p1@P1"]
 }
+
+test "a gauge is due from the last of its allowance until its next check, even with no part left" {
+  allowance = each(0, 1)
+  var state = new_line(setup_with(allowance))
+  expect notices.current(state, :gauges) == []
+
+  send_all(edit state, ["MEASURE bore h1 1000"])
+  expect notices.current(state, :gauges) == ["DUE bore"]
+
+  send_all(edit state, ["REMOVE h1", "CHECK bore2 1000"])
+  expect notices.current(state, :gauges) == ["DUE bore"]
+
+  (check, standing) = each(("1000", ""), ("1004", "CALIBRATE bore"))
+  send_all(edit state, ["CHECK bore {check}"])
+  expect notices.current(state, :gauges).join("\n") == standing
+}
+
+test "a new allowance or warn makes a trusted gauge due, even if it's changed back" {
+  var state = new_line(setup_with(2)), next = setup_with(2)
+  send_all(edit state, ["CHECK shim 60"])
+  next.gauges["shim"].allowance = 5
+  match each("changed", "dropped", "added") {
+    "changed" => next.gauges["bore"].allowance = 3
+    "dropped" => next.gauges["bore"].allowance = none
+    else => next.gauges["bore"].warn = 1
+  }
+
+  for line_setup in [next, setup_with(2)] {
+    commands.adopt(edit state, line_setup)
+    expect notices.current(state, :gauges) == ["DUE bore", "CALIBRATE shim"]
+  }
+
+  next.gauges["bore"].error = 2
+  commands.adopt(edit state, next)
+  expect notices.current(state, :gauges) == ["CALIBRATE bore", "CALIBRATE shim"]
+}
