@@ -99,7 +99,8 @@ fn apply(edit state: State, command: Command) -> Text {
       is_good = state.rack.check_gauge(gauge, size)
       if is_good and not was_good { state.refused.start_spell(gauge) }
       state.gearboxes.settle(gauge, is_good)
-      return if is_good { "OK good" } else { "OK failed" }
+      if not is_good { return "OK failed" }
+      return if state.rack.drifts.has(gauge) { "OK good drifting" } else { "OK good" }
     }
     :measure(gauge, serial, size) | :remeasure(gauge, serial, size) =>
       return take_reading(edit state, command, gauge, serial, size)

@@ -30,12 +30,13 @@ fn Gearbox.is_suspect(self) -> Bool { not @has_passed and @pieces.any((_, piece)
 type Model {
   now: Int = 0,
   setup: Setup = small_setup(),
-  has_allowances: Bool,  // Whether this shift's setups give the gauges any.
+  has_allowances: Bool,  // Whether this shift's setups have `allowance` and `warn`.
   last_good_check: Map<Name, Int> = Map(),
   // What each gauge's last good check allowed it, if that was limited, and its readings since then.
   allowed: Map<Name, Int> = Map(),
   reading_counts: Map<Name, Int> = Map(),
   due: Set<Name> = Set(),
+  offsets: Map<Name, Text> = Map(),  // Only the drifting gauges have one.
   failed_gauges: Set<Name> = Set(),
   pieces: Map<Text, Piece> = Map(),
   // The readings that were refused, and whether their gauge has been untrusted at any time since.
@@ -87,7 +88,9 @@ fn Model.check(edit self, edit state: State, name: Name, size: Int) {
   }
 
   if gauge.master - gauge.error <= size <= gauge.master + gauge.error {
-    expect reply == "OK good"
+    is_drifting =
+      gauge.warn is some(warn) and not (gauge.master - warn <= size <= gauge.master + warn)
+    expect reply == if is_drifting { "OK good drifting" } else { "OK good" }
     if @has_pending(name) { @seen.add("a check confirmed a pending part") }
     @failed_gauges.swap_remove(name)
     @last_good_check[name] = @now
@@ -95,6 +98,17 @@ fn Model.check(edit self, edit state: State, name: Name, size: Int) {
     @due.swap_remove(name)
     @allowed.swap_remove(name)
     if gauge.allowance is some(allowance) { @allowed[name] = allowance }
+    @offsets.swap_remove(name)
+    if is_drifting {
+      @allowed[name] = 0
+      @offsets[name] = if size < gauge.master {
+        "-{gauge.master - size}"
+      } else {
+        "+{size - gauge.master}"
+      }
+
+      if gauge.allowance is none { @seen.add("a gauge with no allowance drifted") }
+    }
   } else {
     expect reply == "OK failed"
     @fail_check(name)
@@ -129,6 +143,7 @@ fn Model.fail_gauge(edit self, gauge: Name) {
   if @has_pending(gauge) { @seen.add("a pending part was held") }
   @failed_gauges.add(gauge)
   @due.swap_remove(gauge)
+  @offsets.swap_remove(gauge)
   since = @last_good_check.get(gauge) else 0
   hold(edit @pieces, gauge, since)
   for _, edit gearbox in @gearboxes { hold(edit gearbox.pieces, gauge, since) }
@@ -268,9 +283,9 @@ fn Model.restart(edit self, edit state: State, next: Setup) {
   for name in gauge_names {
     if next.gauges.get(name) == @setup.gauges.get(name) { continue }
     if next.gauges.get(name) is some(now)
-        and @setup.gauges.get(name)
-          == Gauge { ..now, allowance: @setup.gauges.get(name)?.allowance } {
-      @seen.add("only a gauge's allowance changed")
+        and @setup.gauges.get(name) is some(was)
+        and now == Gauge { ..was, allowance: now.allowance, warn: now.warn } {
+      @seen.add("only a gauge's allowance or warn changed")
       if not @failed_gauges.has(name) { @due.add(name) }
       continue
     }
@@ -566,6 +581,7 @@ fn Model.gauge_notices(self) -> List<Text> {
     if @setup.gauges.has(name) { lines.push("CALIBRATE {name}") }
   }
 
+  for name, offset in @offsets { lines.push("DRIFT {name} {offset}") }
   for name in @due { lines.push("DUE {name}") }
   for serial, piece in @pieces {
     if piece.is_held and not @is_at_station(serial) { lines.push("REMEASURE {@label(serial)}") }
@@ -608,7 +624,12 @@ fn altered(line_setup: Setup, edit rng: random.Rng) -> Setup {
     4 => { next.gauges.swap_remove("bore2") }
     5 => next.gauges["bore2"] = small_setup().gauges[gauge_names[rng.below(4)]]
     6 | 7 => if edit next.gauges.get(gauge_names[rng.below(4)]) is some(gauge) {
-      if rng.below(4) == 0 { gauge.master += 1 } else { gauge.error = rng.below(4) }
+      if rng.below(4) == 0 {
+        gauge.master += 1
+      } else {
+        error = rng.below(4)
+        gauge = Gauge { ..gauge, error, warn: gauge.warn.map(warn => min(warn, error)) }
+      }
     }
     8 => next.spacer.sizes = Limits { min: 20 + rng.below(35), max: 55 + rng.below(25) }
     else => {}
@@ -617,11 +638,16 @@ fn altered(line_setup: Setup, edit rng: random.Rng) -> Setup {
   next
 }
 
-// Gives one gauge another allowance, or none.
+// Gives one gauge another allowance or warn, or takes one away.
 fn rescheduled(line_setup: Setup, edit rng: random.Rng) -> Setup {
   var next = copy line_setup
   if edit next.gauges.get(gauge_names[rng.below(4)]) is some(gauge) {
-    gauge.allowance = if rng.below(6) == 0 { none } else { rng.below(5) }
+    match rng.below(10) {
+      0 => gauge.allowance = none
+      1 => gauge.warn = none
+      2..=5 => gauge.warn = rng.below(gauge.error + 1)
+      else => gauge.allowance = rng.below(5)
+    }
   }
 
   next
@@ -643,7 +669,11 @@ fn Model.step(edit self, edit state: State, edit rng: random.Rng) {
     } else {
       @check(edit state, gauge, size)
     }
+    1 if @has_allowances => @check(edit state, gauge, master + rng.below(5) - 2)
     1..=3 => @check(edit state, gauge, master)
+    // Someone answers a call for a check, or a small allowance would leave little to build with.
+    4 | 5 if @has_allowances and rng.choice(@due.keys()) is some(due) =>
+      @check(edit state, due, @setup.gauges[due].master)
     4..=14 => @measure(edit state, gauge, fresh, size)
     15..=19 => @remeasure(edit state, gauge, known, size)
     20 => @remove(edit state, known)
@@ -680,7 +710,7 @@ fn Model.step(edit self, edit state: State, edit rng: random.Rng) {
 fn play_shift(seed: Int, has_allowances: Bool = false) -> Model {
   var rng = random.new(seed), state = new_line(), model = Model { has_allowances }
   if has_allowances {
-    for _ in 0..8 {
+    for _ in 0..16 {
       model.restart(edit state, rescheduled(model.setup, edit rng))
     }
   }
@@ -733,9 +763,10 @@ test "whole shifts with allowances agree with the model" {
   for event in [
     "a check confirmed a pending part",
     "a failed check cost its whole allowance",
+    "a gauge with no allowance drifted",
     "a held part became pending",
     "a pending part was held",
-    "only a gauge's allowance changed",
+    "only a gauge's allowance or warn changed",
   ] {
     expect seen.has(event)
   }

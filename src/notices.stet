@@ -25,6 +25,10 @@ fn for_gauges(rack: Rack, suspect_count: Int) -> List<Text> {
   var lines = List<Text>()
   for name, _ in rack.setup.gauges {
     if not rack.good_gauges.has(name) { lines.push("CALIBRATE {name}") }
+    if rack.drifts.get(name) is some(offset) {
+      lines.push("DRIFT {name} {if offset > 0 { "+" } else { "" }}{offset}")
+    }
+
     if rack.due_gauges.has(name) { lines.push("DUE {name}") }
   }
 

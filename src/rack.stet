@@ -19,6 +19,8 @@ pub type Rack {
   pub readonly readings_left: Map<Name, Allowance> = Map(),
   // The good gauges that someone has been asked to check.
   pub readonly due_gauges: Set<Name> = Set(),
+  // For each good gauge whose latest check was beyond its `warn`, that reading less the master.
+  pub readonly drifts: Map<Name, Int> = Map(),
 }
   // Every released set is a housing, a shaft and a spacer that fit.
   claim every _, set in @sets {
@@ -68,9 +70,10 @@ pub type Rack {
   // Only the setup's gauges can be good, so one that's added later starts out untrusted.
   claim every name in @good_gauges { @setup.gauges.has(name) }
 
-  // One that isn't good needs a check anyway, so it has no allowance and isn't due.
+  // One that isn't good needs a check anyway, so it has no allowance and isn't due or drifting.
   claim every name, _ in @readings_left { @good_gauges.has(name) }
   claim every name in @due_gauges { @good_gauges.has(name) }
+  claim every name, _ in @drifts { @good_gauges.has(name) }
 
   // A gauge that isn't good has no reading in use that a good check didn't follow.
   claim every _, part in @parts {
@@ -223,6 +226,7 @@ pub fn Rack.adopt(edit self, setup: Setup) -> List<Name> {
   @good_gauges.retain(name => not changed.has(name))
   @readings_left.retain((name, _) => not changed.has(name))
   @due_gauges.retain(name => not changed.has(name))
+  @drifts.retain((name, _) => not changed.has(name))
 
   // A new allowance or warn only takes effect at a check, so ask for one.
   for name in @good_gauges {
@@ -397,7 +401,7 @@ pub fn Rack.remeasure(
 
 // Takes a gauge's reading of its master piece, if it gave one, and returns whether the gauge is
 // still good. That settles each reading that it has made since its last good check, one way or the
-// other. A good gauge gets its allowance afresh.
+// other. A good gauge gets its allowance afresh, which is 0 if it's drifting.
 pub fn Rack.check_gauge(edit self, gauge_name: Name, size: Int?) -> Bool {
   claim succeeds == (old @setup).gauges.has(gauge_name)
   claim if succeeds and (old @setup).gauges.get(gauge_name) is some(gauge) {
@@ -433,8 +437,17 @@ pub fn Rack.check_gauge(edit self, gauge_name: Name, size: Int?) -> Bool {
   if is_good { @good_gauges.add(gauge_name) } else { @good_gauges.swap_remove(gauge_name) }
   @due_gauges.swap_remove(gauge_name)
   @readings_left.swap_remove(gauge_name)
-  if is_good and gauge.allowance is some(allowance) { @readings_left[gauge_name] = allowance }
-  is_good
+  @drifts.swap_remove(gauge_name)
+  if not is_good { return false }
+
+  if size is some(microns) and gauge.warn is some(warn) and (microns - gauge.master).abs() > warn {
+    @drifts[gauge_name] = microns - gauge.master
+    @readings_left[gauge_name] = 0
+  } else if gauge.allowance is some(allowance) {
+    @readings_left[gauge_name] = allowance
+  }
+
+  true
 }
 
 // Takes a part out of the rack, to scrap it, rework it or make room.

@@ -1,10 +1,12 @@
 import ./commands
 import ./helpers { measure_set, new_line, play, send_all, small_setup }
 import ./notices
+import ./setup { GaugeError }
 
-fn setup_with(allowance: Allowance?) -> Setup {
+fn setup_with(allowance: Allowance?, warn: GaugeError? = none) -> Setup {
   var line_setup = small_setup()
   line_setup.gauges["bore"].allowance = allowance
+  line_setup.gauges["bore"].warn = warn
   line_setup
 }
 
@@ -124,4 +126,52 @@ test "a new allowance or warn makes a trusted gauge due, even if it's changed ba
   next.gauges["bore"].error = 2
   commands.adopt(edit state, next)
   expect notices.current(state, :gauges) == ["CALIBRATE bore", "CALIBRATE shim"]
+}
+
+test "a good check drifts once it's beyond warn, and then no reading may be used" {
+  (warn, size, reply, notice, measured) = each(
+    (1, 996, "OK failed", "CALIBRATE bore", "OK h1@H1 held"),
+    (1, 997, "OK good drifting", "DRIFT bore -3", "OK h1@H1 pending"),
+    (1, 998, "OK good drifting", "DRIFT bore -2", "OK h1@H1 pending"),
+    (1, 999, "OK good", "", "OK h1@H1"),
+    (1, 1001, "OK good", "", "OK h1@H1"),
+    (1, 1002, "OK good drifting", "DRIFT bore +2", "OK h1@H1 pending"),
+    (0, 1000, "OK good", "", "OK h1@H1"),
+    (0, 1001, "OK good drifting", "DRIFT bore +1", "OK h1@H1 pending"),
+    (3, 1003, "OK good", "", "OK h1@H1"),
+    (3, 1004, "OK failed", "CALIBRATE bore", "OK h1@H1 held"),
+  )
+  var state = new_line(setup_with(each(none, 5), warn))
+  play(edit state, [("CHECK bore {size}", reply)])
+  expect notices.current(state, :gauges).join("\n") == notice
+  play(edit state, [("MEASURE bore h1 1000", measured)])
+}
+
+test "a drift outlasts a new warn, and ends at a check or when the gauge is changed or dropped" {
+  var state = new_line(setup_with(none, 1)), next = setup_with(none)
+  send_all(edit state, ["CHECK bore 1002"])
+  commands.adopt(edit state, next)
+  expect notices.current(state, :gauges) == ["DRIFT bore +2", "DUE bore"]
+  play(edit state, [("MEASURE bore h1 1000", "OK h1@H1 pending"), ("REMOVE h1", "OK")])
+
+  match each("good", "failed", "changed", "dropped") {
+    "good" =>
+      play(edit state, [("CHECK bore 1002", "OK good"), ("MEASURE bore h2 1000", "OK h2@H1")])
+    "failed" => send_all(edit state, ["CHECK bore OVER"])
+    "changed" => next.gauges["bore"].master = 1002
+    else => { next.gauges.swap_remove("bore") }
+  }
+
+  commands.adopt(edit state, next)
+  expect notices.current(state, :gauges).all(line => line == "CALIBRATE bore")
+}
+
+test "a drifting gauge is still trusted, so it casts no doubt on a reading that was refused" {
+  var state = new_line(setup_with(none, 1))
+  play(edit state, [
+    ("REMEASURE bore h1 1000", "ERR no_part"),
+    ("CHECK bore 1002", "OK good drifting"),
+    ("CHECK bore 1000", "OK good"),
+    ("MEASURE bore h1 1000", "OK h1@H1"),
+  ])
 }
