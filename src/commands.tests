@@ -1,4 +1,4 @@
-import ./helpers { measure_set, new_line, play, send_all, small_setup }
+import ./helpers { measure_set, new_line, play, send, send_all, small_setup }
 import ./rack { Obstacle }
 import ./setup { Limits }
 
@@ -190,6 +190,24 @@ test "the rack is listed by bay and place" {
     ("CHECK shim 50", "OK good"),
     ("RACK", "OK 2\nh1@H1 1000 bore unconfirmed\np1@P1 50 shim confirmed"),
   ])
+}
+
+test "the gauges are listed in ASCII order, whatever order the setup has" {
+  var state = new_line(), more = small_setup()
+  for name in ["bore10", "Zed", "_x", "9"] { more.gauges[name] = more.gauges["shim"] }
+  adopt(edit state, more)
+  expect send(edit state, "GAUGES").lines() == [
+    "OK 8",
+    "9 untrusted 0",
+    "Zed untrusted 0",
+    "_x untrusted 0",
+    "bore good -",
+    "bore10 untrusted 0",
+    "bore2 good -",
+    "length good -",
+    "shim good -",
+  ]
+  play(edit state, [("GAUGES bore", "ERR bad")])
 }
 
 test "a gauge that the setup changes has its parts held, and its unconfirmed gearboxes listed" {

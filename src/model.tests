@@ -573,6 +573,9 @@ fn Model.compare(self, edit state: State) {
   serials = @pieces.keys().sorted_by(serial => (Int(@pieces[serial].kind), @pieces[serial].place))
   expect send(edit state, "RACK") == listing(serials.map(serial => @describe(serial)))
   expect send(edit state, "SUSPECTS") == listing(@suspects().map(n => "{n} {@housing_in(n)}"))
+
+  names = gauge_names.filter(name => @setup.gauges.has(name))
+  expect send(edit state, "GAUGES") == listing(names.map(name => @describe_gauge(name)))
 }
 
 fn Model.gauge_notices(self) -> List<Text> {
@@ -607,6 +610,13 @@ fn Model.describe(self, serial: Str) -> Text {
 
   whereabouts = if @is_at_station(serial) { " in_set" } else { "" }
   "{@label(serial)} {piece.size} {piece.gauge} {standing}{whereabouts}"
+}
+
+fn Model.describe_gauge(self, name: Name) -> Text {
+  if @failed_gauges.has(name) { return "{name} untrusted 0" }
+  if @offsets.has(name) { return "{name} drifting 0" }
+  allowed = @allowed.get(name) else return "{name} good -"
+  "{name} good {max(allowed - @reading_counts[name], 0)}"
 }
 
 fn Model.housing_in(self, gearbox: Int) -> Text { @gearboxes[gearbox].pieces.keys()[0] }

@@ -3,7 +3,7 @@ import ./refusal { Refusal }
 import ./setup { Microns, Name }
 
 pub type Request = command(Command) | query(Query) | watch(Topic)
-pub type Query = rack | suspects
+pub type Query = rack | suspects | gauges
 
 // Whose notices a client wants.
 pub type Topic = gauges | machinists | stations | station(Name)
@@ -41,6 +41,7 @@ pub fn parse(line: [u8]) -> Request {
     ["STRIPPED", gearbox] => :command(:stripped(number(gearbox)))
     ["RACK"] => :query(:rack)
     ["SUSPECTS"] => :query(:suspects)
+    ["GAUGES"] => :query(:gauges)
     ["WATCH", "gauges"] => :watch(:gauges)
     ["WATCH", "machinists"] => :watch(:machinists)
     ["WATCH", "stations"] => :watch(:stations)
@@ -51,7 +52,7 @@ pub fn parse(line: [u8]) -> Request {
 
 fn is_verb(word: Str) -> Bool {
   word is "CHECK" | "MEASURE" | "REMEASURE" | "REMOVE" | "READY" | "AWAY" | "RETURN" | "FAILED"
-    | "BUILT" | "PASSED" | "STRIPPED" | "RACK" | "SUSPECTS" | "WATCH"
+    | "BUILT" | "PASSED" | "STRIPPED" | "RACK" | "SUSPECTS" | "GAUGES" | "WATCH"
 }
 
 fn name(word: Str) -> Name { Name.of(word) else fail Refusal.bad }
