@@ -4,6 +4,7 @@
 An argument sets how many gearboxes are built between two checks.
 """
 import random
+import shutil
 import sys
 import time
 
@@ -31,6 +32,16 @@ def build_gearboxes():
         assert client.ask(f"BUILT a {number}") == "OK"
 
 
+def fill_rack():
+    """Every three parts fit, which gives the matcher the most to choose from."""
+    replies = []
+    for kind, size in NOMINAL.items():
+        for place in range(PLACES):
+            replies.append(client.ask(f"MEASURE {kind} {kind}-{place} {size + rng.randint(-4, 4)}"))
+    assert all(reply.startswith("OK") for reply in replies)
+    return replies
+
+
 def refuse_remeasurements():
     for size in range(1, REFUSALS + 1):
         assert client.ask(f"REMEASURE shaft shaft-0 {size}") == "ERR unchecked"
@@ -45,11 +56,7 @@ try:
     assert len(timed("listing suspects", lambda: client.listing("SUSPECTS"))) == GEARBOXES
     timed("good checks", client.check_gauges)
 
-    # Every three parts fit, which gives the matcher the most to choose from.
-    for kind, size in NOMINAL.items():
-        for place in range(PLACES):
-            request = f"MEASURE {kind} {kind}-{place} {size + rng.randint(-4, 4)}"
-            assert client.ask(request).startswith("OK")
+    fill_rack()
     assert client.ask("MEASURE shaft extra 59940") == "ERR full"
     assert timed("shortages in a full rack", lambda: Client().watch("machinists")) == []
     timed("one set from a full rack", lambda: client.ask("READY s0"))
@@ -69,5 +76,26 @@ try:
     for size in [1, REFUSALS]:
         assert client.ask(f"REMEASURE shaft shaft-0 {size}") == "OK shaft-0@S1 held"
     assert client.ask(f"REMEASURE shaft shaft-0 {REFUSALS}") == "OK shaft-0@S1"
+
+    # A new line builds until its allowances are used up, and then fills its rack with pending parts.
+    worker.kill()
+    worker.wait()
+    shutil.rmtree("data")
+    worker = start(PLACES, allowance=GEARBOXES, warn=1)
+    client.check_gauges()
+    timed(f"{GEARBOXES} gearboxes on an allowance", build_gearboxes)
+    assert all(reply.endswith(" pending") for reply in fill_rack())
+    assert Client().watch("gauges") == [["DUE", kind] for kind in NOMINAL]
+    assert timed("shortages in a pending rack", lambda: Client().watch("machinists")) == []
+    timed(f"{STATIONS} stations", lambda: [client.ask(f"READY s{n}") for n in range(STATIONS)])
+    assert Client().watch("stations") == []
+    assert client.ask("CHECK shaft 1") == "OK failed"
+    assert len(Client().listing("SUSPECTS")) == GEARBOXES
+    assert client.ask(f"CHECK shaft {NOMINAL['shaft'] + 2}") == "OK good drifting"
+    for place in range(PLACES):
+        assert client.ask(f"REMEASURE shaft shaft-{place} {NOMINAL['shaft']}").endswith(" pending")
+    timed("checks that free a whole rack", client.check_gauges)
+    assert len(Client().watch("stations")) == PLACES
+    assert Client().listing("GAUGES") == [[kind, "good", str(GEARBOXES)] for kind in NOMINAL]
 finally:
     worker.kill()

@@ -12,12 +12,12 @@ ERROR = {"housing": 3, "shaft": 3, "spacer": 2}
 LEAST, MOST = 40, 80
 
 
-def start(places):
+def start(places, **gauge_fields):
     """Starts the worker, with one gauge for each kind of part, named after that kind."""
     setup = {"clearance": {"min": LEAST, "max": MOST}, "gauges": {}}
     for kind, size in NOMINAL.items():
         setup[kind] = {"places": places, "sizes": {"min": size - 100, "max": size + 100}}
-        setup["gauges"][kind] = {"measures": kind, "error": ERROR[kind], "master": size}
+        setup["gauges"][kind] = {"measures": kind, "error": ERROR[kind], "master": size, **gauge_fields}
     with open("setup.json", "w") as file:
         json.dump(setup, file)
 
