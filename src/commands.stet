@@ -4,7 +4,7 @@ import ./part { Part, Reading }
 import ./protocol { Command }
 import ./rack { is_changed }
 import ./refusal { Refusal }
-import ./setup { Microns, Name, Setup }
+import ./setup { Gauge, Microns, Name, Setup }
 import ./state { State }
 
 // Returns the reply.
@@ -22,6 +22,7 @@ pub fn run(edit state: State, command: Command) -> Text {
   claim if succeeds { records_readings(old state, command, state) }
   claim if succeeds { state.trusts_no_doubtful_reading(old state) }
   claim if succeeds { records_trust(old state, command, state) }
+  claim if succeeds { records_allowances(old state, command, state) }
   claim if succeeds { state.rack.released_no_held_part(old state.rack) }
 
   reply = apply(edit state, command)
@@ -58,6 +59,14 @@ pub fn adopt(edit state: State, line_setup: Setup) {
     }
   }
 
+  // It's always safe to tune `allowance` and `warn`.
+  claim if succeeds and only_tunes((old state).rack.setup, line_setup) {
+    (every serial, was in (old state).rack.parts { state.rack.parts.get(serial) == was })
+      and every number: Int {
+        state.gearboxes.is_suspect(number) == (old state).gearboxes.is_suspect(number)
+      }
+  }
+
   changed = state.rack.adopt(line_setup)
   spec before = state.gearboxes
   for done, gauge in changed {
@@ -91,6 +100,7 @@ fn apply(edit state: State, command: Command) -> Text {
   claim if succeeds { records_readings(old state, command, state) }
   claim if succeeds { state.trusts_no_doubtful_reading(old state) }
   claim if succeeds { records_trust(old state, command, state) }
+  claim if succeeds { records_allowances(old state, command, state) }
   claim every station, set in state.rack.sets { (old state).rack.sets.get(station) == set }
 
   match command {
@@ -144,6 +154,7 @@ fn take_reading(
   claim if succeeds and (old state).is_valid() { records_refusals(old state, command, state) }
   claim if succeeds { admits_as_sent(old state, command, state) }
   claim if succeeds { records_readings(old state, command, state) }
+  claim if succeeds { records_allowances(old state, command, state) }
 
   is_stale = state.refused.is_stale(gauge, serial, size)
   part = {
@@ -171,16 +182,32 @@ fn placed(part: Part) -> Text {
 
 // ## What the claims mean
 
-// No doubt keeps a part held for good: the same remeasurement frees it by the second time. Only the
-// prover uses this, which isn't a `proof fn` because it edits the state.
+// No doubt keeps a part held for good: the same remeasurement lifts its hold by the second time,
+// and a good check frees it if it's then pending. Only the prover uses this, which isn't a
+// `proof fn` because it edits the state.
 pub fn two_remeasurements_free_a_part(edit state: State, gauge: Name, serial: Name, size: Microns) {
   claim if (old state).is_valid() and is_owed(old state, :remeasure(gauge, serial, size)) {
-    succeeds and state.rack.parts.get(serial) is some(part) and part.standing is not :held
+    succeeds
+      and state.rack.parts.get(serial) is some(part)
+      and part.standing is :unconfirmed | :confirmed
   }
 
   _ = run(edit state, :remeasure(gauge, serial, size))
   if state.rack.parts.get(serial)?.standing == :held {
     _ = run(edit state, :remeasure(gauge, serial, size))
+  }
+
+  if state.rack.parts.get(serial)?.standing == :pending {
+    _ = run(edit state, :check(gauge, state.rack.setup.gauges[gauge].master))
+  }
+}
+
+// Every gauge is still there, and differs in nothing but `allowance` and `warn`.
+spec fn only_tunes(before: Setup, after: Setup) -> Bool {
+  every name, was in before.gauges {
+    after.gauges.get(name) is some(now)
+      and Gauge { ..now, allowance: none, warn: none }
+        == Gauge { ..was, allowance: none, warn: none }
   }
 }
 
@@ -262,6 +289,23 @@ spec fn records_trust(before: State, command: Command, after: State) -> Bool {
       :check(checked, size) if checked == gauge =>
         not is_failed_check(before.rack.setup, gauge, size)
       else => before.rack.good_gauges.has(gauge)
+    }
+  }
+}
+
+// Only a gauge's own check gives it an allowance or ends its notices, and only its own new parts
+// and accepted remeasurements use any.
+spec fn records_allowances(before: State, command: Command, after: State) -> Bool {
+  every gauge: Name {
+    match command {
+      :check(checked, size) if checked == gauge => after.rack.has_fresh_allowance(gauge, size)
+      :measure(sender, serial, size) | :remeasure(sender, serial, size)
+        if sender == gauge and is_owed(before, command) => after.rack.has_counted(
+          before.rack,
+          gauge,
+          before.rack.standing_for(gauge, before.is_doubtful(gauge, serial, size)),
+        )
+      else => after.rack.keeps_allowance(before.rack, gauge)
     }
   }
 }

@@ -209,6 +209,19 @@ pub fn Rack.adopt(edit self, setup: Setup) -> List<Name> {
     }
   }
 
+  // Any other keeps its allowance and its drift, and is due if its `allowance` or `warn` differs.
+  claim if succeeds {
+    every name: Name {
+      if @good_gauges.has(name) {
+        @readings_left.get(name) == (old @readings_left).get(name)
+          and @drifts.get(name) == (old @drifts).get(name)
+          and @due_gauges.has(name)
+            == ((old @due_gauges).has(name)
+              or setup.gauges.get(name) != (old @setup).gauges.get(name))
+      }
+    }
+  }
+
   if setup == @setup { return [] }
   if not @sets.is_empty() { fail Obstacle.set_at_station }
   if @parts.any((_, part) => part.place > setup.bay(part.kind).places) {
@@ -297,6 +310,42 @@ pub spec fn Rack.standing_for(self, gauge: Name, is_doubtful: Bool) -> Standing 
   }
 }
 
+// Whether this gauge has the same allowance left, and the same notices, as it had.
+pub spec fn Rack.keeps_allowance(self, before: Rack, gauge: Name) -> Bool {
+  @readings_left.get(gauge) == before.readings_left.get(gauge)
+    and @due_gauges.has(gauge) == before.due_gauges.has(gauge)
+    and @drifts.get(gauge) == before.drifts.get(gauge)
+}
+
+// What a reading does to its own gauge, given the standing that it leaves its part with.
+pub spec fn Rack.has_counted(self, before: Rack, gauge: Name, standing: Standing) -> Bool {
+  if standing is not :held and before.readings_left.get(gauge) is some(had) {
+    @readings_left.get(gauge) is some(left)
+      and left == max(had - 1, 0)
+      and @due_gauges.has(gauge) == (before.due_gauges.has(gauge) or left == 0)
+      and @drifts.get(gauge) == before.drifts.get(gauge)
+  } else {
+    @keeps_allowance(before, gauge)
+  }
+}
+
+// What a check leaves its own gauge with.
+pub spec fn Rack.has_fresh_allowance(self, name: Name, size: Int?) -> Bool {
+  gauge = @setup.gauges.get(name) else return false
+  not @due_gauges.has(name)
+    and if not @good_gauges.has(name) {
+      not @drifts.has(name) and not @readings_left.has(name)
+    } else if size is some(microns)
+        and gauge.warn is some(warn)
+        and not (gauge.master - warn <= microns <= gauge.master + warn) {
+          @drifts.get(name) is some(offset)
+            and gauge.master + offset == microns
+            and @readings_left.get(name) == 0
+        } else {
+          not @drifts.has(name) and @readings_left.get(name) == gauge.allowance
+        }
+}
+
 // Counts an accepted reading against its gauge's allowance, and returns its part's standing.
 fn Rack.count_reading(edit self, gauge: Name, is_stale: Bool) -> Standing {
   if is_stale or not @good_gauges.has(gauge) { return :held }
@@ -337,6 +386,14 @@ pub fn Rack.admit(
   claim every other: Name {
     if fails or other != serial or (old @parts).has(serial) {
       @parts.get(other) == (old @parts).get(other)
+    }
+  }
+
+  claim every name: Name {
+    if succeeds and name == gauge_name and not (old @parts).has(serial) {
+      @has_counted(old self, name, result.standing)
+    } else {
+      @keeps_allowance(old self, name)
     }
   }
 
@@ -386,6 +443,14 @@ pub fn Rack.remeasure(
     if fails or other != serial { @parts.get(other) == (old @parts).get(other) }
   }
 
+  claim every name: Name {
+    if succeeds and name == gauge_name {
+      @has_counted(old self, name, result.standing)
+    } else {
+      @keeps_allowance(old self, name)
+    }
+  }
+
   gauge = @setup.gauges.get(gauge_name) else fail Refusal.no_gauge
   known = @parts.get(serial) else fail Refusal.no_part
   if known.kind != gauge.measures { fail Refusal.wrong_kind }
@@ -425,6 +490,9 @@ pub fn Rack.check_gauge(edit self, gauge_name: Name, size: Int?) -> Bool {
         }
     }
   }
+
+  claim if succeeds { @has_fresh_allowance(gauge_name, size) }
+  claim every other: Name { other == gauge_name or @keeps_allowance(old self, other) }
 
   gauge = @setup.gauges.get(gauge_name) else fail Refusal.no_gauge
   is_good = size is some(microns) and (i128(microns) - gauge.master).abs() <= gauge.error
@@ -556,6 +624,9 @@ pub fn Rack.release(edit self, station: Name, housing: Name, shaft: Name, spacer
 pub spec fn Rack.only_released_since(self, before: Rack) -> Bool {
   identical(@setup, before.setup)
     and identical(@good_gauges, before.good_gauges)
+    and identical(@readings_left, before.readings_left)
+    and identical(@due_gauges, before.due_gauges)
+    and identical(@drifts, before.drifts)
     and identical(@parts, before.parts)
     and @reuses_no_number(before)
     and every station, set in before.sets { @sets.get(station) == set }
