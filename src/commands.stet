@@ -20,10 +20,14 @@ pub fn run(edit state: State, command: Command) -> Text {
   claim if succeeds and (old state).is_valid() { admits_as_sent(old state, command, state) }
   claim if fails { is_known_refusal(old state, command) }
   claim if succeeds { records_readings(old state, command, state) }
+  claim if succeeds { admits_no_other(old state, command, state) }
   claim if succeeds { state.trusts_no_doubtful_reading(old state) }
   claim if succeeds { records_trust(old state, command, state) }
   claim if succeeds { records_allowances(old state, command, state) }
   claim if succeeds { state.rack.released_no_held_part(old state.rack) }
+  claim if command is :check(_, _) {
+    every station, set in (old state).rack.sets { state.rack.sets.get(station) == set }
+  }
 
   reply = apply(edit state, command)
   state.stations.feed(edit state.rack)
@@ -56,6 +60,24 @@ pub fn adopt(edit state: State, line_setup: Setup) {
           (old state).gearboxes.awaits(number, gauge)
             and is_changed((old state).rack.setup, line_setup, gauge)
         })
+    }
+  }
+
+  // The other gauges keep their allowances, and their parts stay as they are.
+  claim if succeeds {
+    every gauge: Name {
+      state.rack.good_gauges.has(gauge)
+          == ((old state).rack.good_gauges.has(gauge)
+            and not is_changed((old state).rack.setup, line_setup, gauge))
+        and if state.rack.good_gauges.has(gauge) {
+          state.rack.readings_left.get(gauge) == (old state).rack.readings_left.get(gauge)
+        }
+    }
+  }
+
+  claim if succeeds {
+    every serial, part in state.rack.parts {
+      part.standing is :held or (old state).rack.parts.get(serial) == part
     }
   }
 
@@ -98,6 +120,7 @@ fn apply(edit state: State, command: Command) -> Text {
   claim if succeeds and (old state).is_valid() { admits_as_sent(old state, command, state) }
   claim if fails { is_known_refusal(old state, command) }
   claim if succeeds { records_readings(old state, command, state) }
+  claim if succeeds { admits_no_other(old state, command, state) }
   claim if succeeds { state.trusts_no_doubtful_reading(old state) }
   claim if succeeds { records_trust(old state, command, state) }
   claim if succeeds { records_allowances(old state, command, state) }
@@ -154,6 +177,7 @@ fn take_reading(
   claim if succeeds and (old state).is_valid() { records_refusals(old state, command, state) }
   claim if succeeds { admits_as_sent(old state, command, state) }
   claim if succeeds { records_readings(old state, command, state) }
+  claim if succeeds { admits_no_other(old state, command, state) }
   claim if succeeds { records_allowances(old state, command, state) }
 
   is_stale = state.refused.is_stale(gauge, serial, size)
@@ -374,6 +398,13 @@ spec fn records_refusals(before: State, command: Command, after: State) -> Bool 
           and (before.is_doubtful(gauge, serial, size)
             or not before.rack.good_gauges.has(gauge)
             or not after.rack.good_gauges.has(gauge)))
+  }
+}
+
+// No part comes into the rack except by its own MEASURE.
+spec fn admits_no_other(before: State, command: Command, after: State) -> Bool {
+  every serial, _ in after.rack.parts {
+    before.rack.parts.has(serial) or (command is :measure(_, named, _) and named == serial)
   }
 }
 
