@@ -63,7 +63,7 @@ pub fn adopt(edit state: State, line_setup: Setup) {
     }
   }
 
-  // The other gauges keep their allowances, and their parts stay as they are.
+  // The other gauges keep their trust and their allowances.
   claim if succeeds {
     every gauge: Name {
       state.rack.good_gauges.has(gauge)
@@ -75,6 +75,7 @@ pub fn adopt(edit state: State, line_setup: Setup) {
     }
   }
 
+  // The most that can happen to a part is that it's held.
   claim if succeeds {
     every serial, part in state.rack.parts {
       part.standing is :held or (old state).rack.parts.get(serial) == part

@@ -25,6 +25,7 @@ pub fn a_check_costs_at_most_the_allowance(
   allowance = first_check(edit state, gauge, first_size) else return proof_only(true)
   var used = List<Name>()
   for event in events {
+    // The first check makes this true, nothing in between breaks it, and the second relies on it.
     invariant is_accounted_for(state, gauge, used, allowance)
 
     // What's refused isn't saved.
@@ -108,12 +109,15 @@ fn second_check(edit state: State, gauge: Name, size: Int?, used: [Name], allowa
 
   spec before = state
   _ = commands.run(edit state, :check(gauge, size))
+
+  // A new suspect was waiting for this check.
   prove every number: Int {
     if state.gearboxes.is_suspect(number) and not before.gearboxes.is_suspect(number) {
       any serial in used { number_for(before, serial) == number }
     }
   }
 
+  // A set that's stopped was at its station already, with a part that was held or unconfirmed.
   prove every _, set in before.rack.sets {
     every serial, _ in before.rack.parts {
       if set.has(serial) { number_for(before, serial) == set.number }
