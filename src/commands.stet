@@ -63,7 +63,7 @@ pub fn adopt(edit state: State, line_setup: Setup) {
     }
   }
 
-  // The other gauges keep their trust and their allowances.
+  // The other gauges keep their trust, allowances and drifts, and are due if they've been tuned.
   claim if succeeds {
     every gauge: Name {
       state.rack.good_gauges.has(gauge)
@@ -71,6 +71,10 @@ pub fn adopt(edit state: State, line_setup: Setup) {
             and not is_changed((old state).rack.setup, line_setup, gauge))
         and if state.rack.good_gauges.has(gauge) {
           state.rack.readings_left.get(gauge) == (old state).rack.readings_left.get(gauge)
+            and state.rack.drifts.get(gauge) == (old state).rack.drifts.get(gauge)
+            and state.rack.due_gauges.has(gauge)
+              == ((old state).rack.due_gauges.has(gauge)
+                or line_setup.gauges.get(gauge) != (old state).rack.setup.gauges.get(gauge))
         }
     }
   }
