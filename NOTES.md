@@ -28,16 +28,8 @@ None.
 
 ## Other rules
 - The clearance has one spacer.
-- A part may be used before its gauge's next check, since a small rack would otherwise stall. Each good
-  check says how many may: the gauge's `allowance`, any number if it has none, or 0 if it's drifting.
-- Each new part and each accepted `REMEASURE` uses one of that allowance, unless it leaves the part
-  held. When none is left the part is pending, until its gauge's next check confirms or holds it.
-- A pending part goes into no set and doesn't make other parts less awkward, but it counts as free for
-  `OUT`, `SHORT` and `CLEAR`.
-- A good check is drifting if it's more than the gauge's `warn` from the master.
-- `DUE` starts when a reading uses the last of the allowance or leaves a part pending, or when a trusted
-  gauge's `allowance` or `warn` changes. It and `DRIFT` stand until the gauge's next check, or until the
-  gauge is changed or dropped.
+- A part may be used before its gauge's next check, since a small rack would otherwise stall. Only its
+  gauge's allowance limits how many are.
 - Requests are unnumbered lines with no sign-in. Anyone may `RETURN` a set, so that a dead station's
   parts can be freed.
 - A part waits at its gauge when its bay is full. The worker never throws a part out by itself, and one
@@ -66,8 +58,9 @@ None.
 - The setup can't change while a station has a set, or so as to take a place from under a part.
 - Changing or dropping a gauge holds all its parts, and makes suspect the gearboxes that rest on its
   readings since its last good check. So check it just before.
-- Adding, changing or dropping only `allowance` or `warn` isn't changing the gauge, and takes effect at
-  its next check. In a data folder from before allowances, a trusted gauge has no limit until then.
+- A gauge that's due because its `allowance` or `warn` changed stays due if they're changed back.
+- `allowance` and `warn` are written without a point or an exponent, and fit in 64 bits with a sign.
+  `null` is a bad setup too, so leave the field out instead.
 - Names and serials are 1 to 64 letters, digits or `- _ . /`, and case matters. A length is 1 micron
   to 1 km, a line is at most 1,024 bytes, and at most 1,000 stations can wait.
 - A good check's number may have a plus sign or leading zeros.

@@ -1,8 +1,8 @@
 # Gearbox part matcher
 A worker that matches measured housings, shafts and spacers into gearboxes, from a small rack that
 keeps filling. Gauges, assembly stations and machinists' displays connect to it at the same time.
-It uses the parts that are hardest to match first, asks for remeasurement when a gauge drifts, frees
-the parts of failed assemblies, and says which sizes are running short.
+It uses the parts that are hardest to match first, calls for gauge checks, asks for remeasurement when
+a gauge fails one, frees the parts of failed assemblies, and says which sizes are running short.
 
 ## Running it
     stet release -o out/matcher
@@ -34,9 +34,9 @@ spacers in P.
 
 | Request | Meaning |
 |-|-|
-| `CHECK gauge size` | What the gauge read for its master piece. `OK good` if the rest of the line is one whole number within its error, and `OK failed` for anything else or nothing, even a typing slip |
-| `MEASURE gauge serial size` | A new part. `OK h1@H3` says where to put it, and ends with `held` if it has to be remeasured |
-| `REMEASURE gauge serial size` | A new reading, on a good gauge, of a part in the rack. It lifts a hold, unless the reply ends with `held` |
+| `CHECK gauge size` | What the gauge read for its master piece. `OK good` if the rest of the line is one whole number within its error, or `OK good drifting` if that's beyond its `warn`. `OK failed` for anything else or nothing, even a typing slip |
+| `MEASURE gauge serial size` | A new part. `OK h1@H3` says where to put it, and ends with `held` if it has to be remeasured, or `pending` if it has to wait for a check |
+| `REMEASURE gauge serial size` | A new reading, on a good gauge, of a part in the rack. It lifts a hold, unless the reply ends with `held`. It too can end with `pending` |
 | `REMOVE serial` | The part has been taken out of the rack |
 | `READY station`, `AWAY station` | The station wants one set, or no longer does. `READY` also turns on its own `SET` and `STOP` notices |
 | `BUILT station set` | The set is now a gearbox, with the same number. `OK suspect` if it had been stopped |
@@ -45,6 +45,7 @@ spacers in P.
 | `PASSED gearbox` | Its own clearance was measured and is right, so it isn't suspect |
 | `STRIPPED gearbox` | It's been taken apart. Its parts can be `MEASURE`d in again |
 | `RACK`, `SUSPECTS` | `OK n`, and then a line for each part, or each suspect gearbox and its housing |
+| `GAUGES` | `OK n`, and then `name state left` for each gauge, in ASCII order. The state is `good`, `drifting` or `untrusted`. `left` is what remains of its allowance: `-` for no limit, and `0` if it's untrusted |
 | `WATCH topic` | Turns on the notices for `gauges`, `stations` or `machinists` |
 
 After `ERR down` or no reply, reconnect and send that request again before any other. Requests may be
@@ -57,6 +58,34 @@ later. If its gauge has been untrusted at any time since it was first sent, the 
 reading and is held. The reading is forgotten, so the next `REMEASURE` lifts the hold, even with the
 same size.
 
+## Allowances and drift
+A gauge in the setup may have either or both of these whole numbers, as in
+`"bore": { "measures": "housing", "error": 3, "master": 62000, "allowance": 25, "warn": 1 }`.
+
+| Field | Range | Meaning |
+|-|-|-|
+| `allowance` | 0 or more | How many readings may be used between its checks. A failed check stops or makes suspect no more sets and gearboxes than that |
+| `warn` | 0 to its error | How far from its master it may read without a warning |
+
+Each good check gives the gauge its allowance afresh, or no limit if it has none. Each new part and
+each accepted `REMEASURE` uses one, unless it leaves the part held. A refusal uses none, nor does a
+`MEASURE` that repeats what the rack has, and only a check gives any back.
+
+When none is left, readings are still accepted, but their parts are **pending**. Such a part keeps its
+place and can be removed or remeasured. It goes into no set, and is left out when judging which part is
+most awkward, but it counts as free for `OUT`, `SHORT` and `CLEAR`. Its gauge's next good check confirms
+it, and waiting stations are fed at once. A failed check holds it, as does changing or dropping the gauge.
+
+A good check that's more than `warn` from the master is **drifting**. It confirms readings like any good
+check, but gives an allowance of 0, even to a gauge that has none in the setup. The worker can't know
+when a gauge is reset, so **check it both just before and just after you reset it.** Otherwise the reset
+gauge would vouch for the readings that it took while it was drifting.
+
+Adding, changing or dropping only these two fields holds nothing, and takes effect at the gauge's next
+check. So a trusted gauge in an older data folder has no limit until then. Like any change of setup,
+it's refused while a station has a set. Once either field has been used, an older build won't start on
+the data folder.
+
 ## Notices
 A notice arrives as `+ notice` when it starts to hold, and `- notice` when it stops. A client that
 reconnects and asks again is sent all that still hold.
@@ -66,11 +95,15 @@ reconnects and asks again is sent all that still hold.
 | stations | `SET station set parts… low..high` | Assemble these. The true clearance is in that range |
 | | `STOP station set parts…` | A gauge behind this set has failed, so `RETURN` it |
 | gauges | `CALIBRATE gauge` | It needs a good check before its readings are used |
+| | `DUE gauge` | Check it. A reading has used the last of its allowance or left a part pending, or its `allowance` or `warn` changed while it was trusted |
+| | `DRIFT gauge offset` | Its latest check was drifting. The offset is that reading less the master, as in `+2` or `-3` |
 | | `REMEASURE part` | The part is held |
 | | `SUSPECTS n` | That many gearboxes were built on a failed gauge's readings |
 | machinists | `SHORT kind low..high n` | Any n parts of these sizes could each complete a set, with parts that would otherwise be left over. The matcher may pair them differently, and make fewer. Shortages of different kinds are alternatives |
 | | `OUT kind` | No part of that kind is free |
 | | `CLEAR part` | The rack is full and nothing fits, so take out at least one of these |
+
+`DUE` and `DRIFT` stand until the gauge's next check, or until it's changed or dropped.
 
 ## Limits to work around
 **Gauges**
@@ -82,6 +115,7 @@ reconnects and asks again is sent all that still hold.
   repeated check would confirm the parts that were sent after it.
 - For the same reason, if a `REMEASURE` gets no reply and its gauge has been untrusted since the reading
   was taken, measure the part afresh. If the lost reply ended with `held`, the same line would free it.
+- A `REMEASURE` that's sent again after its reply was lost uses the allowance again.
 - A check that gets `ERR down` has no effect. Nothing is stopped, and the gauge's parts can still be
   released, until it's sent again.
 - A `CHECK` fails no gauge if its name is missing or malformed (`ERR bad`) or isn't in the setup
@@ -90,7 +124,7 @@ reconnects and asks again is sent all that still hold.
 **Stations and the rack**
 - A set has exactly one spacer.
 - A part may be used before its gauge's next check, so a failed check can come too late. Return the
-  sets that get `STOP`, deal with the `SUSPECTS`, and check often to keep them few.
+  sets that get `STOP`, deal with the `SUSPECTS`, and give each gauge an allowance to keep them few.
 - Anyone may `RETURN` a set, so first make sure that it wasn't built. If it was, its parts go out
   again, and its station's `BUILT` gets `ERR no_set`.
 - A part whose bay is full gets `ERR full`, and waits at its gauge until it's sent again. `CLEAR` only
@@ -119,14 +153,27 @@ These hold for any order of requests and changes of setup.
   doubtful reading (src/commands.stet, src/state.stet).
 - A new part is held exactly when its gauge isn't good or its reading is doubtful. A `REMEASURE` on a
   good gauge of the right kind is accepted for any part that's in the rack and not at a station, and
-  leaves it held exactly when the reading is doubtful. Sending it once more then frees the part
-  (src/commands.stet).
+  leaves it held exactly when the reading is doubtful. Sending it once more then lifts the hold, and a
+  good check frees the part if that left it pending (src/commands.stet).
 - Changing or dropping a gauge holds all of its parts and no others. A changed or added gauge isn't
-  good until it passes a check.
+  good until it passes a check. Changing only `allowance` or `warn` doesn't count: it holds no part and
+  makes no gearbox suspect (src/commands.stet).
 - No two parts have the same place. A part keeps its place until it's removed or built, even through
   a failed assembly, and removing or building takes out just the parts that are named.
 - The rack accepts a new part from a known gauge if its bay has room, and any three free parts that
   fit for a station that has no set.
+
+**Allowances and drift** (src/rack.stet, src/commands.stet)
+- A failed check stops or makes suspect no more sets and gearboxes, taken together, than the allowance
+  that the gauge's previous check gave it, whatever happened in between (src/damage.stet).
+- A good check is drifting exactly when it's beyond `warn`. It gives an allowance of 0 if so, and
+  otherwise the setup's. Only the gauge's own new parts and accepted remeasurements use any: one each,
+  unless the part is left held.
+- Such a part is pending exactly when it isn't held and no allowance was left. Its gauge's next check
+  confirms it or holds it. No pending part is ever at a station, and its gauge is due for as long as
+  it's pending.
+- A gauge becomes due exactly as the table of notices says. It stays due, or drifting by the same
+  offset, until it's checked, changed or dropped.
 
 **Gearboxes** (src/state.stet, src/commands.stet)
 - A gearbox has the parts of its set until it's stripped. Meanwhile none of them is in another
@@ -145,16 +192,16 @@ These hold for any order of requests and changes of setup.
 
 ### Where the proofs stop
 - They're about the saved state, from an empty data folder on, and take the store's word for what
-  its tables do. Reading requests, writing replies and notices (the list of suspects and a `SET`'s
-  range included) and surviving crashes and power cuts are only tested.
+  its tables do. Reading the setup and requests, writing replies and notices (`GAUGES`, `DUE`, `DRIFT`,
+  the list of suspects and a `SET`'s range included) and surviving crashes and power cuts are only tested.
 - It's only tested that `READY`, `AWAY`, `RETURN` and `FAILED` pass the right station and set to the
   proved code, and that a valid `REMOVE` request is never turned down or ignored.
 - They cover calls that return, so it's only tested that no request panics. The matcher's choice is
   checked by the rack on every release, and a bad one would panic and save nothing.
-- It's only tested that awkward parts go first, that parts which failed together stay apart, and that
-  `AWAY` keeps the other stations' order.
-- For machinists, it's only tested which parts count as left over, that a shortage is reported
-  whenever one more part would help, and when `OUT` and `CLEAR` appear.
+- It's only tested that awkward parts go first (with pending parts left out), that parts which failed
+  together stay apart, and that `AWAY` keeps the other stations' order.
+- For machinists, it's only tested which parts count as left over (pending ones included), that a
+  shortage is reported whenever one more part would help, and when `OUT` and `CLEAR` appear.
 
 Most of that is tested by random shifts against a plain model (src/model.tests), which send every
 request that changes something, change the setup, and judge every reply and notice. src/main.tests
