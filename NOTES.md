@@ -1,7 +1,12 @@
 # Notes
 
 ## Open questions
-None.
+1. The `RESTOCK` ticket says that a part comes back with the standing that it had. That would break
+   rules 1, 3, 10, 12 or 13 if its gauge was checked, changed or dropped while it was out. On those
+   inputs the rules win, and it comes back held or confirmed, as "Other rules" says. Is that right?
+2. No rule stops an unconfirmed part from coming back unconfirmed after a good check, if its gauge is
+   good and has no limit. So it does, as the ticket says, and a later failed check holds it needlessly.
+   Should it come back confirmed there too?
 
 ## What must always hold
 1. Every set that's released is within its clearance, even if all three gauges were as wrong as
@@ -9,7 +14,7 @@ None.
 2. No part is in two sets, or goes into a second gearbox while it's still in the first.
 3. When a gauge fails a check, every part that it has measured since its last good check is held,
    and no held part is released until it's remeasured on a good gauge. That includes a part that was
-   refused at first, and is only let in afterwards.
+   refused at first, and is only let in afterwards, and one that was removed, and is restocked.
 4. No two parts are given the same place, and a part from a failed assembly always has its place
    to go back to.
 5. No station waits while the rack has a set for it, and the part that's hardest to match goes first.
@@ -25,6 +30,8 @@ None.
     allowance that the gauge's last good check gave it.
 13. No pending part is released, and its gauge is `DUE` for as long as it's pending.
 14. Changing only `allowance` or `warn` never holds a part or makes a gearbox suspect.
+15. A restocked part has exactly the reading that it had when it was last removed, even after a crash.
+16. A `RESTOCK` that's refused changes nothing.
 
 ## Other rules
 - The clearance has one spacer.
@@ -46,6 +53,11 @@ None.
 - A set is chosen only when a station wants one, and the station that has waited longest gets it.
 - A station keeps its turn and its set when it disconnects. Anyone can send its `AWAY`.
 - A part that's at a station keeps its place, and can't be remeasured or removed until it's back.
+- A removed part is remembered until `RESTOCK` or `MEASURE` lets it in again, however long that takes.
+- It's restocked as held if its gauge was changed or dropped while it was out, or if it was unconfirmed
+  or pending and that gauge's next check failed. If that check was good it's restocked as confirmed,
+  except that an unconfirmed part stays so if its gauge is now good and has no limit.
+- `RESTOCK` carries no reading, so it neither accepts a refused one nor is held for one.
 - Three parts that failed together aren't put together again, unless one of them is remeasured.
 - A part that has been in two failed assemblies since it was last measured is held.
 - A part whose size is outside the setup's `sizes` is still taken. Those only limit the advice.
