@@ -109,6 +109,7 @@ pub fn adopt(edit state: State, line_setup: Setup) {
     }
 
     state.gearboxes.settle(gauge, false)
+    state.removed.hold_all(gauge)
   }
 
   state.stations.feed(edit state.rack)
@@ -137,12 +138,13 @@ fn apply(edit state: State, command: Command) -> Text {
       is_good = state.rack.check_gauge(gauge, size)
       if is_good and not was_good { state.refused.start_spell(gauge) }
       state.gearboxes.settle(gauge, is_good)
+      state.removed.settle(gauge, is_good)
       if not is_good { return "OK failed" }
       return if state.rack.drifts.has(gauge) { "OK good drifting" } else { "OK good" }
     }
     :measure(gauge, serial, size) | :remeasure(gauge, serial, size) =>
       return take_reading(edit state, command, gauge, serial, size)
-    :remove(serial) => state.rack.remove(serial)
+    :remove(serial) => state.removed.add(state.rack.remove(serial))
     :ready(station) => state.stations.join(state.rack, station)
     :away(station) => state.stations.leave(state.rack, station)
     :give_back(station, set) => state.rack.take_back(station, set)
@@ -199,6 +201,7 @@ fn take_reading(
   }
 
   state.refused.remove(gauge, serial, size)
+  state.removed.forget(serial)
   placed(part)
 }
 

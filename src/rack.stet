@@ -518,16 +518,17 @@ pub fn Rack.check_gauge(edit self, gauge_name: Name, size: Int?) -> Bool {
   true
 }
 
-// Takes a part out of the rack, to scrap it, rework it or make room.
-pub fn Rack.remove(edit self, serial: Name) {
+// Takes a part out of the rack, to scrap it, rework it or make room, and returns it.
+pub fn Rack.remove(edit self, serial: Name) -> Part {
   claim succeeds == ((old @parts).has(serial) and not (old self).is_at_station(serial))
   claim every other: Name {
     @parts.get(other) == if succeeds and other == serial { none } else { (old @parts).get(other) }
   }
 
-  if not @parts.has(serial) { fail Refusal.no_part }
+  part = @parts.get(serial) else fail Refusal.no_part
   if @is_in_set(serial) { fail Refusal.in_set }
   @parts.retain((other, _) => other != serial)  // This keeps the rest in order of age.
+  part
 }
 
 // ## Sets

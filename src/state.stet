@@ -4,6 +4,7 @@ import server/store
 import ./gearboxes { Gearboxes }
 import ./rack { Rack }
 import ./refused { RefusedReadings }
+import ./removed { RemovedParts }
 import ./setup { Name }
 import ./stations { Queue }
 
@@ -12,6 +13,7 @@ pub type State {
   pub stations: Queue = Queue(),
   pub gearboxes: Gearboxes = Gearboxes(),
   pub refused: RefusedReadings = RefusedReadings(),
+  pub removed: RemovedParts = RemovedParts(),
   // Counts the commands that were saved, so that a watcher can tell when to look again.
   pub revision: Int = 0,
 }

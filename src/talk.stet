@@ -78,7 +78,8 @@ fn respond(edit board: Board, line: [u8]) -> Text {
     :command(command) => {
       reply = database.change(rules.no_caller(), (state, tx) => {
         // Sets can still be released when room is short, so a failed check has to be saved too.
-        if command is :check(_, _) { tx.allow_when_full() }
+        // A removal adds a record, but has to work then all the same, to clear a jam.
+        if command is :check(_, _) | :remove(_) { tx.allow_when_full() }
         commands.run(edit state, command)
       })
 

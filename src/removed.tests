@@ -1,0 +1,58 @@
+import ./commands
+import ./helpers { measure_set, new_line, play, send, send_all, small_setup }
+import ./state { State }
+
+// What can happen to the gauge bore, or to another.
+type Happening = passes | drifts | fails_check | other_fails | changed | dropped | tuned | restored
+
+fn let_happen(edit state: State, happening: Happening) {
+  var next = copy state.rack.setup
+  match happening {
+    :passes => _ = send(edit state, "CHECK bore 1000")
+    :drifts => _ = send(edit state, "CHECK bore 1002")
+    :fails_check => _ = send(edit state, "CHECK bore 1004")
+    :other_fails => _ = send(edit state, "CHECK bore2 1004")
+    :changed => next.gauges["bore"] = next.gauges["bore2"]
+    :dropped => { next.gauges.swap_remove("bore") }
+    :tuned => if edit next.gauges.get("bore") is some(gauge) { gauge.warn = 1 }
+    :restored => next = small_setup()
+  }
+
+  commands.adopt(edit state, next)
+}
+
+test "a removed part's reading is judged just as that of its twin, which stays in the rack" (
+  before: List<Happening>,
+  between: Happening?,
+  after: List<Happening>,
+) {
+  var state = new_line()
+  for happening in before { let_happen(edit state, happening) }
+  if not state.rack.setup.gauges.has("bore") { let_happen(edit state, :restored) }
+  send_all(edit state, ["MEASURE bore h1 1000", "MEASURE bore twin 1000"])
+  if between is some(happening) { let_happen(edit state, happening) }
+
+  as_removed = state.rack.parts["h1"]
+  send_all(edit state, ["REMOVE h1"])
+  for happening in after {
+    let_happen(edit state, happening)
+    expect state.removed.get("h1") == (as_removed, state.rack.parts["twin"].standing)
+  }
+}
+
+test "a removed part is only forgotten when a measurement lets it in" {
+  var state = new_line()
+  for n in 1..=3 { measure_set(edit state, n) }
+  play(edit state, [
+    ("REMOVE h1", "OK"),
+    ("MEASURE bore h4 1000", "OK h4@H1"),
+    ("REMOVE h1", "ERR no_part"),
+    ("REMEASURE bore h1 1001", "ERR no_part"),
+    ("MEASURE bore h1 1002", "ERR full"),
+    ("MEASURE ruler h1 1002", "ERR no_gauge"),
+  ])
+  expect state.removed.get("h1") is some((part, _)) and part.reading.size == 1000
+
+  play(edit state, [("REMOVE h2", "OK"), ("MEASURE bore h1 1002", "OK h1@H2")])
+  expect state.removed.get("h1") is none
+}
