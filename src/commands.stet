@@ -145,6 +145,7 @@ fn apply(edit state: State, command: Command) -> Text {
     :measure(gauge, serial, size) | :remeasure(gauge, serial, size) =>
       return take_reading(edit state, command, gauge, serial, size)
     :remove(serial) => state.removed.add(state.rack.remove(serial))
+    :restock(serial) => return placed(restock(edit state, serial))
     :ready(station) => state.stations.join(state.rack, station)
     :away(station) => state.stations.leave(state.rack, station)
     :give_back(station, set) => state.rack.take_back(station, set)
@@ -203,6 +204,16 @@ fn take_reading(
   state.refused.remove(gauge, serial, size)
   state.removed.forget(serial)
   placed(part)
+}
+
+// Returns the part as it's now in the rack. Someone who missed the answer may ask again.
+fn restock(edit state: State, serial: Name) -> Part {
+  if state.rack.parts.get(serial) is some(known) { return known }
+  if state.gearboxes.has_part(serial) { fail Refusal.built }
+  (removed, settled) = state.removed.get(serial) else fail Refusal.no_part
+  part = state.rack.restock(removed, settled)
+  state.removed.forget(serial)
+  part
 }
 
 fn placed(part: Part) -> Text {

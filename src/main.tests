@@ -641,3 +641,98 @@ test "whatever fails, just one of the readings that race for the last of an allo
     expect notices_for("gauges") == ["DUE bore"]
   })
 }
+
+// ## Restocking on the example line
+
+test "a restocked part feeds a waiting station, and can be restocked again until it's built" {
+  with_example_line(() => converse("east", [
+    ("REMOVE h1", "OK"),
+    ("MEASURE bore h2 62100", "OK h2@H1"),
+    ("READY east", "OK"),
+    ("RESTOCK h1", "OK h1@H2\n+ SET east 1 h1@H2 s1@S1 p1@P1 52..68"),
+    ("RESTOCK h1", "OK h1@H2"),
+    ("BUILT east 1", "OK\n- SET east 1 h1@H2 s1@S1 p1@P1 52..68"),
+    ("RESTOCK h1", "ERR built"),
+    ("STRIPPED 1", "OK"),
+    ("RESTOCK h1", "ERR no_part"),
+  ]))
+}
+
+test "a removed part keeps its reading and its standing through a crash" {
+  with_example_line(() => {
+    converse("before", [
+      ("CHECK bore 62000", "OK good"),
+      ("REMEASURE length s1 59961", "OK s1@S1"),
+      ("REMOVE h1", "OK"),
+      ("REMOVE s1", "OK"),
+    ])
+    if each(true, false) { kill() } else { power_loss() }
+    start([])
+    converse("after", [
+      ("RACK", "OK 1\np1@P1 1980 shim unconfirmed"),
+      ("RESTOCK h1", "OK h1@H1"),
+      ("RESTOCK s1", "OK s1@S1"),
+    ])
+    expect ask("after", "RACK").lines()[1..3]
+      == ["h1@H1 62000 bore confirmed", "s1@S1 59961 length unconfirmed"]
+  })
+}
+
+test "a part whose bay is full can be restocked later" {
+  one_place = example_setup.replace(`"housing": { "places": 12`, `"housing": { "places": 1`)
+  with_example_line(setup_file: one_place, scene: () => converse("line", [
+    ("REMOVE h1", "OK"),
+    ("MEASURE bore h2 62001", "OK h2@H1"),
+    ("RESTOCK h1", "ERR full"),
+    ("REMOVE h2", "OK"),
+    ("RESTOCK h1", "OK h1@H1"),
+    ("RESTOCK h9", "ERR no_part"),
+    ("RESTOCK", "ERR bad"),
+    ("RESTOCK h1 h2", "ERR bad"),
+    ("RESTOCK h@1", "ERR bad"),
+  ]))
+}
+
+test "a removed part that's measured in again loses its old reading" {
+  with_example_line(() => {
+    converse("line", [
+      ("REMOVE h1", "OK"),
+      ("MEASURE bore h1 62004", "OK h1@H1"),
+      ("REMOVE h1", "OK"),
+      ("RESTOCK h1", "OK h1@H1"),
+    ])
+    expect ask("line", "RACK").lines().has("h1@H1 62004 bore unconfirmed")
+  })
+}
+
+test "restocking uses none of an allowance, and a pending part comes back pending" {
+  with_example_line(setup_file: setup_with(`"allowance": 2`), scene: () => {
+    converse("line", [("REMOVE h1", "OK"), ("RESTOCK h1", "OK h1@H1")])
+    expect_bore("good 1")
+    converse("line", [
+      ("MEASURE bore h2 62001", "OK h2@H2"),
+      ("MEASURE bore h3 62002", "OK h3@H3 pending"),
+      ("REMOVE h3", "OK"),
+      ("RESTOCK h3", "OK h3@H3 pending"),
+    ])
+  })
+}
+
+test "a restocked part isn't put with the two that it failed with" {
+  with_example_line(() => converse("east", [
+    ("READY east", "OK\n+ SET east 1 h1@H1 s1@S1 p1@P1 52..68"),
+    ("FAILED east 1", "OK\n- SET east 1 h1@H1 s1@S1 p1@P1 52..68"),
+    ("REMOVE p1", "OK"),
+    ("RESTOCK p1", "OK p1@P1"),
+    ("READY east", "OK"),
+  ]))
+}
+
+test "a restocked part is the newest in the rack" {
+  with_example_line(() => converse("east", [
+    ("MEASURE bore h2 62000", "OK h2@H2"),
+    ("REMOVE h1", "OK"),
+    ("RESTOCK h1", "OK h1@H1"),
+    ("READY east", "OK\n+ SET east 1 h2@H2 s1@S1 p1@P1 52..68"),
+  ]))
+}

@@ -15,6 +15,7 @@ pub type Command =
   | measure(gauge: Name, serial: Name, size: Microns)
   | remeasure(gauge: Name, serial: Name, size: Microns)
   | remove(serial: Name)
+  | restock(serial: Name)
   | ready(station: Name)
   | away(station: Name)
   | give_back(station: Name, set: Int)
@@ -32,6 +33,7 @@ pub fn parse(line: [u8]) -> Request {
     ["REMEASURE", gauge, serial, size] =>
       :command(:remeasure(name(gauge), name(serial), microns(size)))
     ["REMOVE", serial] => :command(:remove(name(serial)))
+    ["RESTOCK", serial] => :command(:restock(name(serial)))
     ["READY", station] => :command(:ready(name(station)))
     ["AWAY", station] => :command(:away(name(station)))
     ["RETURN", station, set] => :command(:give_back(name(station), number(set)))
@@ -51,8 +53,8 @@ pub fn parse(line: [u8]) -> Request {
 }
 
 fn is_verb(word: Str) -> Bool {
-  word is "CHECK" | "MEASURE" | "REMEASURE" | "REMOVE" | "READY" | "AWAY" | "RETURN" | "FAILED"
-    | "BUILT" | "PASSED" | "STRIPPED" | "RACK" | "SUSPECTS" | "GAUGES" | "WATCH"
+  word is "CHECK" | "MEASURE" | "REMEASURE" | "REMOVE" | "RESTOCK" | "READY" | "AWAY" | "RETURN"
+    | "FAILED" | "BUILT" | "PASSED" | "STRIPPED" | "RACK" | "SUSPECTS" | "GAUGES" | "WATCH"
 }
 
 fn name(word: Str) -> Name { Name.of(word) else fail Refusal.bad }

@@ -531,6 +531,36 @@ pub fn Rack.remove(edit self, serial: Name) -> Part {
   part
 }
 
+// Puts back a part that was removed, as the newest. `settled` is the standing that it would have
+// now if it had stayed.
+pub fn Rack.restock(edit self, removed: Part, settled: Standing) -> Part {
+  require not @parts.has(removed.serial), @allows(removed, settled)
+
+  place = @empty_place(removed.kind) else fail Refusal.full
+
+  // A part keeps its own standing where no rule forbids that. One that a check has since confirmed
+  // can only stay unconfirmed on a good gauge with no limit, since it uses none of an allowance.
+  gauge = removed.reading.gauge
+  stays_unconfirmed = removed.standing is :unconfirmed
+    and settled is :confirmed
+    and @good_gauges.has(gauge)
+    and not @readings_left.has(gauge)
+  part = Part { ..removed, place, standing: if stays_unconfirmed { :unconfirmed } else { settled } }
+  @parts[part.serial] = part
+  part
+}
+
+// Whether the gauges, as they are now, let this part be in the rack with this standing.
+pub fn Rack.allows(self, part: Part, standing: Standing) -> Bool {
+  if standing is :held { return true }
+  name = part.reading.gauge
+  @setup.gauges.get(name) is some(gauge)
+    and part.kind == gauge.measures
+    and part.reading.error == gauge.error
+    and (standing is :confirmed or @good_gauges.has(name))
+    and (standing is not :pending or @due_gauges.has(name))
+}
+
 // ## Sets
 
 // The claims have their own words for these two, so that a slip in the code isn't in both.

@@ -5,7 +5,7 @@ pub type Refusal =
   | no_gauge    // The setup has no such gauge.
   | in_rack     // The rack already has a part with that serial, and another reading.
   | built       // The part is in a gearbox.
-  | no_part     // The rack has no such part.
+  | no_part     // The rack has no such part, or for RESTOCK, no such part was removed.
   | no_set      // The station doesn't have that set.
   | no_gearbox  // There's no such gearbox.
   | in_set      // The part is at a station, or the station still has a set.

@@ -56,3 +56,60 @@ test "a removed part is only forgotten when a measurement lets it in" {
   play(edit state, [("REMOVE h2", "OK"), ("MEASURE bore h1 1002", "OK h1@H2")])
   expect state.removed.get("h1") is none
 }
+
+test "a part is restocked with the standing that it had, unless that would break a rule" {
+  // bore's allowance, its checks before and after the part is removed, and the part's standing.
+  (allowance, before, after, standing) = each(
+    (none, "", "", "unconfirmed"),
+    (none, "", "1004", "held"),
+    (none, "", "1004 1000", "held"),
+    (none, "", "1000", "unconfirmed"),
+    (none, "", "1000 1004", "confirmed"),
+    (none, "", "1000 1004 1000", "unconfirmed"),
+    (none, "", "1002", "confirmed"),
+    (none, "1000", "1004", "confirmed"),
+    (none, "1004", "1000", "held"),
+    (1, "", "", "unconfirmed"),
+    (1, "", "1000", "confirmed"),
+    (1, "", "1004 1000", "held"),
+    (0, "", "", "pending"),
+    (0, "", "1000", "confirmed"),
+    (0, "", "1000 1004", "confirmed"),
+    (0, "", "1004 1000", "held"),
+  )
+  var line_setup = small_setup()
+  line_setup.gauges["bore"].allowance = allowance
+  line_setup.gauges["bore"].warn = 1
+  var state = new_line(line_setup)
+  send_all(edit state, ["MEASURE bore h1 1000"])
+  for size in before.words() { send_all(edit state, ["CHECK bore {size}"]) }
+  send_all(edit state, ["REMOVE h1"])
+  for size in after.words() { send_all(edit state, ["CHECK bore {size}"]) }
+  play(edit state, [
+    ("RESTOCK h1", if standing is "held" | "pending" { "OK h1@H1 {standing}" } else { "OK h1@H1" }),
+    ("RACK", "OK 1\nh1@H1 1000 bore {standing}"),
+  ])
+}
+
+test "a confirmed part is restocked as held if its gauge was changed, even if it's changed back" {
+  var state = new_line()
+  send_all(edit state, ["MEASURE bore h1 1000", "CHECK bore 1000", "REMOVE h1"])
+  let_happen(edit state, each(:changed, :dropped))
+  if each(false, true) { let_happen(edit state, :restored) }
+  let_happen(edit state, :passes)
+  play(edit state, [("RESTOCK h1", "OK h1@H1 held"), ("RACK", "OK 1\nh1@H1 1000 bore held")])
+}
+
+test "restocking neither accepts a refused reading nor is held for one" {
+  var state = new_line()
+  play(edit state, [
+    ("MEASURE bore h1 1000", "OK h1@H1"),
+    ("CHECK bore 1000", "OK good"),
+    ("REMOVE h1", "OK"),
+    ("CHECK bore 1004", "OK failed"),
+    ("REMEASURE bore h1 1000", "ERR no_part"),
+    ("CHECK bore 1000", "OK good"),
+    ("RESTOCK h1", "OK h1@H1"),
+    ("REMEASURE bore h1 1000", "OK h1@H1 held"),
+  ])
+}
