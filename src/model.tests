@@ -31,6 +31,7 @@ type Model {
   now: Int = 0,
   setup: Setup = small_setup(),
   has_allowances: Bool,  // Whether this shift's setups have `allowance` and `warn`.
+  has_restocks: Bool,    // Whether this shift often removes parts, and puts them back.
   last_good_check: Map<Name, Int> = Map(),
   // What each gauge's last good check allowed it, if that was limited, and its readings since then.
   allowed: Map<Name, Int> = Map(),
@@ -39,6 +40,8 @@ type Model {
   offsets: Map<Name, Text> = Map(),  // Only the drifting gauges have one.
   failed_gauges: Set<Name> = Set(),
   pieces: Map<Text, Piece> = Map(),
+  removed: Map<Text, Piece> = Map(),
+  removed_unconfirmed: Set<Text> = Set(),  // The ones that were unconfirmed when last removed.
   // The readings that were refused, and whether their gauge has been untrusted at any time since.
   refused: Map<Refused, Bool> = Map(),
   jobs: Map<Text, Job> = Map(),
@@ -146,6 +149,7 @@ fn Model.fail_gauge(edit self, gauge: Name) {
   @offsets.swap_remove(gauge)
   since = @last_good_check.get(gauge) else 0
   hold(edit @pieces, gauge, since)
+  hold(edit @removed, gauge, since)
   for _, edit gearbox in @gearboxes { hold(edit gearbox.pieces, gauge, since) }
   for reading, edit is_doubtful in @refused {
     if reading.gauge == gauge { is_doubtful = true }
@@ -187,10 +191,7 @@ fn Model.measure(edit self, edit state: State, name: Name, serial: Str, size: In
   }
 
   kind = gauge.measures
-  taken = @pieces.values().filter(piece => piece.kind == kind).map(piece => piece.place)
-  place = List
-      .filled_by(bay(@setup, kind).places, i => i + 1)
-      .first_where(n => not taken.has(n)) else {
+  place = @lowest_empty_place(kind) else {
     expect reply == "ERR full"
     return
   }
@@ -210,6 +211,14 @@ fn Model.measure(edit self, edit state: State, name: Name, serial: Str, size: In
 
   expect reply == @placed(serial)
   if @stripped_serials.has(serial) { @seen.add("a stripped part came back") }
+  if @removed.swap_remove(serial) is not none and @has_restocks {
+    @seen.add("a removed part was measured in")
+  }
+}
+
+fn Model.lowest_empty_place(self, kind: Kind) -> Int? {
+  taken = @pieces.values().filter(piece => piece.kind == kind).map(piece => piece.place)
+  List.filled_by(bay(@setup, kind).places, i => i + 1).first_where(n => not taken.has(n))
 }
 
 fn Model.placed(self, serial: Str) -> Text {
@@ -261,7 +270,66 @@ fn Model.remove(edit self, edit state: State, serial: Str) {
     expect reply == "ERR in_set"
   } else {
     expect reply == if @pieces.has(serial) { "OK" } else { "ERR no_part" }
+    piece = @pieces.get(serial) else return
+    @removed[serial] = piece
+    @removed_unconfirmed.swap_remove(serial)
+    if @awaits_check(piece) and not @is_pending(piece) { @removed_unconfirmed.add(serial) }
     @pieces.retain((other, _) => other != serial)
+  }
+}
+
+fn Model.restock(edit self, edit state: State, serial: Str) {
+  reply = send(edit state, "RESTOCK {serial}")
+  if @pieces.has(serial) {
+    expect reply == @placed(serial)
+    if @is_at_station(serial) { @seen.add("a part at a station was restocked") }
+    return
+  }
+
+  if @gearboxes.any((_, gearbox) => gearbox.pieces.has(serial)) {
+    expect reply == "ERR built"
+    @seen.add("a built part wasn't restocked")
+    return
+  }
+
+  piece = @removed.get(serial) else {
+    expect reply == "ERR no_part"
+    if @stripped_serials.has(serial) { @seen.add("a stripped part wasn't restocked") }
+    return
+  }
+
+  place = @lowest_empty_place(piece.kind) else {
+    expect reply == "ERR full"
+    @seen.add("a full bay kept a removed part out")
+    return
+  }
+
+  @pieces[serial] = Piece { ..piece, place }
+  if @removed_unconfirmed.has(serial) and not @awaits_check(piece) {
+    if piece.is_held {
+      @seen.add("an unconfirmed part came back held")
+    } else if @failed_gauges.has(piece.gauge) or @allowed.has(piece.gauge) {
+      @seen.add("an unconfirmed part came back confirmed")
+    } else {
+      @pieces[serial].measured_at = @now
+      @seen.add("a part came back unconfirmed after a good check")
+    }
+  }
+
+  if @is_pending(piece) { @seen.add("a part came back pending") }
+  if not piece.failures.is_empty() { @seen.add("a part that had failed came back") }
+  @removed.swap_remove(serial)
+  expect reply == @placed(serial)
+}
+
+// Takes a part out, or tries to bring back one that's out, or one that isn't.
+fn Model.move_part(edit self, edit state: State, edit rng: random.Rng, known: Str) {
+  out = rng.choice(@removed.keys()) else known
+  match rng.below(10) {
+    0..=2 => @remove(edit state, known)
+    3..=7 => @restock(edit state, out)
+    8 => @restock(edit state, known)
+    else => @restock(edit state, "n{rng.below(150)}")
   }
 }
 
@@ -299,6 +367,7 @@ fn Model.restart(edit self, edit state: State, next: Setup) {
     suspect_count = @suspects().size
     @fail_gauge(name)
     hold(edit @pieces, name, 0)
+    hold(edit @removed, name, 0)
     if @suspects().size > suspect_count { @seen.add("a new setup made a suspect") }
   }
 
@@ -673,7 +742,7 @@ fn Model.step(edit self, edit state: State, edit rng: random.Rng) {
   known = rng.choice(@pieces.keys()) else fresh
   station = ["a", "b", "c"][rng.below(3)]
   recent_set = max(@set_count + 1 - rng.below(6), 0)
-  match rng.below(40) {
+  match rng.below(if @has_restocks { 50 } else { 40 }) {
     0 => if rng.below(4) == 0 {
       @report_fault(edit state, gauge, ["", "OVER", "{master}.0", "{master} LOW"][rng.below(4)])
     } else {
@@ -704,6 +773,7 @@ fn Model.step(edit self, edit state: State, edit rng: random.Rng) {
         is some(again) {
       @remeasure(edit state, again.gauge, again.serial, again.size)
     }
+    40..=49 => @move_part(edit state, edit rng, known)
     else => if @has_allowances and rng.below(2) == 0 {
       @restart(edit state, rescheduled(@setup, edit rng))
     } else {
@@ -717,8 +787,8 @@ fn Model.step(edit self, edit state: State, edit rng: random.Rng) {
   @expect_no_silent_stall(state)
 }
 
-fn play_shift(seed: Int, has_allowances: Bool = false) -> Model {
-  var rng = random.new(seed), state = new_line(), model = Model { has_allowances }
+fn play_shift(seed: Int, has_allowances: Bool = false, has_restocks: Bool = false) -> Model {
+  var rng = random.new(seed), state = new_line(), model = Model { has_allowances, has_restocks }
   if has_allowances {
     for _ in 0..16 {
       model.restart(edit state, rescheduled(model.setup, edit rng))
@@ -782,6 +852,32 @@ test "whole shifts with allowances agree with the model" {
   }
 }
 
+test "whole shifts with restocking agree with the model" {
+  set_time_limit(120s)
+  var seen = Set<Text>()
+  for seed in 0..20 {
+    model = play_shift(seed, has_allowances: seed % 2 == 0, has_restocks: true)
+    expect model.built_count >= 5
+    seen.add_all(model.seen)
+  }
+
+  for event in [
+    "a built part wasn't restocked",
+    "a failed check cost its whole allowance",
+    "a full bay kept a removed part out",
+    "a part at a station was restocked",
+    "a part came back pending",
+    "a part came back unconfirmed after a good check",
+    "a part that had failed came back",
+    "a removed part was measured in",
+    "a stripped part wasn't restocked",
+    "an unconfirmed part came back confirmed",
+    "an unconfirmed part came back held",
+  ] {
+    expect seen.has(event)
+  }
+}
+
 // `stet test --for 5m` gives these new seeds for as long as it runs.
 test "any shift agrees with the model" (seed: Int) {
   set_time_limit(120s)
@@ -791,4 +887,9 @@ test "any shift agrees with the model" (seed: Int) {
 test "any shift with allowances agrees with the model" (seed: Int) {
   set_time_limit(120s)
   _ = play_shift(seed, has_allowances: true)
+}
+
+test "any shift with restocking agrees with the model" (seed: Int, has_allowances: Bool) {
+  set_time_limit(120s)
+  _ = play_shift(seed, has_allowances, has_restocks: true)
 }
