@@ -678,9 +678,12 @@ test "a removed part keeps its reading and its standing through a crash" {
   })
 }
 
+fn setup_with_one_housing() -> Text {
+  example_setup.replace(`"housing": { "places": 12`, `"housing": { "places": 1`)
+}
+
 test "a part whose bay is full can be restocked later" {
-  one_place = example_setup.replace(`"housing": { "places": 12`, `"housing": { "places": 1`)
-  with_example_line(setup_file: one_place, scene: () => converse("line", [
+  with_example_line(setup_file: setup_with_one_housing(), scene: () => converse("line", [
     ("REMOVE h1", "OK"),
     ("MEASURE bore h2 62001", "OK h2@H1"),
     ("RESTOCK h1", "ERR full"),
@@ -735,4 +738,66 @@ test "a restocked part is the newest in the rack" {
     ("RESTOCK h1", "OK h1@H1"),
     ("READY east", "OK\n+ SET east 1 h2@H2 s1@S1 p1@P1 52..68"),
   ]))
+}
+
+test "a removed part is in no listing or notice, even when its gauge fails" {
+  with_example_line(() => {
+    converse("line", [("REMOVE h1", "OK"), ("CHECK bore 62030", "OK failed")])
+    expect notices_for("gauges") == ["CALIBRATE bore"]
+    expect not ask("line", "RACK").contains("h1")
+    expect ask("line", "RESTOCK h1") == "OK h1@H1 held"
+    expect notices_for("gauges") == ["CALIBRATE bore", "REMEASURE h1@H1"]
+  })
+}
+
+test "whatever fails, a part that's removed and restocked as its gauge fails ends up held" {
+  with_example_line(() => {
+    requests = ["REMOVE h1", "CHECK bore 62030", "RESTOCK h1"]
+    var replies = List<Text>()
+    simulate(() => {
+      replies = tasks.map(requests, request => ask(request, request))
+    })
+
+    power_loss()
+    start([])
+    if replies[1] != "OK failed" { expect ask("after", requests[1]) == "OK failed" }
+    converse("after", [
+      ("CHECK bore 62000", "OK good"),
+      ("RESTOCK h1", "OK h1@H1 held"),
+      ("READY east", "OK"),
+    ])
+    expect ask("after", "RACK").lines().has("h1@H1 62000 bore held")
+  })
+}
+
+test "whatever fails, just one of the parts that race for a place gets it, and the other can wait" {
+  with_example_line(setup_file: setup_with_one_housing(), scene: () => {
+    converse("before", [
+      ("REMOVE h1", "OK"),
+      ("MEASURE bore h2 62001", "OK h2@H1"),
+      ("REMOVE h2", "OK"),
+    ])
+    requests = ["RESTOCK h1", "RESTOCK h2"]
+    var replies = List<Text>()
+    simulate(() => {
+      replies = tasks.map(requests, request => ask(request, request))
+    })
+
+    power_loss()
+    start([])
+    again = requests.map(request => ask("after", request))
+    for i, reply in replies {
+      if reply.starts_with("OK") or reply == "ERR full" { expect again[i] == reply }
+    }
+
+    expect again == ["OK h1@H1", "ERR full"] or again == ["ERR full", "OK h2@H1"]
+    (winner, loser, size) = if again[1] == "ERR full" {
+      ("h1", "h2", 62001)
+    } else {
+      ("h2", "h1", 62000)
+    }
+
+    converse("after", [("REMOVE {winner}", "OK"), ("RESTOCK {loser}", "OK {loser}@H1")])
+    expect ask("after", "RACK").lines().has("{loser}@H1 {size} bore unconfirmed")
+  })
 }
