@@ -1,7 +1,7 @@
 #!/usr/bin/env python3
 """Tries the built worker far past a real line's size, and prints how long each part takes.
 
-An argument sets how many gearboxes are built between two checks.
+An argument sets how many gearboxes are built between two checks, and how many parts are removed.
 """
 import random
 import shutil
@@ -45,6 +45,20 @@ def fill_rack():
 def refuse_remeasurements():
     for size in range(1, REFUSALS + 1):
         assert client.ask(f"REMEASURE shaft shaft-0 {size}") == "ERR unchecked"
+
+
+def remove_shafts(batch):
+    for number in range(GEARBOXES):
+        assert client.ask(f"MEASURE shaft {batch}{number} {number + 1}") == f"OK {batch}{number}@S1"
+        assert client.ask(f"REMOVE {batch}{number}") == "OK"
+
+
+def restock_shafts(batch, standing):
+    for number in range(GEARBOXES):
+        label = f"{batch}{number}@S1"
+        assert client.ask(f"RESTOCK {batch}{number}").startswith(f"OK {label}")
+        assert client.listing("RACK") == [[label, str(number + 1), "shaft", standing]]
+        assert client.ask(f"REMOVE {batch}{number}") == "OK"
 
 
 worker = start(PLACES)
@@ -97,5 +111,22 @@ try:
     timed("checks that free a whole rack", client.check_gauges)
     assert len(Client().watch("stations")) == PLACES
     assert Client().listing("GAUGES") == [[kind, "good", str(GEARBOXES)] for kind in NOMINAL]
+
+    # A new line removes one batch of shafts before a good check, and another before a failed one.
+    worker.kill()
+    worker.wait()
+    shutil.rmtree("data")
+    worker = start(PLACES, allowance=GEARBOXES)
+    client.check_gauges()
+    timed(f"{GEARBOXES} removals", lambda: remove_shafts("good"))
+    timed("good checks after them", client.check_gauges)
+    remove_shafts("bad")
+    assert timed("a failed check after more", lambda: client.ask("CHECK shaft 1")) == "OK failed"
+    worker.kill()
+    worker.wait()
+    worker = timed("a restart", lambda: start(PLACES, allowance=GEARBOXES))
+    client.check_gauges()
+    timed(f"{GEARBOXES} restocks", lambda: restock_shafts("good", "confirmed"))
+    restock_shafts("bad", "held")
 finally:
     worker.kill()
