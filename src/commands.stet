@@ -18,6 +18,9 @@ pub fn run(edit state: State, command: Command) -> Text {
   claim if succeeds and (old state).is_valid() { records_suspects(old state, command, state) }
   claim if succeeds and (old state).is_valid() { records_refusals(old state, command, state) }
   claim if succeeds and (old state).is_valid() { admits_as_sent(old state, command, state) }
+  claim if succeeds and (old state).is_valid() { records_removals(old state, command, state) }
+  claim if succeeds and (old state).is_valid() { restocks_as_removed(old state, command, state) }
+  claim if fails and command is :restock(_) { identical(state, old state) }
   claim if fails { is_known_refusal(old state, command) }
   claim if succeeds { records_readings(old state, command, state) }
   claim if succeeds { admits_no_other(old state, command, state) }
@@ -86,6 +89,21 @@ pub fn adopt(edit state: State, line_setup: Setup) {
     }
   }
 
+  // A removed part stays as it was, except that it's held if it's one of such a gauge's.
+  claim state.removed.has_same_parts(old state.removed)
+  claim if succeeds and (old state).is_valid() {
+    every serial: Name {
+      if (old state).removed.as_if_kept(serial) is some(was) {
+        state.removed.as_if_kept(serial)
+          == if is_changed((old state).rack.setup, line_setup, was.reading.gauge) {
+            Part { ..was, standing: :held }
+          } else {
+            was
+          }
+      }
+    }
+  }
+
   // It's always safe to tune `allowance` and `warn`.
   claim if succeeds and only_tunes((old state).rack.setup, line_setup) {
     (every serial, was in (old state).rack.parts { state.rack.parts.get(serial) == was })
@@ -108,6 +126,20 @@ pub fn adopt(edit state: State, line_setup: Setup) {
           or any other in changed[..done] { before.awaits(number, other) })
     }
 
+    invariant state.removed.has_same_parts(old state.removed)
+    invariant if (old state).is_valid() {
+      state.removed.is_orderly() and every serial: Name {
+        if (old state).removed.as_if_kept(serial) is some(was) {
+          state.removed.as_if_kept(serial)
+            == if changed[..done].has(was.reading.gauge) {
+              Part { ..was, standing: :held }
+            } else {
+              was
+            }
+        }
+      }
+    }
+
     state.gearboxes.settle(gauge, false)
     state.removed.hold_all(gauge)
   }
@@ -124,6 +156,9 @@ fn apply(edit state: State, command: Command) -> Text {
   claim if succeeds and (old state).is_valid() { records_suspects(old state, command, state) }
   claim if succeeds and (old state).is_valid() { records_refusals(old state, command, state) }
   claim if succeeds and (old state).is_valid() { admits_as_sent(old state, command, state) }
+  claim if succeeds and (old state).is_valid() { records_removals(old state, command, state) }
+  claim if succeeds and (old state).is_valid() { restocks_as_removed(old state, command, state) }
+  claim if fails and command is :restock(_) { identical(state, old state) }
   claim if fails { is_known_refusal(old state, command) }
   claim if succeeds { records_readings(old state, command, state) }
   claim if succeeds { admits_no_other(old state, command, state) }
@@ -139,12 +174,16 @@ fn apply(edit state: State, command: Command) -> Text {
       if is_good and not was_good { state.refused.start_spell(gauge) }
       state.gearboxes.settle(gauge, is_good)
       state.removed.settle(gauge, is_good)
+      prove if (old state).is_valid() { state.is_valid() }
       if not is_good { return "OK failed" }
       return if state.rack.drifts.has(gauge) { "OK good drifting" } else { "OK good" }
     }
     :measure(gauge, serial, size) | :remeasure(gauge, serial, size) =>
       return take_reading(edit state, command, gauge, serial, size)
-    :remove(serial) => state.removed.add(state.rack.remove(serial))
+    :remove(serial) => {
+      state.removed.add(state.rack.remove(serial))
+      prove if (old state).is_valid() { state.is_valid() }
+    }
     :restock(serial) => return placed(restock(edit state, serial))
     :ready(station) => state.stations.join(state.rack, station)
     :away(station) => state.stations.leave(state.rack, station)
@@ -154,12 +193,16 @@ fn apply(edit state: State, command: Command) -> Text {
       // A station that missed the answer may report the same gearbox again.
       if not state.gearboxes.was_built_at(station, set) {
         state.gearboxes.add(station, set, state.rack.take_out_built(station, set))
+        prove if (old state).is_valid() { state.is_valid() }
       }
 
       if state.gearboxes.suspects.has(set) { return "OK suspect" }
     }
     :passed(gearbox) => state.gearboxes.mark_passed(gearbox)
-    :stripped(gearbox) => state.gearboxes.strip(gearbox)
+    :stripped(gearbox) => {
+      state.gearboxes.strip(gearbox)
+      prove if (old state).is_valid() { state.is_valid() }
+    }
   }
 
   "OK"
@@ -181,6 +224,7 @@ fn take_reading(
   claim identical(state.gearboxes, old state.gearboxes)
 
   claim if fails { is_known_refusal(old state, command) }
+  claim if succeeds and (old state).is_valid() { records_removals(old state, command, state) }
   claim if is_owed(old state, command) { succeeds }
   claim if succeeds and (old state).is_valid() { records_refusals(old state, command, state) }
   claim if succeeds { admits_as_sent(old state, command, state) }
@@ -208,9 +252,18 @@ fn take_reading(
 
 // Returns the part as it's now in the rack. Someone who missed the answer may ask again.
 fn restock(edit state: State, serial: Name) -> Part {
+  claim if succeeds and (old state).is_valid() { state.is_valid() }
+  claim if succeeds { state.trusts_no_doubtful_reading(old state) }
+
   if state.rack.parts.get(serial) is some(known) { return known }
   if state.gearboxes.has_part(serial) { fail Refusal.built }
   (removed, settled) = state.removed.get(serial) else fail Refusal.no_part
+
+  // So the rack's own test of this part never fails.
+  prove if state.is_valid() {
+    not state.rack.parts.has(removed.serial) and state.rack.allows(removed, settled)
+  }
+
   part = state.rack.restock(removed, settled)
   state.removed.forget(serial)
   part
@@ -266,6 +319,8 @@ spec fn is_owed(before: State, command: Command) -> Bool {
       and before.rack.setup.gauges.get(name) is some(gauge)
       and before.rack.parts.get(serial)?.kind == gauge.measures
       and not before.rack.is_at_station(serial)
+    :restock(serial) => before.rack.parts.has(serial)
+      or (before.removed.as_removed(serial) is some(part) and not before.rack.is_full(part.kind))
     :built(station, number) => before.rack.sets.get(station)?.number == number
     :passed(number) | :stripped(number) => before.gearboxes.exists(number)
     else => false
@@ -420,10 +475,11 @@ spec fn records_refusals(before: State, command: Command, after: State) -> Bool 
   }
 }
 
-// No part comes into the rack except by its own MEASURE.
+// No part comes into the rack except by its own MEASURE or RESTOCK.
 spec fn admits_no_other(before: State, command: Command, after: State) -> Bool {
   every serial, _ in after.rack.parts {
-    before.rack.parts.has(serial) or (command is :measure(_, named, _) and named == serial)
+    before.rack.parts.has(serial)
+      or (command is :measure(_, named, _) | :restock(named) and named == serial)
   }
 }
 
@@ -438,5 +494,43 @@ spec fn admits_as_sent(before: State, command: Command, after: State) -> Bool {
           and part.standing
             == before.rack.standing_for(gauge, before.is_doubtful(gauge, serial, size))
       }
+  }
+}
+
+// A removed part is remembered as it was until it's back in the rack, and its gauge's checks bear
+// on it as if it had stayed.
+spec fn records_removals(before: State, command: Command, after: State) -> Bool {
+  if command is :check(gauge, size) {
+    is_good = not is_failed_check(before.rack.setup, gauge, size)
+    return after.removed.has_same_parts(before.removed)
+      and after.removed.has_settled(before.removed, gauge, is_good)
+  }
+
+  every serial: Name {
+    (after.removed.as_removed(serial), after.removed.as_if_kept(serial))
+      == if command == :remove(serial) {
+        (before.rack.parts.get(serial), before.rack.parts.get(serial))
+      } else if after.rack.parts.has(serial) {
+        (none, none)
+      } else {
+        (before.removed.as_removed(serial), before.removed.as_if_kept(serial))
+      }
+  }
+}
+
+// A RESTOCK is only accepted if it's owed. A part that was out then has the kind, the reading and
+// the record of failures that it was removed with.
+spec fn restocks_as_removed(before: State, command: Command, after: State) -> Bool {
+  if command is :restock(serial) {
+    is_owed(before, command)
+      and after.rack.parts.get(serial) is some(now)
+      and (before.rack.parts.has(serial)
+        or (before.removed.as_removed(serial) is some(was)
+          and before.removed.as_if_kept(serial) is some(kept)
+          and now == Part {
+            ..was,
+            place: now.place,
+            standing: before.rack.standing_back(was, kept.standing),
+          }))
   }
 }

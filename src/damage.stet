@@ -160,6 +160,13 @@ spec fn is_accounted_for(state: State, gauge: Name, used: [Name], allowance: Int
     and (every serial, part in state.rack.parts {
       if part.reading.gauge == gauge and part.standing is :unconfirmed { used.has(serial) }
     })
+    and (every serial: Name {
+      if state.removed.as_if_kept(serial) is some(part)
+          and part.reading.gauge == gauge
+          and part.standing is :unconfirmed {
+        used.has(serial)
+      }
+    })
     and every number: Int {
       if state.gearboxes.awaits(number, gauge) {
         any serial in used { state.gearboxes.contains(number, serial) }

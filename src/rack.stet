@@ -109,7 +109,8 @@ pub type Rack {
   }
 
   // Only a check confirms a reading, so a failed one finds all those made since the last good one.
-  claim every method except [check_gauge] {
+  // A restocked part brings its standing with it, which src/commands.stet accounts for.
+  claim every method except [check_gauge, restock] {
     every serial, part in @parts {
       if part.standing is :confirmed {
         (old @parts).get(serial) is some(was)
@@ -143,8 +144,9 @@ pub type Rack {
     }
   }
 
-  // A part only comes in by being measured, and keeps its place until it's removed or built.
-  claim every method except [admit] {
+  // A part only comes in by being measured or restocked, and keeps its place until it's removed or
+  // built.
+  claim every method except [admit, restock] {
     every serial, _ in @parts { (old @parts).has(serial) }
   }
   claim every method except [remove, take_out_built] {
@@ -521,6 +523,7 @@ pub fn Rack.check_gauge(edit self, gauge_name: Name, size: Int?) -> Bool {
 // Takes a part out of the rack, to scrap it, rework it or make room, and returns it.
 pub fn Rack.remove(edit self, serial: Name) -> Part {
   claim succeeds == ((old @parts).has(serial) and not (old self).is_at_station(serial))
+  claim if succeeds { (old @parts).get(serial) == result }
   claim every other: Name {
     @parts.get(other) == if succeeds and other == serial { none } else { (old @parts).get(other) }
   }
@@ -531,10 +534,33 @@ pub fn Rack.remove(edit self, serial: Name) -> Part {
   part
 }
 
+// The standing of a part that's restocked now.
+pub spec fn Rack.standing_back(self, removed: Part, settled: Standing) -> Standing {
+  gauge = removed.reading.gauge
+  has_no_limit = @good_gauges.has(gauge) and @readings_left.get(gauge) is none
+  if settled is :confirmed and removed.standing is :unconfirmed and has_no_limit {
+    :unconfirmed
+  } else {
+    settled
+  }
+}
+
 // Puts back a part that was removed, as the newest. `settled` is the standing that it would have
 // now if it had stayed.
 pub fn Rack.restock(edit self, removed: Part, settled: Standing) -> Part {
   require not @parts.has(removed.serial), @allows(removed, settled)
+
+  claim succeeds == not (old self).is_full(removed.kind)
+  claim if succeeds {
+    result == Part { ..removed, place: result.place, standing: @standing_back(removed, settled) }
+      and identical(self, Rack { ..old self, parts: @parts })
+      and every serial: Name {
+        @parts.get(serial)
+          == if serial == removed.serial { some(result) } else { (old @parts).get(serial) }
+      }
+  } else {
+    identical(self, old self)
+  }
 
   place = @empty_place(removed.kind) else fail Refusal.full
 

@@ -26,18 +26,37 @@ pub RemovedParts is store.Tables
 pub fn RemovedParts.new() -> RemovedParts { RemovedParts {} }
 
 fn RemovedParts.periods(self, gauge: Name) -> Periods {
+  claim result == @periods_of(gauge)
+
   @by_gauge.get(gauge) else Periods { first: 0, current: 0 }
 }
 
 pub fn RemovedParts.add(edit self, part: Part) {
+  claim if (old self).is_orderly() { @is_orderly() and @as_if_kept(part.serial) == part }
+  claim @as_removed(part.serial) == part and @differs_only_at(old self, part.serial)
+
   @by_serial.put(part.serial, Removal { part, period: @periods(part.reading.gauge).current })
 }
 
-pub fn RemovedParts.forget(edit self, serial: Name) { @by_serial.remove(serial) }
+pub fn RemovedParts.forget(edit self, serial: Name) {
+  claim if (old self).is_orderly() { @is_orderly() }
+  claim @as_removed(serial) is none and @differs_only_at(old self, serial)
+
+  @by_serial.remove(serial)
+}
 
 // Returns a part as it was removed, and the standing that it would have now if it had stayed.
 pub fn RemovedParts.get(self, serial: Name) -> (Part, Standing)? {
+  claim if result is some((part, standing)) {
+    part.serial == serial
+      and @as_removed(serial) == part
+      and @as_if_kept(serial) == Part { ..part, standing }
+  } else {
+    @as_removed(serial) is none
+  }
+
   Removal { part, period } = try @by_serial.get(serial)
+  if part.serial != serial { panic("each part is under its own serial") }
   periods = @periods(part.reading.gauge)
   standing: Standing = if period < periods.first {
     :held
@@ -54,6 +73,9 @@ pub fn RemovedParts.get(self, serial: Name) -> (Part, Standing)? {
 
 // Does for removed parts what a gauge's check does for the parts in the rack.
 pub fn RemovedParts.settle(edit self, gauge: Name, is_good: Bool) {
+  claim @has_same_parts(old self)
+  claim if (old self).is_orderly() { @is_orderly() and @has_settled(old self, gauge, is_good) }
+
   periods = @periods(gauge)
   if not is_good { @failed_checks.put((gauge, periods.current), FailedCheck {}) }
   @by_gauge.put(gauge, Periods { ..periods, current: periods.current + 1 })
@@ -61,6 +83,84 @@ pub fn RemovedParts.settle(edit self, gauge: Name, is_good: Bool) {
 
 // Holds all the removed parts of a gauge that has been changed or dropped.
 pub fn RemovedParts.hold_all(edit self, gauge: Name) {
+  claim @has_same_parts(old self)
+  claim if (old self).is_orderly() {
+    @is_orderly() and every serial: Name {
+      if (old self).as_if_kept(serial) is some(was) {
+        @as_if_kept(serial)
+          == if was.reading.gauge == gauge { Part { ..was, standing: :held } } else { was }
+      }
+    }
+  }
+
   next = @periods(gauge).current + 1
   @by_gauge.put(gauge, Periods { first: next, current: next })
+}
+
+// ## What the claims mean
+
+pub spec fn RemovedParts.as_removed(self, serial: Name) -> Part? { @by_serial.row(serial)?.part }
+
+// A removed part as it would be now if it had stayed in the rack. The claims on the methods above
+// say how that changes, without any talk of periods.
+pub spec fn RemovedParts.as_if_kept(self, serial: Name) -> Part? {
+  removal = try @by_serial.row(serial)
+  gauge = removal.part.reading.gauge
+  if removal.period < @periods_of(gauge).first { return Part { ..removal.part, standing: :held } }
+  if removal.part.standing is :unconfirmed | :pending
+      and removal.period != @periods_of(gauge).current {
+    has_failed = @failed_checks.row((gauge, removal.period)) is not none
+    return Part { ..removal.part, standing: if has_failed { :held } else { :confirmed } }
+  }
+
+  removal.part
+}
+
+pub spec fn RemovedParts.has_same_parts(self, other: RemovedParts) -> Bool {
+  identical(@by_serial, other.by_serial)
+}
+
+// A check has confirmed or held each reading that was waiting for it, and no other.
+pub spec fn RemovedParts.has_settled(
+  self,
+  before: RemovedParts,
+  gauge: Name,
+  is_good: Bool,
+) -> Bool {
+  every serial: Name {
+    if before.as_if_kept(serial) is some(was) {
+      @as_if_kept(serial)
+        == if was.reading.gauge == gauge and was.standing is :unconfirmed | :pending {
+          Part { ..was, standing: if is_good { :confirmed } else { :held } }
+        } else {
+          was
+        }
+    }
+  }
+}
+
+pub spec fn RemovedParts.differs_only_at(self, before: RemovedParts, serial: Name) -> Bool {
+  identical(@failed_checks, before.failed_checks)
+    and identical(@by_gauge, before.by_gauge)
+    and every other: Name {
+      other == serial or @by_serial.row(other) == before.by_serial.row(other)
+    }
+}
+
+// Each part is under its own serial, and no record is of a period that's still to come.
+pub spec fn RemovedParts.is_orderly(self) -> Bool {
+  (every gauge: Name { @periods_of(gauge).first <= @periods_of(gauge).current })
+    and (every serial: Name {
+      if @by_serial.row(serial) is some(removal) {
+        removal.part.serial == serial
+          and removal.period <= @periods_of(removal.part.reading.gauge).current
+      }
+    })
+    and every gauge: Name, period: Int {
+      if @failed_checks.row((gauge, period)) is not none { period < @periods_of(gauge).current }
+    }
+}
+
+spec fn RemovedParts.periods_of(self, gauge: Name) -> Periods {
+  @by_gauge.row(gauge) else Periods { first: 0, current: 0 }
 }

@@ -45,6 +45,15 @@ pub spec fn State.is_valid(self) -> Bool {
       if @gearboxes.awaits(number, gauge) { @rack.good_gauges.has(gauge) }
     })
     and (every serial, _ in @rack.parts { @gearboxes.home_of(serial) is none })
+    and @removed.is_orderly()
+    // A removed part is nowhere else, and no check or change of its gauge has passed it by.
+    and (every serial: Name {
+      if @removed.as_if_kept(serial) is some(part) {
+        not @rack.parts.has(serial)
+          and @gearboxes.home_of(serial) is none
+          and @rack.allows(part, part.standing)
+      }
+    })
     and (every _, set in @rack.sets { not @gearboxes.exists(set.number) })
     and every number: Int {
       if @gearboxes.exists(number) { number <= @rack.last_set_number }
@@ -57,12 +66,13 @@ pub spec fn State.is_doubtful(self, gauge: Name, serial: Name, size: Int) -> Boo
     and (not @rack.good_gauges.has(gauge) or @refused.is_from_earlier_spell(gauge, serial, size))
 }
 
-// No part has become usable on a doubtful reading, by whatever route.
+// No part has become usable on a doubtful reading, by whatever route. One that's restocked doesn't
+// become usable by that, if it would still have been usable had it stayed.
 pub spec fn State.trusts_no_doubtful_reading(self, before: State) -> Bool {
   every serial, now in @rack.parts {
     if now.standing is not :held
         and before.is_doubtful(now.reading.gauge, serial, now.reading.size) {
-      before.rack.parts.get(serial) is some(was)
+      (before.rack.parts.get(serial) else before.removed.as_if_kept(serial)) is some(was)
         and was.standing is not :held
         and was.reading == now.reading
     }
