@@ -3,7 +3,7 @@
 ## Open questions
 1. The `RESTOCK` ticket says that a part comes back with the standing that it had. That would break
    rules 1, 3, 10, 12 or 13 if its gauge was checked, changed or dropped while it was out. On those
-   inputs the rules win, and it comes back held or confirmed, as "Other rules" says. Is that right?
+   inputs the rules win, and it comes back held or confirmed, as README.md's table says. Is that right?
 2. No rule stops an unconfirmed part from coming back unconfirmed after a good check, if its gauge is
    good and has no limit. So it does, as the ticket says, and a later failed check holds it needlessly.
    Should it come back confirmed there too?
@@ -53,10 +53,7 @@
 - A set is chosen only when a station wants one, and the station that has waited longest gets it.
 - A station keeps its turn and its set when it disconnects. Anyone can send its `AWAY`.
 - A part that's at a station keeps its place, and can't be remeasured or removed until it's back.
-- A removed part is remembered until `RESTOCK` or `MEASURE` lets it in again, however long that takes.
-- It's restocked as held if its gauge was changed or dropped while it was out, or if it was unconfirmed
-  or pending and that gauge's next check failed. If that check was good it's restocked as confirmed,
-  except that an unconfirmed part stays so if its gauge is now good and has no limit.
+- A removed part is remembered for good if it never comes back, even one that was scrapped.
 - `RESTOCK` carries no reading, so it neither accepts a refused one nor is held for one.
 - Three parts that failed together aren't put together again, unless one of them is remeasured.
 - A part that has been in two failed assemblies since it was last measured is held.

@@ -38,6 +38,7 @@ spacers in P.
 | `MEASURE gauge serial size` | A new part. `OK h1@H3` says where to put it, and ends with `held` if it has to be remeasured, or `pending` if it has to wait for a check |
 | `REMEASURE gauge serial size` | A new reading, on a good gauge, of a part in the rack. It lifts a hold, unless the reply ends with `held`. It too can end with `pending` |
 | `REMOVE serial` | The part has been taken out of the rack |
+| `RESTOCK serial` | [Puts back](#restocking) a part that was removed, without measuring it. The reply is as for `MEASURE` |
 | `READY station`, `AWAY station` | The station wants one set, or no longer does. `READY` also turns on its own `SET` and `STOP` notices |
 | `BUILT station set` | The set is now a gearbox, with the same number. `OK suspect` if it had been stopped |
 | `FAILED station set` | The assembly failed, and its parts are back in their places |
@@ -57,6 +58,29 @@ that's refused, for any reason but `ERR down`, is remembered until it's accepted
 later. If its gauge has been untrusted at any time since it was first sent, the part then gets that
 reading and is held. The reading is forgotten, so the next `REMEASURE` lifts the hold, even with the
 same size.
+
+## Restocking
+`RESTOCK` puts back a part that `REMOVE` took out, however long ago, with the reading and the record of
+failed assemblies that it had then. It gets the lowest empty place in its bay, counts as the newest part,
+and uses no allowance. Waiting stations are fed at once. If the part is in the rack already, even at a
+station, the reply gives its place and nothing changes.
+
+It gets `ERR full` if the bay is full, and can be tried again. It gets `ERR built` for a part that's in a
+gearbox, and `ERR no_part` for any other serial, such as a stripped gearbox's part or one that an older
+build removed. A removed part is in no listing or notice. `MEASURE` can still bring it in as a new part,
+and its old reading is then forgotten.
+
+It comes back with the standing that it had, except in these cases:
+
+| While it was out | It was | It comes back |
+|-|-|-|
+| Its gauge was changed or dropped | anything | held |
+| Its gauge's next check failed | unconfirmed or pending | held |
+| Its gauge's next check was good | pending | confirmed |
+| The same, and the gauge is now untrusted, drifting or on an allowance | unconfirmed | confirmed |
+
+A build from before `RESTOCK` won't start on a data folder once this one has saved a check, a removal
+or a change of gauge there.
 
 ## Allowances and drift
 A gauge in the setup may have either or both of these whole numbers, as in
@@ -150,7 +174,8 @@ These hold for any order of requests and changes of setup.
   of that part (src/commands.stet).
 - A refused reading is remembered until it's accepted, whichever request carries it. It's doubtful if
   its gauge hasn't been good throughout since it was first sent, and no part becomes usable on a
-  doubtful reading (src/commands.stet, src/state.stet).
+  doubtful reading (src/commands.stet, src/state.stet). A restocked part is judged by the reading that
+  was accepted for it, even if the same one has since been refused.
 - A new part is held exactly when its gauge isn't good or its reading is doubtful. A `REMEASURE` on a
   good gauge of the right kind is accepted for any part that's in the rack and not at a station, and
   leaves it held exactly when the reading is doubtful. Sending it once more then lifts the hold, and a
@@ -175,6 +200,14 @@ These hold for any order of requests and changes of setup.
 - A gauge becomes due exactly as the table of notices says. It stays due, or drifting by the same
   offset, until it's checked, changed or dropped.
 
+**Restocking** (src/commands.stet, src/removed.stet)
+- A removed part is remembered until `RESTOCK` or `MEASURE` lets it in. It's restocked with exactly the
+  reading and the record of failures that it was last removed with, and uses no allowance.
+- Its gauge's checks and changes count while it's out, so it comes back with the standing that
+  [Restocking](#restocking) gives. The limit on what a failed check can cost covers restocked parts too.
+- A `RESTOCK` is accepted exactly when the part is in the rack, or is remembered and its bay has room.
+  One that's refused changes nothing.
+
 **Gearboxes** (src/state.stet, src/commands.stet)
 - A gearbox has the parts of its set until it's stripped. Meanwhile none of them is in another
   gearbox, in the rack or at a station.
@@ -196,6 +229,8 @@ These hold for any order of requests and changes of setup.
   the list of suspects and a `SET`'s range included) and surviving crashes and power cuts are only tested.
 - It's only tested that `READY`, `AWAY`, `RETURN` and `FAILED` pass the right station and set to the
   proved code, and that a valid `REMOVE` request is never turned down or ignored.
+- It's only tested that a restocked part gets the lowest place and counts as the newest, and which
+  reason a refused `RESTOCK` is given.
 - They cover calls that return, so it's only tested that no request panics. The matcher's choice is
   checked by the rack on every release, and a bad one would panic and save nothing.
 - It's only tested that awkward parts go first (with pending parts left out), that parts which failed

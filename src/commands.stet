@@ -167,6 +167,7 @@ fn apply(edit state: State, command: Command) -> Text {
   claim if succeeds { records_allowances(old state, command, state) }
   claim every station, set in state.rack.sets { (old state).rack.sets.get(station) == set }
 
+  // The steps below show the state to be valid one request at a time, where the proof is longest.
   match command {
     :check(gauge, size) => {
       was_good = state.rack.good_gauges.has(gauge)
