@@ -160,22 +160,20 @@ reconnects and asks again is sent all that still hold.
 These hold for any order of requests and changes of setup.
 
 **The rack** (src/rack.stet)
-- Every released set is within the clearance, for all true sizes that are as close to the readings
-  as the setup now says that their gauges are.
-- No part is in two sets at stations, and a set stays as it is until it's reported on. No set number
-  is used twice.
-- A check fails exactly when it has no number, or one beyond the gauge's error. That holds every part
-  that the gauge has measured since its last good check, and any that it measures before its next
-  good one. No held part is released, and while it's in the rack, only remeasuring it on a good gauge
-  lifts the hold.
+- Every released set is within the clearance, even if each reading is off by its gauge's whole error.
+- No part is in two sets at stations, and a set's parts never change. No set number is used twice.
+  That a set stays at its station until it's reported on is only tested.
+- A check fails exactly when it has no number, or one beyond the gauge's error. A failed check holds
+  every part that the gauge has measured since its last good check, and any that it measures before
+  its next good one.
+- No held part is released. While it's in the rack, only remeasuring it on a good gauge lifts the hold.
 - Only a gauge's own good `CHECK` makes it trusted, and any other `CHECK` of it ends that trust
   (src/commands.stet). Finding the gauge's name and number in the line is only tested.
-- A reading is only confirmed by a good `CHECK` of its own gauge, and only replaced by a `REMEASURE`
-  of that part (src/commands.stet).
-- A refused reading is remembered until it's accepted, whichever request carries it. It's doubtful if
-  its gauge hasn't been good throughout since it was first sent, and no part becomes usable on a
-  doubtful reading (src/commands.stet, src/state.stet). A restocked part is judged by the reading that
-  was accepted for it, even if the same one has since been refused.
+- A reading in the rack is only confirmed by a good `CHECK` of its own gauge, and only replaced by a
+  `REMEASURE` of that part (src/commands.stet).
+- A refused reading is remembered until it's accepted, whichever request carries it. It's **doubtful** if
+  its gauge has been untrusted at any time since it was first sent. Accepting a doubtful reading never
+  frees a part (src/commands.stet, src/state.stet). Refused readings have no bearing on `RESTOCK`.
 - A new part is held exactly when its gauge isn't good or its reading is doubtful. A `REMEASURE` on a
   good gauge of the right kind is accepted for any part that's in the rack and not at a station, and
   leaves it held exactly when the reading is doubtful. Sending it once more then lifts the hold, and a
@@ -185,8 +183,7 @@ These hold for any order of requests and changes of setup.
   makes no gearbox suspect (src/commands.stet).
 - No two parts have the same place. A part keeps its place until it's removed or built, even through
   a failed assembly, and removing or building takes out just the parts that are named.
-- The rack accepts a new part from a known gauge if its bay has room, and any three free parts that
-  fit for a station that has no set.
+- A new part from a known gauge is accepted if its bay has room.
 
 **Allowances and drift** (src/rack.stet, src/commands.stet)
 - A failed check stops or makes suspect no more sets and gearboxes, taken together, than the allowance
@@ -194,9 +191,9 @@ These hold for any order of requests and changes of setup.
 - A good check is drifting exactly when it's beyond `warn`. It gives an allowance of 0 if so, and
   otherwise the setup's. Only the gauge's own new parts and accepted remeasurements use any: one each,
   unless the part is left held.
-- Such a part is pending exactly when it isn't held and no allowance was left. Its gauge's next check
-  confirms it or holds it. No pending part is ever at a station, and its gauge is due for as long as
-  it's pending.
+- A new or remeasured part is pending exactly when it isn't held and no allowance was left. Its gauge's
+  next check confirms it or holds it. No pending part is ever at a station, and its gauge is due for as
+  long as it's pending.
 - A gauge becomes due exactly as the table of notices says. It stays due, or drifting by the same
   offset, until it's checked, changed or dropped.
 
@@ -213,28 +210,30 @@ These hold for any order of requests and changes of setup.
   gearbox, in the rack or at a station.
 - A gearbox becomes suspect exactly when it's built with a held part, or when a gauge whose reading
   of one of its parts hasn't been confirmed fails a check, is changed or is dropped. It stays suspect
-  until it's passed or stripped, and a pass ends the doubt about all of its readings.
+  until it's passed or stripped. Once it's passed, it never becomes suspect again.
 
 **Stations and machinists** (src/stations.stet, src/shortage.stet)
-- No station is left waiting while three free parts fit and haven't failed together. A station joins
-  the line at the back, and sets go to those at the front.
-- Each part that a shortage asks for has two leftover parts of its own that it would fit, at any size
-  in the range and on any gauge of its kind.
-- The sizes worked out to complete a pair of leftover parts are exactly those that fit and can be
-  machined.
+- No station waits in the line while three free parts fit, unless they're on record as having failed
+  together. That a new or remeasured part has no failure on record is only tested.
+- A station joins the line at the back, and sets go to those at the front. It's only tested that `READY`
+  gets it into the line, and that it keeps its turn until it has a set or sends `AWAY`.
+- Each part that a `SHORT` asks for would fit two leftover parts, at any size in the range and on any
+  gauge of its kind. No leftover is counted twice for one kind. It isn't proved that the range has every
+  size that would fit, or that the count is all that's needed.
 
 ### Where the proofs stop
 - They're about the saved state, from an empty data folder on, and take the store's word for what
   its tables do. Reading the setup and requests, writing replies and notices (`GAUGES`, `DUE`, `DRIFT`,
   the list of suspects and a `SET`'s range included) and surviving crashes and power cuts are only tested.
+- `ERR down` doesn't count as a refusal here. A request that gets it may still have been saved.
 - It's only tested that `READY`, `AWAY`, `RETURN` and `FAILED` pass the right station and set to the
-  proved code, and that a valid `REMOVE` request is never turned down or ignored.
+  proved code, and that a valid `REMOVE` request is never turned down.
 - It's only tested that a restocked part gets the lowest place and counts as the newest, and which
   reason a refused `RESTOCK` is given.
 - They cover calls that return, so it's only tested that no request panics. The matcher's choice is
   checked by the rack on every release, and a bad one would panic and save nothing.
-- It's only tested that awkward parts go first (with pending parts left out), that parts which failed
-  together stay apart, and that `AWAY` keeps the other stations' order.
+- It's only tested that awkward parts go first (with pending parts left out), and that parts which failed
+  together stay apart.
 - For machinists, it's only tested which parts count as left over (pending ones included), that a
   shortage is reported whenever one more part would help, and when `OUT` and `CLEAR` appear.
 
