@@ -61,3 +61,69 @@ name h1 first measure in h1 at 62000, s1 at 59960 and p1 at 1980.
 - 900 waiting stations, and a failed check over 100,000 gearboxes (0.3 s).
 
 I didn't try a full disk or a real power cut.
+
+## 2027-01-09, at 15db5ef
+A second look at the same code, so the bugs and gaps above still stand. Two more bugs, and both need a
+data folder that has been in use for a long time. The inputs begin as above.
+
+### Bugs
+**1. A gauge that has gone unchecked for long enough can't be failed, and its parts are still released.**
+It takes millions of gearboxes, or about half a million with the longest names, so it's unlikely. But
+it's within the stated limits, and a gauge with no `allowance` is never called for a check.
+- Input: build 2,500,000 gearboxes with no further check. For each N, send `MEASURE bore hN 62000`,
+  `MEASURE length sN 59960`, `MEASURE shim pN 1980`, `READY east` and `BUILT east N`, with the serials
+  padded to 12 characters. Measure in hx, sx and px at the same sizes. Send `CHECK bore 1`, and then
+  `READY east`.
+- Right answer: `OK failed`, with hx held, the gearboxes suspect, and no set. That's SPEC.md's rule for a
+  failed gauge, and NOTES.md's rules 3, 8 and 11. The disk and memory had plenty of room.
+- What it did: `ERR down` after 6 s, and the same when it was sent again, as README.md says to do. The log
+  has `a change can write at most 67108864 bytes`. `GAUGES` lists `bore good -`, `SUSPECTS` is empty, and
+  east gets `SET east 2500001 hx@H1 sx@S1 px@P1 52..68`. Starting with bore's `error` changed exits with 1
+  for the same reason. A good check is still accepted, and leaves no gearbox suspect.
+- The check worked with 2,000,000 gearboxes resting on the gauge, and not with 2,250,000. With gauge names
+  and serials of 64 characters, it worked with 450,000, and not with 500,000.
+
+**2. The worker starts on a damaged data folder, and some requests then panic every time.**
+- Input: build 129,000 gearboxes as above, without the padding. After each, send `MEASURE length rN 50000`
+  (I varied the size) and `REMOVE rN`, and check the gauges after every 100. data/store then has three
+  `.table` files; the first came at about 43,000. Stop the worker, invert the byte that's 60% of the way
+  through the oldest, and start it. Send `RESTOCK` for each of the built parts.
+- Right answer: exit code 4, which README.md gives for a damaged folder, or at least an `ERR` reply.
+- What it did: it started, and logged nothing about damage. For 89 serials, such as s1882, the connection
+  was reset with no reply, and the log has `Panic … with code damaged_row`. So did
+  `MEASURE length s188359 59960`, a new part that the undamaged folder accepts. Resending and restarting
+  made no difference. A gauge that follows README.md, and resends that line before any other, never gets
+  to its next reading or check. Which serials are hit may differ from folder to folder.
+- I saw no wrong answer, and the other requests still worked 700,000 gearboxes later. A table file that's
+  missing, cut short or altered near its end does give exit code 4.
+
+### More gaps for the owner to decide
+I saw each of these, and none breaks a stated rule.
+
+1. **A start that fails still takes up its setup.** Misspell bore as `Bore`, and start while the port is
+   in use. It exits with 1, saying only that it can't listen. Back on the right setup, bore is untrusted,
+   its parts are held, and a gearbox built since its last check is suspect.
+2. **A `READY` that comes just before `BUILT` gets `OK`, and is dropped.** After `READY east`, `READY east`
+   and `BUILT east 1`, east gets nothing, though the rack has a set. It counts as a repeat, and README.md
+   doesn't tell stations to report first.
+3. **A station can wait with no notice on any topic.** With h1 at 62000, s1 at 59800 and p1 at 1900, no
+   single part within `sizes` would help, so there's no `SHORT`, `OUT` or `CLEAR`.
+4. **A device that hangs up without reading its replies loses its later lines.** After three good checks
+   of length, `CHECK bore 1` and a close, bore was still good, 30 times out of 30. If the device only
+   shuts its sending side, every line is run.
+5. **In a very large rack, feeding stations holds up a failed check.** With 400 pending parts in each bay
+   and 40 stations waiting, a `CHECK bore 1` waited 7.5 s behind the good check that freed them.
+
+### What else I tried, and found right
+- Data folders from four older builds (d9e0f33, abffbbb, 461842a and 4d1f895), after a kill and after
+  SIGTERM. The rack, sets and gearboxes carried over, and a refused attempt to go back did no harm. An
+  older build does start after just `REMOVE h1` and `RESTOCK h1`, though README.md says it won't. Nothing
+  is lost by that.
+- 60,000 random steps on 400 small racks, judging `OUT`, `SHORT` and `CLEAR` by brute force, and comparing
+  a new client's notices with an old one's. I didn't judge whether a `SHORT`'s count is complete.
+- 20 kills, 14 of them while the table files or the journal were being rewritten. All 802,238 removed
+  parts came back with their readings.
+- Syncs, writes and truncation that fail for a while, with `EIO` or `ENOSPC` injected. The worker recovered
+  by itself each time. I still didn't try a disk that's really full, or a real power cut.
+- Requests from a client that's watching a busy line, and a setup with its gauges reordered while a set
+  is out.
