@@ -740,6 +740,25 @@ test "a restocked part is the newest in the rack" {
   ]))
 }
 
+test "a good check vouches for a part that's out, so a later failed one doesn't reach its gearbox" {
+  with_example_line(() => {
+    converse("east", [
+      ("REMOVE h1", "OK"),
+      ("CHECK bore 62000", "OK good"),
+      ("RESTOCK h1", "OK h1@H1"),
+    ])
+    expect ask("east", "RACK").lines().has("h1@H1 62000 bore confirmed")
+    converse("east", [
+      ("READY east", "OK\n+ SET east 1 h1@H1 s1@S1 p1@P1 52..68"),
+      ("BUILT east 1", "OK\n- SET east 1 h1@H1 s1@S1 p1@P1 52..68"),
+      ("CHECK bore 1", "OK failed"),
+      ("SUSPECTS", "OK 0"),
+      ("CHECK length 1", "OK failed"),
+      ("SUSPECTS", "OK 1\n1 h1"),
+    ])
+  })
+}
+
 test "a removed part is in no listing or notice, even when its gauge fails" {
   with_example_line(() => {
     converse("line", [("REMOVE h1", "OK"), ("CHECK bore 62030", "OK failed")])
