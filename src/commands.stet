@@ -20,6 +20,7 @@ pub fn run(edit state: State, command: Command) -> Text {
   claim if succeeds and (old state).is_valid() { admits_as_sent(old state, command, state) }
   claim if succeeds and (old state).is_valid() { records_removals(old state, command, state) }
   claim if succeeds and (old state).is_valid() { restocks_as_removed(old state, command, state) }
+  claim if succeeds and (old state).is_valid() { keeps_confirmations(old state, command, state) }
   claim if fails and command is :restock(_) { identical(state, old state) }
   claim if fails { is_known_refusal(old state, command) }
   claim if succeeds { records_readings(old state, command, state) }
@@ -158,6 +159,7 @@ fn apply(edit state: State, command: Command) -> Text {
   claim if succeeds and (old state).is_valid() { admits_as_sent(old state, command, state) }
   claim if succeeds and (old state).is_valid() { records_removals(old state, command, state) }
   claim if succeeds and (old state).is_valid() { restocks_as_removed(old state, command, state) }
+  claim if succeeds and (old state).is_valid() { keeps_confirmations(old state, command, state) }
   claim if fails and command is :restock(_) { identical(state, old state) }
   claim if fails { is_known_refusal(old state, command) }
   claim if succeeds { records_readings(old state, command, state) }
@@ -439,6 +441,19 @@ spec fn records_readings(before: State, command: Command, after: State) -> Bool 
     } else {
       command == :remove(serial)
         or (command is :built(_, number) and builds_in(before, command, number, serial))
+    }
+  }
+}
+
+// Once a good check has vouched for a reading, no later check is waited for, wherever its part has
+// been. So a failed one can't hold that part, or make its gearbox suspect.
+spec fn keeps_confirmations(before: State, command: Command, after: State) -> Bool {
+  every serial: Name {
+    is_read_again = command is :measure(_, named, _) | :remeasure(_, named, _) and named == serial
+    if before.part(serial)?.standing == :confirmed
+        and after.part(serial) is some(now)
+        and not is_read_again {
+      now.standing is :confirmed | :held
     }
   }
 }

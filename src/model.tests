@@ -306,14 +306,7 @@ fn Model.restock(edit self, edit state: State, serial: Str) {
 
   @pieces[serial] = Piece { ..piece, place }
   if @removed_unconfirmed.has(serial) and not @awaits_check(piece) {
-    if piece.is_held {
-      @seen.add("an unconfirmed part came back held")
-    } else if @failed_gauges.has(piece.gauge) or @allowed.has(piece.gauge) {
-      @seen.add("an unconfirmed part came back confirmed")
-    } else {
-      @pieces[serial].measured_at = @now
-      @seen.add("a part came back unconfirmed after a good check")
-    }
+    @seen.add("an unconfirmed part came back {if piece.is_held { "held" } else { "confirmed" }}")
   }
 
   if @is_pending(piece) { @seen.add("a part came back pending") }
@@ -867,7 +860,6 @@ test "whole shifts with restocking agree with the model" {
     "a full bay kept a removed part out",
     "a part at a station was restocked",
     "a part came back pending",
-    "a part came back unconfirmed after a good check",
     "a part that had failed came back",
     "a removed part was measured in",
     "a stripped part wasn't restocked",

@@ -2,6 +2,7 @@
 import server/saved_state
 import server/store
 import ./gearboxes { Gearboxes }
+import ./part { Part }
 import ./rack { Rack }
 import ./refused { RefusedReadings }
 import ./removed { RemovedParts }
@@ -60,6 +61,11 @@ pub spec fn State.is_valid(self) -> Bool {
     }
 }
 
+// A part that's in the rack, or has been removed and could come back.
+pub spec fn State.part(self, serial: Name) -> Part? {
+  @rack.parts.get(serial) else @removed.as_if_kept(serial)
+}
+
 // Whether this reading was refused, and its gauge has been untrusted at any time since.
 pub spec fn State.is_doubtful(self, gauge: Name, serial: Name, size: Int) -> Bool {
   @refused.has(gauge, serial, size)
@@ -72,9 +78,7 @@ pub spec fn State.trusts_no_doubtful_reading(self, before: State) -> Bool {
   every serial, now in @rack.parts {
     if now.standing is not :held
         and before.is_doubtful(now.reading.gauge, serial, now.reading.size) {
-      (before.rack.parts.get(serial) else before.removed.as_if_kept(serial)) is some(was)
-        and was.standing is not :held
-        and was.reading == now.reading
+      before.part(serial) is some(was) and was.standing is not :held and was.reading == now.reading
     }
   }
 }
