@@ -1,12 +1,7 @@
 # Notes
 
 ## Open questions
-1. The `RESTOCK` ticket says that a part comes back with the standing that it had. That would break
-   rules 1, 3, 10, 12 or 13 if its gauge was checked, changed or dropped while it was out. On those
-   inputs the rules win, and it comes back held or confirmed, as README.md's table says. Is that right?
-2. No rule stops an unconfirmed part from coming back unconfirmed after a good check, if its gauge is
-   good and has no limit. So it does, as the ticket says, and a later failed check holds it needlessly.
-   Should it come back confirmed there too?
+None.
 
 ## What must always hold
 1. Every set that's released is within its clearance, even if all three gauges were as wrong as
@@ -32,6 +27,7 @@
 14. Changing only `allowance` or `warn` never holds a part or makes a gearbox suspect.
 15. A restocked part has exactly the reading that it had when it was last removed, even after a crash.
 16. A `RESTOCK` that's refused changes nothing.
+17. A reading that a good check has confirmed stays confirmed, unless a rule holds its part.
 
 ## Other rules
 - The clearance has one spacer.

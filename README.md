@@ -76,8 +76,7 @@ It comes back with the standing that it had, except in these cases:
 |-|-|-|
 | Its gauge was changed or dropped | anything | held |
 | Its gauge's next check failed | unconfirmed or pending | held |
-| Its gauge's next check was good | pending | confirmed |
-| The same, and the gauge is now untrusted, drifting or on an allowance | unconfirmed | confirmed |
+| Its gauge's next check was good | unconfirmed or pending | confirmed |
 
 A build from before `RESTOCK` won't start on a data folder once this one has saved a check, a removal
 or a change of gauge there.
@@ -201,7 +200,8 @@ These hold for any order of requests and changes of setup.
 - A removed part is remembered until `RESTOCK` or `MEASURE` lets it in. It's restocked with exactly the
   reading and the record of failures that it was last removed with, and uses no allowance.
 - Its gauge's checks and changes count while it's out, so it comes back with the standing that
-  [Restocking](#restocking) gives. The limit on what a failed check can cost covers restocked parts too.
+  [Restocking](#restocking) gives. A confirmed reading never waits for a check again. The limit on
+  what a failed check can cost covers restocked parts too.
 - A `RESTOCK` is accepted exactly when the part is in the rack, or is remembered and its bay has room.
   One that's refused changes nothing.
 

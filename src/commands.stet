@@ -260,14 +260,14 @@ fn restock(edit state: State, serial: Name) -> Part {
 
   if state.rack.parts.get(serial) is some(known) { return known }
   if state.gearboxes.has_part(serial) { fail Refusal.built }
-  (removed, settled) = state.removed.get(serial) else fail Refusal.no_part
+  removed = state.removed.get(serial) else fail Refusal.no_part
 
   // So the rack's own test of this part never fails.
   prove if state.is_valid() {
-    not state.rack.parts.has(removed.serial) and state.rack.allows(removed, settled)
+    not state.rack.parts.has(removed.serial) and state.rack.allows(removed)
   }
 
-  part = state.rack.restock(removed, settled)
+  part = state.rack.restock(removed)
   state.removed.forget(serial)
   part
 }
@@ -323,7 +323,7 @@ spec fn is_owed(before: State, command: Command) -> Bool {
       and before.rack.parts.get(serial)?.kind == gauge.measures
       and not before.rack.is_at_station(serial)
     :restock(serial) => before.rack.parts.has(serial)
-      or (before.removed.as_removed(serial) is some(part) and not before.rack.is_full(part.kind))
+      or (before.removed.as_if_kept(serial) is some(part) and not before.rack.is_full(part.kind))
     :built(station, number) => before.rack.sets.get(station)?.number == number
     :passed(number) | :stripped(number) => before.gearboxes.exists(number)
     else => false
@@ -523,30 +523,24 @@ spec fn records_removals(before: State, command: Command, after: State) -> Bool 
   }
 
   every serial: Name {
-    (after.removed.as_removed(serial), after.removed.as_if_kept(serial))
+    after.removed.as_if_kept(serial)
       == if command == :remove(serial) {
-        (before.rack.parts.get(serial), before.rack.parts.get(serial))
+        before.rack.parts.get(serial)
       } else if after.rack.parts.has(serial) {
-        (none, none)
+        none
       } else {
-        (before.removed.as_removed(serial), before.removed.as_if_kept(serial))
+        before.removed.as_if_kept(serial)
       }
   }
 }
 
-// A RESTOCK is only accepted if it's owed. A part that was out then has the kind, the reading and
-// the record of failures that it was removed with.
+// A RESTOCK is only accepted if it's owed. A part that was out then differs in nothing but its
+// place from what it would be if it had stayed.
 spec fn restocks_as_removed(before: State, command: Command, after: State) -> Bool {
   if command is :restock(serial) {
     is_owed(before, command)
       and after.rack.parts.get(serial) is some(now)
-      and (before.rack.parts.has(serial)
-        or (before.removed.as_removed(serial) is some(was)
-          and before.removed.as_if_kept(serial) is some(kept)
-          and now == Part {
-            ..was,
-            place: now.place,
-            standing: before.rack.standing_back(was, kept.standing),
-          }))
+      and before.part(serial) is some(kept)
+      and now == Part { ..kept, place: now.place }
   }
 }

@@ -534,25 +534,13 @@ pub fn Rack.remove(edit self, serial: Name) -> Part {
   part
 }
 
-// The standing of a part that's restocked now.
-pub spec fn Rack.standing_back(self, removed: Part, settled: Standing) -> Standing {
-  gauge = removed.reading.gauge
-  has_no_limit = @good_gauges.has(gauge) and @readings_left.get(gauge) is none
-  if settled is :confirmed and removed.standing is :unconfirmed and has_no_limit {
-    :unconfirmed
-  } else {
-    settled
-  }
-}
-
-// Puts back a part that was removed, as the newest. `settled` is the standing that it would have
-// now if it had stayed.
-pub fn Rack.restock(edit self, removed: Part, settled: Standing) -> Part {
-  require not @parts.has(removed.serial), @allows(removed, settled)
+// Puts back a part that was removed, as the newest.
+pub fn Rack.restock(edit self, removed: Part) -> Part {
+  require not @parts.has(removed.serial), @allows(removed)
 
   claim succeeds == not (old self).is_full(removed.kind)
   claim if succeeds {
-    result == Part { ..removed, place: result.place, standing: @standing_back(removed, settled) }
+    result == Part { ..removed, place: result.place }
       and identical(self, Rack { ..old self, parts: @parts })
       and every serial: Name {
         @parts.get(serial)
@@ -563,28 +551,20 @@ pub fn Rack.restock(edit self, removed: Part, settled: Standing) -> Part {
   }
 
   place = @empty_place(removed.kind) else fail Refusal.full
-
-  // A part keeps its own standing where no rule forbids that. One that a check has since confirmed
-  // can only stay unconfirmed on a good gauge with no limit, since it uses none of an allowance.
-  gauge = removed.reading.gauge
-  stays_unconfirmed = removed.standing is :unconfirmed
-    and settled is :confirmed
-    and @good_gauges.has(gauge)
-    and not @readings_left.has(gauge)
-  part = Part { ..removed, place, standing: if stays_unconfirmed { :unconfirmed } else { settled } }
+  part = Part { ..removed, place }
   @parts[part.serial] = part
   part
 }
 
-// Whether the gauges, as they are now, let this part be in the rack with this standing.
-pub fn Rack.allows(self, part: Part, standing: Standing) -> Bool {
-  if standing is :held { return true }
+// Whether the gauges, as they are now, let this part be in the rack.
+pub fn Rack.allows(self, part: Part) -> Bool {
+  if part.standing is :held { return true }
   name = part.reading.gauge
   @setup.gauges.get(name) is some(gauge)
     and part.kind == gauge.measures
     and part.reading.error == gauge.error
-    and (standing is :confirmed or @good_gauges.has(name))
-    and (standing is not :pending or @due_gauges.has(name))
+    and (part.standing is :confirmed or @good_gauges.has(name))
+    and (part.standing is not :pending or @due_gauges.has(name))
 }
 
 // ## Sets

@@ -33,27 +33,22 @@ fn RemovedParts.periods(self, gauge: Name) -> Periods {
 
 pub fn RemovedParts.add(edit self, part: Part) {
   claim if (old self).is_orderly() { @is_orderly() and @as_if_kept(part.serial) == part }
-  claim @as_removed(part.serial) == part and @differs_only_at(old self, part.serial)
+  claim @differs_only_at(old self, part.serial)
 
   @by_serial.put(part.serial, Removal { part, period: @periods(part.reading.gauge).current })
 }
 
 pub fn RemovedParts.forget(edit self, serial: Name) {
   claim if (old self).is_orderly() { @is_orderly() }
-  claim @as_removed(serial) is none and @differs_only_at(old self, serial)
+  claim @as_if_kept(serial) is none and @differs_only_at(old self, serial)
 
   @by_serial.remove(serial)
 }
 
-// Returns a part as it was removed, and the standing that it would have now if it had stayed.
-pub fn RemovedParts.get(self, serial: Name) -> (Part, Standing)? {
-  claim if result is some((part, standing)) {
-    part.serial == serial
-      and @as_removed(serial) == part
-      and @as_if_kept(serial) == Part { ..part, standing }
-  } else {
-    @as_removed(serial) is none
-  }
+// Returns a part as it was removed, with the standing that it would have now if it had stayed.
+pub fn RemovedParts.get(self, serial: Name) -> Part? {
+  claim result == @as_if_kept(serial)
+  claim if result is some(part) { part.serial == serial }
 
   Removal { part, period } = try @by_serial.get(serial)
   if part.serial != serial { panic("each part is under its own serial") }
@@ -68,7 +63,7 @@ pub fn RemovedParts.get(self, serial: Name) -> (Part, Standing)? {
     :confirmed
   }
 
-  (part, standing)
+  Part { ..part, standing }
 }
 
 // Does for removed parts what a gauge's check does for the parts in the rack.
@@ -98,8 +93,6 @@ pub fn RemovedParts.hold_all(edit self, gauge: Name) {
 }
 
 // ## What the claims mean
-
-pub spec fn RemovedParts.as_removed(self, serial: Name) -> Part? { @by_serial.row(serial)?.part }
 
 // A removed part as it would be now if it had stayed in the rack. The claims on the methods above
 // say how that changes, without any talk of periods.

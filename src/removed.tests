@@ -36,7 +36,8 @@ test "a removed part's reading is judged just as that of its twin, which stays i
   send_all(edit state, ["REMOVE h1"])
   for happening in after {
     let_happen(edit state, happening)
-    expect state.removed.get("h1") == (as_removed, state.rack.parts["twin"].standing)
+    expect state.removed.get("h1")
+      == Part { ..as_removed, standing: state.rack.parts["twin"].standing }
   }
 }
 
@@ -51,21 +52,21 @@ test "a removed part is only forgotten when a measurement lets it in" {
     ("MEASURE bore h1 1002", "ERR full"),
     ("MEASURE ruler h1 1002", "ERR no_gauge"),
   ])
-  expect state.removed.get("h1") is some((part, _)) and part.reading.size == 1000
+  expect state.removed.get("h1") is some(part) and part.reading.size == 1000
 
   play(edit state, [("REMOVE h2", "OK"), ("MEASURE bore h1 1002", "OK h1@H2")])
   expect state.removed.get("h1") is none
 }
 
-test "a part is restocked with the standing that it had, unless that would break a rule" {
+test "a part is restocked with the standing that its gauge's checks have given it" {
   // bore's allowance, its checks before and after the part is removed, and the part's standing.
   (allowance, before, after, standing) = each(
     (none, "", "", "unconfirmed"),
     (none, "", "1004", "held"),
     (none, "", "1004 1000", "held"),
-    (none, "", "1000", "unconfirmed"),
+    (none, "", "1000", "confirmed"),
     (none, "", "1000 1004", "confirmed"),
-    (none, "", "1000 1004 1000", "unconfirmed"),
+    (none, "", "1000 1004 1000", "confirmed"),
     (none, "", "1002", "confirmed"),
     (none, "1000", "1004", "confirmed"),
     (none, "1004", "1000", "held"),

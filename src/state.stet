@@ -50,9 +50,7 @@ pub spec fn State.is_valid(self) -> Bool {
     // A removed part is nowhere else, and no check or change of its gauge has passed it by.
     and (every serial: Name {
       if @removed.as_if_kept(serial) is some(part) {
-        not @rack.parts.has(serial)
-          and @gearboxes.home_of(serial) is none
-          and @rack.allows(part, part.standing)
+        not @rack.parts.has(serial) and @gearboxes.home_of(serial) is none and @rack.allows(part)
       }
     })
     and (every _, set in @rack.sets { not @gearboxes.exists(set.number) })
