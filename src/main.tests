@@ -759,6 +759,73 @@ test "a good check vouches for a part that's out, so a later failed one doesn't 
   })
 }
 
+test "a part that was reworked while its bay was full is restocked as held" {
+  with_example_line(setup_file: setup_with_one_housing(), scene: () => {
+    converse("line", [
+      ("REMOVE h1", "OK"),
+      ("MEASURE bore h2 62001", "OK h2@H1"),
+      ("MEASURE bore h1 62040", "ERR full"),
+      ("REMOVE h2", "OK"),
+      ("RESTOCK h1", "OK h1@H1 held"),
+    ])
+    expect ask("line", "RACK").lines().has("h1@H1 62000 bore held")
+    expect ask("east", "READY east") == "OK"
+    expect notices_for("gauges") == ["REMEASURE h1@H1"]
+    expect ask("line", "REMEASURE bore h1 62040") == "OK h1@H1"
+    expect hear("east") == ""
+    expect ask("line", "MEASURE shim p2 2020") == "OK p2@P2"
+    expect hear("east") == "+ SET east 1 h1@H1 s1@S1 p2@P2 52..68"
+  })
+}
+
+test "the hold for another size outlasts a good check and a crash, and ends at a remeasurement" {
+  with_example_line(() => {
+    converse("before", [
+      ("REMOVE h1", "OK"),
+      ("REMEASURE bore h1 62040", "ERR no_part"),
+      ("CHECK bore 62000", "OK good"),
+    ])
+    if each(true, false) { kill() } else { power_loss() }
+    start([])
+    converse("after", [
+      ("RESTOCK h1", "OK h1@H1 held"),
+      ("REMEASURE bore h1 62002", "OK h1@H1"),
+      ("REMOVE h1", "OK"),
+      ("RESTOCK h1", "OK h1@H1"),
+    ])
+    expect ask("after", "RACK").lines().has("h1@H1 62002 bore unconfirmed")
+  })
+}
+
+test "only another size that's sent while a part is out holds it, even if it was refused before" {
+  with_example_line(() => converse("line", [
+    ("MEASURE bore h1 62040", "ERR in_rack"),
+    ("REMOVE h1", "OK"),
+    ("REMEASURE bore h1 62000", "ERR no_part"),
+    ("RESTOCK h1", "OK h1@H1"),
+    ("REMOVE h1", "OK"),
+    ("REMEASURE bore h1 62040", "ERR no_part"),
+    ("RESTOCK h1", "OK h1@H1 held"),
+  ]))
+}
+
+test "whatever fails, a part whose new size is refused as it's restocked isn't released" {
+  with_example_line(() => {
+    converse("before", [("REMOVE h1", "OK"), ("READY east", "OK")])
+    requests = ["REMEASURE bore h1 62040", "CHECK bore 62000", "RESTOCK h1"]
+    var replies = List<Text>()
+    simulate(() => {
+      replies = tasks.map(requests, request => ask(request, request))
+    })
+
+    power_loss()
+    start([])
+    if replies[0] == "ERR no_part" {
+      converse("after", [("RESTOCK h1", "OK h1@H1 held"), ("READY east", "OK")])
+    }
+  })
+}
+
 test "a removed part is in no listing or notice, even when its gauge fails" {
   with_example_line(() => {
     converse("line", [("REMOVE h1", "OK"), ("CHECK bore 62030", "OK failed")])
