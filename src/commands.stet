@@ -23,6 +23,10 @@ pub fn run(edit state: State, command: Command) -> Text {
   claim if succeeds and (old state).is_valid() { keeps_confirmations(old state, command, state) }
   claim if fails and command is :restock(_) { identical(state, old state) }
   claim if fails { is_known_refusal(old state, command) }
+  claim if (old state).is_valid() {
+    heeds_size(if fails { old state } else { state }, command)
+  }
+
   claim if succeeds { records_readings(old state, command, state) }
   claim if succeeds { admits_no_other(old state, command, state) }
   claim if succeeds { state.trusts_no_doubtful_reading(old state) }
@@ -162,6 +166,10 @@ fn apply(edit state: State, command: Command) -> Text {
   claim if succeeds and (old state).is_valid() { keeps_confirmations(old state, command, state) }
   claim if fails and command is :restock(_) { identical(state, old state) }
   claim if fails { is_known_refusal(old state, command) }
+  claim if (old state).is_valid() {
+    heeds_size(if fails { old state } else { state }, command)
+  }
+
   claim if succeeds { records_readings(old state, command, state) }
   claim if succeeds { admits_no_other(old state, command, state) }
   claim if succeeds { state.trusts_no_doubtful_reading(old state) }
@@ -227,6 +235,10 @@ fn take_reading(
   claim identical(state.gearboxes, old state.gearboxes)
 
   claim if fails { is_known_refusal(old state, command) }
+  claim if (old state).is_valid() {
+    heeds_size(if fails { old state } else { state }, command)
+  }
+
   claim if succeeds and (old state).is_valid() { records_removals(old state, command, state) }
   claim if is_owed(old state, command) { succeeds }
   claim if succeeds and (old state).is_valid() { records_refusals(old state, command, state) }
@@ -466,6 +478,15 @@ spec fn carries(command: Command, gauge: Name, serial: Name, size: Microns) -> B
 spec fn is_known_refusal(before: State, command: Command) -> Bool {
   if command is :measure(gauge, serial, size) | :remeasure(gauge, serial, size) {
     before.refused.has(gauge, serial, size)
+  }
+}
+
+// Whatever reply a reading gets, its part isn't left out of the rack with another size, and free to
+// be released on that when it's back.
+spec fn heeds_size(saved: State, command: Command) -> Bool {
+  if command is :measure(_, serial, size) | :remeasure(_, serial, size)
+      and saved.removed.as_if_kept(serial) is some(part) {
+    part.reading.size == size or part.standing is :held
   }
 }
 

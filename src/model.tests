@@ -167,8 +167,25 @@ fn hold(edit pieces: Map<Text, Piece>, gauge: Name, since: Int) {
 fn Model.send_reading(edit self, edit state: State, verb: Str, reading: Refused) -> (Text, Bool) {
   reply = send(edit state, "{verb} {reading.gauge} {reading.serial} {reading.size}")
   is_held = @failed_gauges.has(reading.gauge) or @refused.get(reading) == true
-  if reply.starts_with("OK") { @refused.swap_remove(reading) } else { @refused[reading] = is_held }
+  if reply.starts_with("OK") {
+    @refused.swap_remove(reading)
+  } else {
+    @doubt_removed(reading)
+    @refused[reading] = is_held
+  }
+
   (reply, is_held)
+}
+
+// A part that's out may have been reworked, if a refused reading gives it another size.
+fn Model.doubt_removed(edit self, reading: Refused) {
+  edit piece = @removed.get(reading.serial) else return
+  if piece.is_held { return }
+  piece.is_held = piece.size != reading.size
+  if @has_restocks {
+    line = if @refused.has(reading) { "a repeated line" } else { "a new line" }
+    @seen.add("{line} {if piece.is_held { "held" } else { "didn't hold" }} a removed part")
+  }
 }
 
 fn Model.measure(edit self, edit state: State, name: Name, serial: Str, size: Int) {
@@ -315,13 +332,16 @@ fn Model.restock(edit self, edit state: State, serial: Str) {
   expect reply == @placed(serial)
 }
 
-// Takes a part out, or tries to bring back one that's out, or one that isn't.
+// Takes a part out, sends a reading of one that's out, or tries to bring back any part.
 fn Model.move_part(edit self, edit state: State, edit rng: random.Rng, known: Str) {
   out = rng.choice(@removed.keys()) else known
-  match rng.below(10) {
+  match rng.below(11) {
     0..=2 => @remove(edit state, known)
     3..=7 => @restock(edit state, out)
     8 => @restock(edit state, known)
+    9 => if @removed.get(out)?.size is some(size) {
+      @remeasure(edit state, gauge_names[rng.below(4)], out, size + rng.below(3) - 1)
+    }
     else => @restock(edit state, "n{rng.below(150)}")
   }
 }
@@ -858,10 +878,13 @@ test "whole shifts with restocking agree with the model" {
     "a built part wasn't restocked",
     "a failed check cost its whole allowance",
     "a full bay kept a removed part out",
+    "a new line didn't hold a removed part",
+    "a new line held a removed part",
     "a part at a station was restocked",
     "a part came back pending",
     "a part that had failed came back",
     "a removed part was measured in",
+    "a repeated line held a removed part",
     "a stripped part wasn't restocked",
     "an unconfirmed part came back confirmed",
     "an unconfirmed part came back held",
