@@ -28,6 +28,7 @@ None.
 15. A restocked part has exactly the reading that it had when it was last removed, even after a crash.
 16. A `RESTOCK` that's refused changes nothing.
 17. A reading that a good check has confirmed stays confirmed, unless a rule holds its part.
+18. A part that was given a different size while it was out is never released on its old reading.
 
 ## Other rules
 - The clearance has one spacer.
@@ -50,7 +51,7 @@ None.
 - A station keeps its turn and its set when it disconnects. Anyone can send its `AWAY`.
 - A part that's at a station keeps its place, and can't be remeasured or removed until it's back.
 - A removed part is remembered for good if it never comes back, even one that was scrapped.
-- `RESTOCK` carries no reading, so it neither accepts a refused one nor is held for one.
+- `RESTOCK` carries no reading, so it accepts no refused one, and isn't held for one of the same size.
 - Three parts that failed together aren't put together again, unless one of them is remeasured.
 - A part that has been in two failed assemblies since it was last measured is held.
 - A part whose size is outside the setup's `sizes` is still taken. Those only limit the advice.

@@ -70,13 +70,18 @@ gearbox, and `ERR no_part` for any other serial, such as a stripped gearbox's pa
 build removed. A removed part is in no listing or notice. `MEASURE` can still bring it in as a new part,
 and its old reading is then forgotten.
 
-It comes back with the standing that it had, except in these cases:
+It comes back with the standing that it had, except in these cases, of which the first that fits applies:
 
 | While it was out | It was | It comes back |
 |-|-|-|
+| A reading with another size was refused | anything | held |
 | Its gauge was changed or dropped | anything | held |
 | Its gauge's next check failed | unconfirmed or pending | held |
 | Its gauge's next check was good | unconfirmed or pending | confirmed |
+
+Such a reading is any well-formed `MEASURE` or `REMEASURE` with the part's serial, whichever gauge it
+names, and even if the same line was refused before. One that got `ERR down` doesn't count. The part
+still has the reading that it was removed with, until a `REMEASURE` lifts the hold.
 
 A build from before `RESTOCK` won't start on a data folder once this one has saved a check, a removal
 or a change of gauge there.
@@ -172,7 +177,7 @@ These hold for any order of requests and changes of setup.
   `REMEASURE` of that part (src/commands.stet).
 - A refused reading is remembered until it's accepted, whichever request carries it. It's **doubtful** if
   its gauge has been untrusted at any time since it was first sent. Accepting a doubtful reading never
-  frees a part (src/commands.stet, src/state.stet). Refused readings have no bearing on `RESTOCK`.
+  frees a part (src/commands.stet, src/state.stet).
 - A new part is held exactly when its gauge isn't good or its reading is doubtful. A `REMEASURE` on a
   good gauge of the right kind is accepted for any part that's in the rack and not at a station, and
   leaves it held exactly when the reading is doubtful. Sending it once more then lifts the hold, and a
@@ -199,8 +204,8 @@ These hold for any order of requests and changes of setup.
 **Restocking** (src/commands.stet, src/removed.stet)
 - A removed part is remembered until `RESTOCK` or `MEASURE` lets it in. It's restocked with exactly the
   reading and the record of failures that it was last removed with, and uses no allowance.
-- Its gauge's checks and changes count while it's out, so it comes back with the standing that
-  [Restocking](#restocking) gives. A confirmed reading never waits for a check again. The limit on
+- Its gauge's checks and changes count while it's out, and so does a refused reading of another size.
+  So it comes back with the standing that [Restocking](#restocking) gives. A confirmed reading never waits for a check again. The limit on
   what a failed check can cost covers restocked parts too.
 - A `RESTOCK` is accepted exactly when the part is in the rack, or is remembered and its bay has room.
   One that's refused changes nothing.

@@ -219,8 +219,8 @@ fn apply(edit state: State, command: Command) -> Text {
   "OK"
 }
 
-// Carries out a MEASURE or a REMEASURE. A refusal is returned the first time, and doesn't fail, so
-// that the reading's age is saved.
+// Carries out a MEASURE or a REMEASURE. A refusal only fails if it leaves nothing to save, which is
+// the reading's age the first time, and any hold on a removed part.
 fn take_reading(
   edit state: State,
   command: Command,
@@ -256,7 +256,9 @@ fn take_reading(
       state.rack.admit(gauge, serial, size, is_stale)
     }
   } catch reason {
-    if not state.refused.add(gauge, serial, size) { fail reason }
+    is_new = state.refused.add(gauge, serial, size)
+    has_held_part = state.removed.hold_if_resized(serial, size)
+    if not (is_new or has_held_part) { fail reason }
     return "ERR {reason.name}"
   }
 
@@ -535,7 +537,7 @@ spec fn admits_as_sent(before: State, command: Command, after: State) -> Bool {
 }
 
 // A removed part is remembered as it was until it's back in the rack, and its gauge's checks bear
-// on it as if it had stayed.
+// on it as if it had stayed. Otherwise only a refused reading of another size holds it.
 spec fn records_removals(before: State, command: Command, after: State) -> Bool {
   if command is :check(gauge, size) {
     is_good = not is_failed_check(before.rack.setup, gauge, size)
@@ -549,9 +551,12 @@ spec fn records_removals(before: State, command: Command, after: State) -> Bool 
         before.rack.parts.get(serial)
       } else if after.rack.parts.has(serial) {
         none
-      } else {
-        before.removed.as_if_kept(serial)
-      }
+      } else if command is :measure(_, named, size) | :remeasure(_, named, size)
+          and named == serial {
+            before.removed.after_refusal(serial, size)
+          } else {
+            before.removed.as_if_kept(serial)
+          }
   }
 }
 

@@ -5,7 +5,7 @@
 // gauge ends one of its periods, and a part is judged by how the one that it left in has ended.
 import server/store
 import ./part { Part, Standing }
-import ./setup { Name }
+import ./setup { Microns, Name }
 
 data Removal { part: Part, period: Int }
 
@@ -45,7 +45,21 @@ pub fn RemovedParts.forget(edit self, serial: Name) {
   @by_serial.remove(serial)
 }
 
-// Returns a part as it was removed, with the standing that it would have now if it had stayed.
+// Takes note of a reading that was refused. If it gives a removed part another size, that part may
+// have been reworked, so it's held. Returns false if that changes nothing.
+pub fn RemovedParts.hold_if_resized(edit self, serial: Name, size: Microns) -> Bool {
+  claim if (old self).is_orderly() { @is_orderly() }
+  claim @differs_only_at(old self, serial) and (result or identical(self, old self))
+  claim @as_if_kept(serial) == (old self).after_refusal(serial, size)
+
+  var removal = @by_serial.get(serial) else return false
+  if removal.part.reading.size == size or removal.part.standing is :held { return false }
+  removal.part.standing = :held
+  @by_serial.put(serial, removal)
+  true
+}
+
+// Returns a part as it was removed, with the standing that it has now.
 pub fn RemovedParts.get(self, serial: Name) -> Part? {
   claim result == @as_if_kept(serial)
   claim if result is some(part) { part.serial == serial }
@@ -94,8 +108,8 @@ pub fn RemovedParts.hold_all(edit self, gauge: Name) {
 
 // ## What the claims mean
 
-// A removed part as it would be now if it had stayed in the rack. The claims on the methods above
-// say how that changes, without any talk of periods.
+// A removed part as it would be now if it had stayed in the rack, but held if it has been given
+// another size. The claims on the methods above say how that changes, without any talk of periods.
 pub spec fn RemovedParts.as_if_kept(self, serial: Name) -> Part? {
   removal = try @by_serial.row(serial)
   gauge = removal.part.reading.gauge
@@ -107,6 +121,12 @@ pub spec fn RemovedParts.as_if_kept(self, serial: Name) -> Part? {
   }
 
   removal.part
+}
+
+// What a removed part becomes when a reading of it is refused.
+pub spec fn RemovedParts.after_refusal(self, serial: Name, size: Microns) -> Part? {
+  part = try @as_if_kept(serial)
+  if part.reading.size == size { part } else { Part { ..part, standing: :held } }
 }
 
 pub spec fn RemovedParts.has_same_parts(self, other: RemovedParts) -> Bool {

@@ -101,7 +101,7 @@ test "a confirmed part is restocked as held if its gauge was changed, even if it
   play(edit state, [("RESTOCK h1", "OK h1@H1 held"), ("RACK", "OK 1\nh1@H1 1000 bore held")])
 }
 
-test "restocking neither accepts a refused reading nor is held for one" {
+test "restocking neither accepts a refused reading nor is held for one of the same size" {
   var state = new_line()
   play(edit state, [
     ("MEASURE bore h1 1000", "OK h1@H1"),
@@ -113,4 +113,22 @@ test "restocking neither accepts a refused reading nor is held for one" {
     ("RESTOCK h1", "OK h1@H1"),
     ("REMEASURE bore h1 1000", "OK h1@H1 held"),
   ])
+}
+
+test "a refused reading of another size holds a removed part, whichever gauge is named" {
+  (request, reply, ending) = each(
+    ("MEASURE bore h1 1001", "ERR full", " held"),
+    ("MEASURE length h1 999", "ERR full", " held"),
+    ("MEASURE ruler h1 1001", "ERR no_gauge", " held"),
+    ("REMEASURE bore2 h1 1001", "ERR no_part", " held"),
+    ("REMEASURE ruler h1 1001", "ERR no_gauge", " held"),
+    ("MEASURE bore2 h1 1000", "ERR full", ""),
+    ("REMEASURE ruler h1 1000", "ERR no_gauge", ""),
+    ("MEASURE bore h1 0", "ERR bad", ""),
+    ("REMEASURE b@re h1 1001", "ERR bad", ""),
+  )
+  var state = new_line()
+  for n in 1..=3 { measure_set(edit state, n) }
+  send_all(edit state, ["REMOVE h1", "MEASURE bore h4 1000"])
+  play(edit state, [(request, reply), ("REMOVE h4", "OK"), ("RESTOCK h1", "OK h1@H1{ending}")])
 }
