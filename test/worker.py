@@ -18,6 +18,10 @@ def start(places, **gauge_fields):
     for kind, size in NOMINAL.items():
         setup[kind] = {"places": places, "sizes": {"min": size - 100, "max": size + 100}}
         setup["gauges"][kind] = {"measures": kind, "error": ERROR[kind], "master": size, **gauge_fields}
+    return start_with(setup)
+
+
+def start_with(setup):
     with open("setup.json", "w") as file:
         json.dump(setup, file)
 
