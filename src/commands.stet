@@ -22,6 +22,7 @@ pub fn run(edit state: State, command: Command) -> Text {
   claim if succeeds and (old state).is_valid() { restocks_as_removed(old state, command, state) }
   claim if succeeds and (old state).is_valid() { keeps_confirmations(old state, command, state) }
   claim if fails and command is :restock(_) { identical(state, old state) }
+  claim if command is :check(_, _) { state.gearboxes.has_same_rows(old state.gearboxes) }
   claim if fails { is_known_refusal(old state, command) }
   claim if (old state).is_valid() {
     heeds_size(if fails { old state } else { state }, command)
@@ -48,7 +49,7 @@ pub fn adopt(edit state: State, line_setup: Setup) {
   claim if succeeds and (old state).is_valid() { state.is_valid() }
   claim state.rack.reuses_no_number(old state.rack)
   claim if succeeds { state.stations.is_fed(state.rack) }
-  claim state.gearboxes.has_same_parts(old state.gearboxes)
+  claim state.gearboxes.has_same_rows(old state.gearboxes)
   claim identical(state.refused, old state.refused)
   claim if succeeds { state.trusts_no_doubtful_reading(old state) }
 
@@ -165,6 +166,7 @@ fn apply(edit state: State, command: Command) -> Text {
   claim if succeeds and (old state).is_valid() { restocks_as_removed(old state, command, state) }
   claim if succeeds and (old state).is_valid() { keeps_confirmations(old state, command, state) }
   claim if fails and command is :restock(_) { identical(state, old state) }
+  claim if command is :check(_, _) { state.gearboxes.has_same_rows(old state.gearboxes) }
   claim if fails { is_known_refusal(old state, command) }
   claim if (old state).is_valid() {
     heeds_size(if fails { old state } else { state }, command)

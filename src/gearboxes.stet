@@ -97,7 +97,7 @@ pub fn Gearboxes.add(edit self, station: Name, number: Int, parts: List<Part>) {
 // Does for built gearboxes what a gauge's check does for the parts in the rack.
 pub fn Gearboxes.settle(edit self, gauge: Name, is_good: Bool) {
   claim if (old self).has_no_stray_doubts() { @has_no_stray_doubts() }
-  claim @has_same_parts(old self)
+  claim @has_same_rows(old self)
   claim every number: Int {
     @is_suspect(number)
       == ((old self).is_suspect(number) or (not is_good and (old self).awaits(number, gauge)))
@@ -220,6 +220,13 @@ pub spec fn Gearboxes.is_indexed(self) -> Bool {
 
 pub spec fn Gearboxes.has_same_parts(self, other: Gearboxes) -> Bool {
   identical(@built, other.built) and identical(@by_serial, other.by_serial)
+}
+
+// No gearbox's record has been written, so the change is no larger for millions than for one.
+pub spec fn Gearboxes.has_same_rows(self, other: Gearboxes) -> Bool {
+  @has_same_parts(other)
+    and identical(@unconfirmed, other.unconfirmed)
+    and identical(@suspects, other.suspects)
 }
 
 pub spec fn Gearboxes.is_suspect(self, number: Int) -> Bool { @suspects.row(number) is not none }
