@@ -29,6 +29,7 @@ None.
 16. A `RESTOCK` that's refused changes nothing.
 17. A reading that a good check has confirmed stays confirmed, unless a rule holds its part.
 18. A part that was given a different size while it was out is never released on its old reading.
+19. A failed check takes full effect, however many gearboxes rest on the gauge.
 
 ## Other rules
 - The clearance has one spacer.

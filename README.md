@@ -216,6 +216,8 @@ These hold for any order of requests and changes of setup.
 - A gearbox becomes suspect exactly when it's built with a held part, or when a gauge whose reading
   of one of its parts hasn't been confirmed fails a check, is changed or is dropped. It stays suspect
   until it's passed or stripped. Once it's passed, it never becomes suspect again.
+- A check or a change of setup rewrites no gearbox's record, so it's as quick to save for millions of
+  them as for one. Later requests tidy those records, which changes none of the above (src/gearboxes.stet).
 
 **Stations and machinists** (src/stations.stet, src/shortage.stet)
 - No station waits in the line while three free parts fit, unless they're on record as having failed
@@ -229,7 +231,7 @@ These hold for any order of requests and changes of setup.
 ### Where the proofs stop
 - They're about the saved state, from an empty data folder on, and take the store's word for what
   its tables do. Reading the setup and requests, writing replies and notices (`GAUGES`, `DUE`, `DRIFT`,
-  the list of suspects and a `SET`'s range included) and surviving crashes and power cuts are only tested.
+  the list and count of suspects, and a `SET`'s range included) and surviving crashes and power cuts are only tested.
 - `ERR down` doesn't count as a refusal here. A request that gets it may still have been saved.
 - It's only tested that `READY`, `AWAY`, `RETURN` and `FAILED` pass the right station and set to the
   proved code, and that a valid `REMOVE` request is never turned down.

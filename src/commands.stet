@@ -48,21 +48,24 @@ pub fn run(edit state: State, command: Command) -> Text {
 pub fn adopt(edit state: State, line_setup: Setup) {
   claim if succeeds and (old state).is_valid() { state.is_valid() }
   claim state.rack.reuses_no_number(old state.rack)
-  claim if succeeds { state.stations.is_fed(state.rack) }
+  claim if succeeds {
+    state.rack.setup == line_setup and state.stations.is_fed(state.rack)
+  }
+
   claim state.gearboxes.has_same_rows(old state.gearboxes)
   claim identical(state.refused, old state.refused)
   claim if succeeds { state.trusts_no_doubtful_reading(old state) }
 
   // The gearboxes that awaited a check of such a gauge become suspect instead, and no others do.
-  claim if succeeds {
-    state.rack.setup == line_setup and every number: Int, gauge: Name {
+  claim if succeeds and (old state).is_valid() {
+    every number: Int, gauge: Name {
       state.gearboxes.awaits(number, gauge)
         == ((old state).gearboxes.awaits(number, gauge)
           and not is_changed((old state).rack.setup, line_setup, gauge))
     }
   }
 
-  claim if succeeds {
+  claim if succeeds and (old state).is_valid() {
     every number: Int {
       state.gearboxes.is_suspect(number)
         == ((old state).gearboxes.is_suspect(number) or any gauge: Name {
@@ -111,7 +114,7 @@ pub fn adopt(edit state: State, line_setup: Setup) {
   }
 
   // It's always safe to tune `allowance` and `warn`.
-  claim if succeeds and only_tunes((old state).rack.setup, line_setup) {
+  claim if succeeds and (old state).is_valid() and only_tunes((old state).rack.setup, line_setup) {
     (every serial, was in (old state).rack.parts { state.rack.parts.get(serial) == was })
       and every number: Int {
         state.gearboxes.is_suspect(number) == (old state).gearboxes.is_suspect(number)
@@ -121,15 +124,20 @@ pub fn adopt(edit state: State, line_setup: Setup) {
   changed = state.rack.adopt(line_setup)
   spec before = state.gearboxes
   for done, gauge in changed {
-    invariant every number: Int, other: Name {
-      state.gearboxes.awaits(number, other)
-        == (before.awaits(number, other) and not changed[..done].has(other))
+    invariant state.gearboxes.has_same_rows(before)
+    invariant if (old state).is_valid() {
+      state.gearboxes.is_orderly() and every number: Int, other: Name {
+        state.gearboxes.awaits(number, other)
+          == (before.awaits(number, other) and not changed[..done].has(other))
+      }
     }
 
-    invariant every number: Int {
-      state.gearboxes.is_suspect(number)
-        == (before.is_suspect(number)
-          or any other in changed[..done] { before.awaits(number, other) })
+    invariant if (old state).is_valid() {
+      every number: Int {
+        state.gearboxes.is_suspect(number)
+          == (before.is_suspect(number)
+            or any other in changed[..done] { before.awaits(number, other) })
+      }
     }
 
     invariant state.removed.has_same_parts(old state.removed)
@@ -185,8 +193,14 @@ fn apply(edit state: State, command: Command) -> Text {
       was_good = state.rack.good_gauges.has(gauge)
       is_good = state.rack.check_gauge(gauge, size)
       if is_good and not was_good { state.refused.start_spell(gauge) }
-      state.gearboxes.settle(gauge, is_good)
-      state.removed.settle(gauge, is_good)
+
+      // Nothing waits on a gauge that isn't good, so a broken one can't fill memory with its
+      // checks.
+      if was_good {
+        state.gearboxes.settle(gauge, is_good)
+        state.removed.settle(gauge, is_good)
+      }
+
       prove if (old state).is_valid() { state.is_valid() }
       if not is_good { return "OK failed" }
       return if state.rack.drifts.has(gauge) { "OK good drifting" } else { "OK good" }
@@ -209,7 +223,7 @@ fn apply(edit state: State, command: Command) -> Text {
         prove if (old state).is_valid() { state.is_valid() }
       }
 
-      if state.gearboxes.suspects.has(set) { return "OK suspect" }
+      if state.gearboxes.has_suspect(set) { return "OK suspect" }
     }
     :passed(gearbox) => state.gearboxes.mark_passed(gearbox)
     :stripped(gearbox) => {

@@ -9,7 +9,7 @@ import ./setup { Name, Setup }
 import ./state { State }
 
 // All that can happen to the saved state.
-pub type Event = request(Command) | restart(Setup)
+pub type Event = request(Command) | restart(Setup) | filing(limit: Int)
 
 // Checks a gauge, lets anything but another check of it happen, and then checks it again.
 pub fn a_check_costs_at_most_the_allowance(
@@ -44,6 +44,7 @@ pub fn a_check_costs_at_most_the_allowance(
       ) catch _ {
         continue
       }
+      :filing(limit) => draft.gearboxes.file(limit)
     }
 
     state = draft

@@ -1,4 +1,9 @@
 // The record of the gearboxes that have been built. Each has the number of its set.
+//
+// There's no limit to how many rest on a gauge, and there is one to how much a change can save, so
+// a check doesn't visit them. It ends one of its gauge's periods, and a gearbox is judged by how
+// the one that it was built in has ended. `file` then tidies up, a batch at a time.
+import system
 import server/store
 import ./part { Part }
 import ./refusal { Refusal }
@@ -10,14 +15,22 @@ data BuiltIn { gearbox: Int }
 // People find a gearbox by the serial on its housing.
 pub data Tag { housing: Name }
 
+data Doubt { housing: Name, period: Int = 0 }
+data Period { number: Int }
+data FailedCheck {}
+
 pub type Gearboxes {
   // These two grow for as long as the line runs, so they're on disk.
   built: store.Table<Int, Gearbox, store.OnDisk> = store.Table(),
   by_serial: store.Table<Name, BuiltIn, store.OnDisk> = store.Table(),
-  // For each gauge, the gearboxes that rest on a reading made since its last good check.
-  unconfirmed: store.Table<(Name, Int), Tag> = store.Table(),
-  // The gearboxes that rest on a reading from a gauge that then failed.
-  pub readonly suspects: store.Table<Int, Tag> = store.Table(),
+  // For each gauge, the gearboxes that were built on an unconfirmed reading, and aren't filed yet.
+  unconfirmed: store.Table<(Name, Int), Doubt> = store.Table(),
+  // The gearboxes that were built with a held part, or have been filed after a failed check.
+  suspects: store.Table<Int, Tag> = store.Table(),
+  // The current period of each gauge that's past its first.
+  periods: store.Table<Name, Period> = store.Table(),
+  // By gauge, and the period that the check ended.
+  failed_checks: store.Table<(Name, Int), FailedCheck> = store.Table(),
 }
 
 pub Gearboxes is store.Tables
@@ -34,8 +47,59 @@ pub fn Gearboxes.was_built_at(self, station: Name, number: Int) -> Bool {
   @built.get(number)?.station == station
 }
 
+fn Gearboxes.period(self, gauge: Name) -> Int {
+  claim result == @period_of(gauge)
+
+  @periods.get(gauge)?.number else 0
+}
+
+pub fn Gearboxes.has_suspect(self, number: Int) -> Bool {
+  claim if @is_orderly() { result == @is_suspect(number) }
+
+  @suspects.has(number) or @periods.all().keys().any(gauge => {
+    @unconfirmed.get((gauge, number)) is some(doubt) and @failed_checks.has((gauge, doubt.period))
+  })
+}
+
+pub fn Gearboxes.suspect_count(self) -> Int { @suspects.size() + @unfiled_suspects().size }
+
+// In the order of their numbers.
+pub fn Gearboxes.list_suspects(self) -> List<(Int, Tag)> {
+  var listed = @suspects.all().to_list()
+  for number, tag in @unfiled_suspects() { listed.push((number, tag)) }
+  listed.sort_by_int(((number, _)) => number)
+  listed
+}
+
+fn Gearboxes.unfiled_suspects(self) -> Map<Int, Tag> {
+  var found = Map<Int, Tag>()
+  for gauge in @periods.all().keys() {
+    // Watchers ask after every change, so don't go through millions that good checks have cleared.
+    [oldest] = @unconfirmed.all().under(gauge).limit(1).values()[..] else continue
+    if @failed_checks.all().under(gauge).from((gauge, oldest.period)).count() == 0 { continue }
+    @each_unfiled(gauge, system.no_limit, (number, doubt) => {
+      if @failed_checks.has((gauge, doubt.period)) and not @suspects.has(number) {
+        found[number] = Tag { housing: doubt.housing }
+      }
+    })
+  }
+
+  found
+}
+
+// Visits up to `limit` of a gauge's doubts whose periods have ended. Its doubts are in the order of
+// their periods, since a set that's released before a check has no unconfirmed reading after it.
+fn Gearboxes.each_unfiled(self, gauge: Name, limit: Int, visit: fn(Int, Doubt)) {
+  current = @period(gauge)
+  for row in @unconfirmed.all().under(gauge).limit(limit) {
+    doubt = row.value()
+    if doubt.period == current { return }
+    visit(row.key().1, doubt)
+  }
+}
+
 pub fn Gearboxes.add(edit self, station: Name, number: Int, parts: List<Part>) {
-  claim if (old self).has_no_stray_doubts() { @has_no_stray_doubts() }
+  claim if (old self).is_orderly() { @is_orderly() }
   claim every other: Int {
     @exists(other) == (other == number or (old self).exists(other))
   }
@@ -54,14 +118,7 @@ pub fn Gearboxes.add(edit self, station: Name, number: Int, parts: List<Part>) {
       == if has_serial(parts, serial) { some(number) } else { (old self).home_of(serial) }
   }
 
-  claim every other: Int {
-    @is_suspect(other) == ((old self).is_suspect(other) or (other == number and has_held(parts)))
-  }
-
-  claim every other: Int, gauge: Name {
-    @awaits(other, gauge)
-      == ((old self).awaits(other, gauge) or (other == number and has_unconfirmed(parts, gauge)))
-  }
+  claim if (old self).is_orderly() { @adds_doubts(old self, number, parts) }
 
   housing = parts.first_where(part => part.kind is :housing) else panic("every set has a housing")
   tag = Tag { housing: housing.serial }
@@ -71,21 +128,22 @@ pub fn Gearboxes.add(edit self, station: Name, number: Int, parts: List<Part>) {
         == if has_serial(parts[..done], serial) { some(number) } else { (old self).home_of(serial) }
     }
 
-    invariant every other: Int {
-      @is_suspect(other)
-        == ((old self).is_suspect(other) or (other == number and has_held(parts[..done])))
+    invariant if (old self).is_orderly() and not (old self).exists(number) {
+      @has_none_from_the_future() and @adds_doubts(old self, number, parts[..done])
     }
 
     invariant every other: Int, gauge: Name {
-      @awaits(other, gauge)
-        == ((old self).awaits(other, gauge)
-          or (other == number and has_unconfirmed(parts[..done], gauge)))
+      @unconfirmed.row((gauge, other)) == (old self).unconfirmed.row((gauge, other))
+        or (other == number and has_reading(parts[..done], gauge) and @awaits(number, gauge))
     }
 
     @by_serial.insert(part.serial, BuiltIn { gearbox: number })
     match part.standing {
       :confirmed => {}
-      :unconfirmed => @unconfirmed.put((part.reading.gauge, number), tag)
+      :unconfirmed => {
+        gauge = part.reading.gauge
+        @unconfirmed.put((gauge, number), Doubt { housing: housing.serial, period: @period(gauge) })
+      }
       :held => @suspects.put(number, tag)  // The station was told to stop, but too late.
       :pending => panic("no set has a pending part")
     }
@@ -96,58 +154,65 @@ pub fn Gearboxes.add(edit self, station: Name, number: Int, parts: List<Part>) {
 
 // Does for built gearboxes what a gauge's check does for the parts in the rack.
 pub fn Gearboxes.settle(edit self, gauge: Name, is_good: Bool) {
-  claim if (old self).has_no_stray_doubts() { @has_no_stray_doubts() }
   claim @has_same_rows(old self)
-  claim every number: Int {
-    @is_suspect(number)
-      == ((old self).is_suspect(number) or (not is_good and (old self).awaits(number, gauge)))
-  }
-
-  claim every number: Int, other: Name {
-    @awaits(number, other) == (other != gauge and (old self).awaits(number, other))
-  }
-
-  waiting = @unconfirmed.all().under(gauge).to_list()
-  prove every (key, _) in waiting { key.0 == gauge and @awaits(key.1, gauge) }
-  prove every number: Int {
-    if @awaits(number, gauge) {
-      any (key, _) in waiting { key.1 == number }
-    }
-  }
-
-  for done, (key, tag) in waiting {
-    invariant every number: Int {
+  claim if (old self).is_orderly() {
+    @is_orderly() and every number: Int {
       @is_suspect(number)
-        == ((old self).is_suspect(number)
-          or (not is_good and any (settled, _) in waiting[..done] { settled.1 == number }))
+        == ((old self).is_suspect(number) or (not is_good and (old self).awaits(number, gauge)))
     }
+  }
 
-    invariant every number: Int, other: Name {
-      @awaits(number, other)
-        == ((old self).awaits(number, other)
-          and not (other == gauge and any (settled, _) in waiting[..done] { settled.1 == number }))
+  claim if (old self).is_orderly() {
+    every number: Int, other: Name {
+      @awaits(number, other) == (other != gauge and (old self).awaits(number, other))
     }
+  }
 
-    @unconfirmed.remove(key)
-    if not is_good { @suspects.put(key.1, tag) }
+  period = @period(gauge)
+  if not is_good { @failed_checks.put((gauge, period), FailedCheck {}) }
+  @periods.put(gauge, Period { number: period + 1 })
+}
+
+// Forgets up to `limit` of the doubts that checks have settled, and moves to `suspects` the
+// gearboxes whose check failed. That frees memory, and changes nothing that a client can see.
+pub fn Gearboxes.file(edit self, limit: Int) {
+  claim @has_same_parts(old self)
+  claim if (old self).is_orderly() { @is_orderly() and @has_same_doubts(old self) }
+
+  var keys = List<(Name, Int)>()
+  for gauge in @periods.all().keys() {
+    room = limit - keys.size
+    @each_unfiled(gauge, room, (number, _) => keys.push((gauge, number)))
+  }
+
+  for (gauge, number) in keys {
+    invariant if (old self).is_orderly() { @is_orderly() and @has_same_doubts(old self) }
+
+    doubt = @unconfirmed.get((gauge, number)) else panic("each key comes once")
+    if doubt.period == @period(gauge) { panic("only a doubt whose period has ended is filed") }
+    @unconfirmed.remove((gauge, number))
+    if @failed_checks.has((gauge, doubt.period)) {
+      @suspects.put(number, Tag { housing: doubt.housing })
+    }
   }
 }
 
 // The gearbox's own clearance has been measured and is right, so its parts' readings don't matter.
 pub fn Gearboxes.mark_passed(edit self, number: Int) {
   claim succeeds == (old self).exists(number)
-  claim if (old self).has_no_stray_doubts() {
-    @clears_only(old self, number) and @has_no_stray_doubts()
-  }
+  claim if (old self).is_orderly() { @clears_only(old self, number) and @is_orderly() }
 
   claim @has_same_parts(old self)
 
   gearbox = @built.get(number) else fail Refusal.no_gearbox
   for done, part in gearbox.parts {
     invariant every other: Int, gauge: Name {
-      @awaits(other, gauge)
-        == ((old self).awaits(other, gauge)
-          and not (other == number and has_reading(gearbox.parts[..done], gauge)))
+      @unconfirmed.row((gauge, other))
+        == if other == number and has_reading(gearbox.parts[..done], gauge) {
+          none
+        } else {
+          (old self).unconfirmed.row((gauge, other))
+        }
     }
 
     @unconfirmed.remove((part.reading.gauge, number))
@@ -159,9 +224,7 @@ pub fn Gearboxes.mark_passed(edit self, number: Int) {
 // The gearbox has been taken apart. Its parts may be measured into the rack again, as new ones are.
 pub fn Gearboxes.strip(edit self, number: Int) {
   claim succeeds == (old self).exists(number)
-  claim if (old self).has_no_stray_doubts() {
-    @clears_only(old self, number) and @has_no_stray_doubts()
-  }
+  claim if (old self).is_orderly() { @clears_only(old self, number) and @is_orderly() }
 
   claim every other: Int {
     @exists(other) == (other != number and (old self).exists(other))
@@ -184,9 +247,12 @@ pub fn Gearboxes.strip(edit self, number: Int) {
     }
 
     invariant every other: Int, gauge: Name {
-      @awaits(other, gauge)
-        == ((old self).awaits(other, gauge)
-          and not (other == number and has_reading(gearbox.parts[..done], gauge)))
+      @unconfirmed.row((gauge, other))
+        == if other == number and has_reading(gearbox.parts[..done], gauge) {
+          none
+        } else {
+          (old self).unconfirmed.row((gauge, other))
+        }
     }
 
     @unconfirmed.remove((part.reading.gauge, number))
@@ -229,20 +295,44 @@ pub spec fn Gearboxes.has_same_rows(self, other: Gearboxes) -> Bool {
     and identical(@suspects, other.suspects)
 }
 
-pub spec fn Gearboxes.is_suspect(self, number: Int) -> Bool { @suspects.row(number) is not none }
+// The claims on the methods above say how this and `awaits` change, without any talk of periods.
+pub spec fn Gearboxes.is_suspect(self, number: Int) -> Bool {
+  @suspects.row(number) is not none or any gauge: Name {
+    @unconfirmed.row((gauge, number)) is some(doubt)
+      and @failed_checks.row((gauge, doubt.period)) is not none
+  }
+}
 
 // Whether this gearbox will be suspect if that gauge fails its next check.
 pub spec fn Gearboxes.awaits(self, number: Int, gauge: Name) -> Bool {
-  @unconfirmed.row((gauge, number)) is not none
+  @unconfirmed.row((gauge, number))?.period == @period_of(gauge)
 }
 
-// Only a real gearbox is suspect, and it only awaits the gauges that measured its parts.
-pub spec fn Gearboxes.has_no_stray_doubts(self) -> Bool {
-  (every number: Int {
-    if @is_suspect(number) { @exists(number) }
-  })
+spec fn Gearboxes.period_of(self, gauge: Name) -> Int { @periods.row(gauge)?.number else 0 }
+
+pub spec fn Gearboxes.has_same_doubts(self, other: Gearboxes) -> Bool {
+  (every number: Int { @is_suspect(number) == other.is_suspect(number) })
+    and every number: Int, gauge: Name { @awaits(number, gauge) == other.awaits(number, gauge) }
+}
+
+// Only a real gearbox is in doubt, and only over the gauges that measured its parts.
+pub spec fn Gearboxes.is_orderly(self) -> Bool {
+  @has_none_from_the_future()
+    and (every number: Int {
+      if @suspects.row(number) is not none { @exists(number) }
+    })
     and every number: Int, gauge: Name {
-      if @awaits(number, gauge) { @rests_on(number, gauge) }
+      if @unconfirmed.row((gauge, number)) is not none { @rests_on(number, gauge) }
+    }
+}
+
+spec fn Gearboxes.has_none_from_the_future(self) -> Bool {
+  (every gauge: Name { @period_of(gauge) >= 0 })
+    and (every number: Int, gauge: Name {
+      if @unconfirmed.row((gauge, number)) is some(doubt) { doubt.period <= @period_of(gauge) }
+    })
+    and every gauge: Name, period: Int {
+      if @failed_checks.row((gauge, period)) is not none { 0 <= period < @period_of(gauge) }
     }
 }
 
@@ -262,6 +352,17 @@ spec fn has_unconfirmed(parts: [Part], gauge: Name) -> Bool {
   any part in parts {
     part.standing is :unconfirmed and part.reading.gauge == gauge
   }
+}
+
+// The doubts about a new gearbox are those about its parts, and the others are as they were.
+spec fn Gearboxes.adds_doubts(self, before: Gearboxes, number: Int, parts: [Part]) -> Bool {
+  (every other: Int {
+    @is_suspect(other) == (before.is_suspect(other) or (other == number and has_held(parts)))
+  })
+    and every other: Int, gauge: Name {
+      @awaits(other, gauge)
+        == (before.awaits(other, gauge) or (other == number and has_unconfirmed(parts, gauge)))
+    }
 }
 
 // The doubts about this gearbox are gone, and those about the others are as they were.

@@ -1,4 +1,4 @@
-import ./helpers { measure_set, new_line, play, send_all }
+import ./helpers { measure_set, new_line, play, send, send_all }
 import ./notices
 import ./state { State }
 
@@ -63,4 +63,68 @@ test "a stopped set that's built anyway is suspect, and its parts can come back 
     ("CHECK bore 990", "OK failed"),
     ("SUSPECTS", "OK 0"),
   ])
+}
+
+// Each of the two stations asks for a set, or builds the one that it has.
+type Step =
+  | turn(is_east: Bool)
+  | check(gauge: GaugeName, is_good: Bool)
+  | pass(Few)
+  | strip(Few)
+  | file(Few)
+
+type Few = Int where 0 <= it <= 4
+
+table GaugeName | master: Int {
+  bore          | 1000
+  length        | 900
+  shim          | 50
+}
+
+fn requests_for(state: State, step: Step) -> List<Text> {
+  n = state.rack.last_set_number + 1
+  match step {
+    :turn(is_east) => {
+      station: Name = if is_east { "east" } else { "west" }
+      if state.rack.sets.get(station) is some(set) { return ["BUILT {station} {set.number}"] }
+      [
+        "MEASURE bore h{n} 1000",
+        "MEASURE length s{n} 900",
+        "MEASURE shim p{n} 50",
+        "READY {station}",
+      ]
+    }
+    // A gauge that fails is put right at once, so that the line goes on.
+    :check(gauge, is_good) => [
+      "CHECK {gauge.name} {if is_good { gauge.master } else { 1 }}",
+      "CHECK {gauge.name} {gauge.master}",
+    ]
+    :pass(back) => ["PASSED {n - back}"]
+    :strip(back) => ["STRIPPED {n - back}"]
+    :file(_) => []
+  }
+}
+
+test "clients can't tell how much has been filed, and filing keeps to its limit" (
+  steps: List<Step>,
+) {
+  var behind = new_line(), prompt = new_line()
+  for step in steps {
+    for request in requests_for(prompt, step) + ["SUSPECTS"] {
+      expect send(edit behind, request) == send(edit prompt, request)
+      prompt.gearboxes.file(system.no_limit)
+    }
+
+    expect notices.current(behind, :gauges) == notices.current(prompt, :gauges)
+    expect prompt.gearboxes.unconfirmed.all()
+      .to_list()
+      .all(((key, doubt)) => doubt.period == prompt.gearboxes.period(key.0))
+
+    if step is :file(limit) {
+      had = behind.gearboxes.unconfirmed.size()
+      behind.gearboxes.file(limit)
+      expect behind.gearboxes.unconfirmed.size()
+        == max(had - limit, prompt.gearboxes.unconfirmed.size())
+    }
+  }
 }

@@ -794,6 +794,8 @@ fn Model.step(edit self, edit state: State, edit rng: random.Rng) {
     }
   }
 
+  // Filing lags far behind the checks in these shifts, as it would after a very large one.
+  if @now % 50 == 0 { state.gearboxes.file(2) }
   @read_sets(state)
   @compare(edit state)
   @compare_advice(state)

@@ -10,7 +10,7 @@ import ./state { State }
 
 pub fn current(state: State, topic: Topic) -> List<Text> {
   match topic {
-    :gauges => for_gauges(state.rack, state.gearboxes.suspects.size())
+    :gauges => for_gauges(state.rack, state.gearboxes.suspect_count())
     :machinists => for_machinists(state.rack, not state.stations.waiting.is_empty())
     :stations => state.rack.sets.map((station, set) => for_set(state.rack, station, set))
     :station(name) => if state.rack.sets.get(name) is some(set) {

@@ -7,8 +7,7 @@ import ./state { State }
 pub fn run(state: State, query: Query) -> Text {
   lines = match query {
     :rack => list_parts(state.rack)
-    :suspects =>
-      state.gearboxes.suspects.all().to_list().map(((number, tag)) => "{number} {tag.housing}")
+    :suspects => state.gearboxes.list_suspects().map(((number, tag)) => "{number} {tag.housing}")
     :gauges => list_gauges(state.rack)
   }
 

@@ -40,7 +40,7 @@ pub fn State.new() -> State { State {} }
 pub spec fn State.is_valid(self) -> Bool {
   @refused.has_none_from_the_future()
     and @gearboxes.is_indexed()
-    and @gearboxes.has_no_stray_doubts()
+    and @gearboxes.is_orderly()
     // So no change can stop trusting a gauge, and leave its gearboxes unsettled.
     and (every number: Int, gauge: Name {
       if @gearboxes.awaits(number, gauge) { @rack.good_gauges.has(gauge) }

@@ -12,6 +12,7 @@ import ./refusal { Refusal }
 import ./state { database }
 
 const max_line_size = 1_024
+const filing_batch = 4_000  // Each takes up to two rows, and a change should keep to about 10,000.
 
 // A device may be silent for a whole night. TCP's keepalive drops one that has died.
 pub const options: listener.Options = listener.Options {
@@ -34,6 +35,7 @@ pub fn handle_connection(edit connection: listener.Connection) {
           Log.line("can't save a change: {failure}")
           return connection.send("ERR down\n")
         }
+        listener.EndReason(reason) => fail reason
       }
     }
 
@@ -77,16 +79,28 @@ fn respond(edit board: Board, line: [u8]) -> Text {
   match protocol.parse(line) {
     :command(command) => {
       reply = database.change(rules.no_caller(), (state, tx) => {
+        reply = commands.run(edit state, command)
+
         // Sets can still be released when room is short, so a failed check has to be saved too.
-        // A removal adds a record, but has to work then all the same, to clear a jam.
-        if command is :check(_, _) | :remove(_) { tx.allow_when_full() }
-        commands.run(edit state, command)
+        // A removal adds a record, but has to work then all the same, to clear a jam. That's only
+        // for small changes, so the other requests do the filing.
+        if command is :check(_, _) | :remove(_) {
+          tx.allow_when_full()
+        } else {
+          state.gearboxes.file(filing_batch)
+        }
+
+        reply
       })
 
       if command is :ready(station) { board.follow(:station(station)) }
       reply
     }
-    :query(query) => queries.run(database.state(), query)
+    :query(query) => {
+      // Listing millions of suspects takes longer than a connection may hold the core.
+      state = database.state()
+      cores.compute(() => queries.run(state, query)) else fail listener.EndReason.aborted
+    }
     :watch(topic) => {
       board.follow(topic)
       "OK"
