@@ -5,6 +5,7 @@ import socket
 import sys
 import tempfile
 from concurrent.futures import ThreadPoolExecutor
+from contextlib import suppress
 from pathlib import Path
 
 PROJECT = Path(__file__).resolve().parent.parent
@@ -29,7 +30,12 @@ def stream(requests):
             connection.shutdown(socket.SHUT_WR)
 
         pool.submit(send)
-        return [line.rstrip("\n") for line in connection.makefile("r") if line[0] not in "+-"]
+        replies = []
+        with suppress(ConnectionResetError):
+            for line in connection.makefile("r"):
+                if line[0] not in "+-":
+                    replies.append(line.rstrip("\n"))
+        return replies
 
 
 def send_all(requests):

@@ -21,12 +21,12 @@ def start(places, **gauge_fields):
     return start_with(setup)
 
 
-def start_with(setup):
+def start_with(setup, log=None):
     with open("setup.json", "w") as file:
         json.dump(setup, file)
 
     options = ["--setup", "setup.json", "--data", "data", "--listen", f"127.0.0.1:{PORT}"]
-    worker = subprocess.Popen([os.environ["PROGRAM"], *options], stdout=subprocess.PIPE)
+    worker = subprocess.Popen([os.environ["PROGRAM"], *options], stdout=subprocess.PIPE, stderr=log)
     assert worker.stdout.readline().startswith(b"listening"), "the worker didn't start"
     return worker
 
