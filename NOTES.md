@@ -30,6 +30,7 @@ None.
 17. A reading that a good check has confirmed stays confirmed, unless a rule holds its part.
 18. A part that was given a different size while it was out is never released on its old reading.
 19. A failed check takes full effect, however many gearboxes rest on the gauge.
+20. A request that meets a damaged record is answered and changes nothing, and is never a `CHECK`.
 
 ## Other rules
 - The clearance has one spacer.
@@ -71,4 +72,4 @@ None.
 - Names and serials are 1 to 64 letters, digits or `- _ . /`, and case matters. A length is 1 micron
   to 1 km, a line is at most 1,024 bytes, and at most 1,000 stations can wait.
 - A good check's number may have a plus sign or leading zeros.
-- `ERR unknown`, `ERR down` and a line that's too long each close the connection.
+- `ERR unknown`, `ERR down`, `ERR damaged` and a line that's too long each close the connection.

@@ -23,9 +23,9 @@ Among the lines that come back are `+ SHORT spacer 1968..1992 1`, then
 that can be machined, and each gauge's error and the size of its master piece. All lengths are whole
 microns, and **clearance = housing − shaft − spacer**. There's no sign-in, so listen only on the
 line's own network. SIGTERM stops the worker, and it carries on from the data folder after any stop.
-It exits with 2 for a bad option or setup, 3 if the folder is in use, and 4 if it's damaged. But
-a journal that's been cut short after a crash can pass for an unfinished write, and the worker then
-starts without its latest changes.
+It exits with 2 for a bad option or setup, 3 if the folder is in use, and 4 if it finds
+[damage](#a-damaged-data-folder) as it starts. This build opens any older one's data folder, but an
+older build may then refuse it, with 2, so keep a copy if you might go back.
 
 ## Requests
 Each is one line, and gets `OK …` or `ERR reason` ([the reasons](src/refusal.stet)) once it's on
@@ -51,10 +51,11 @@ spacers in P.
 
 After `ERR down` or no reply, reconnect and send that request again before any other. Requests may be
 streamed, and a gauge has to send its readings in the order that it took them. See the
-[limits](#limits-to-work-around) for `CHECK` and `REMEASURE`.
+[limits](#limits-to-work-around) for `CHECK` and `REMEASURE`. A request that gets `ERR damaged` had no
+effect, and **isn't to be sent again**: reconnect, and go on with the next one.
 
 A reading is its gauge, serial and size, whether `MEASURE` or `REMEASURE` carries it. A well-formed one
-that's refused, for any reason but `ERR down`, is remembered until it's accepted, and may be sent again
+that's refused, for any reason but `ERR down` or `ERR damaged`, is remembered until it's accepted, and may be sent again
 later. If its gauge has been untrusted at any time since it was first sent, the part then gets that
 reading and is held. The reading is forgotten, so the next `REMEASURE` lifts the hold, even with the
 same size.
@@ -80,11 +81,8 @@ It comes back with the standing that it had, except in these cases, of which the
 | Its gauge's next check was good | unconfirmed or pending | confirmed |
 
 Such a reading is any well-formed `MEASURE` or `REMEASURE` with the part's serial, whichever gauge it
-names, and even if the same line was refused before. One that got `ERR down` doesn't count. The part
-still has the reading that it was removed with, until a `REMEASURE` lifts the hold.
-
-A build from before `RESTOCK` won't start on a data folder once this one has saved a check, a removal
-or a change of gauge there.
+names, and even if the same line was refused before. One that got `ERR down` or `ERR damaged` doesn't
+count. The part still has the reading that it was removed with, until a `REMEASURE` lifts the hold.
 
 ## Allowances and drift
 A gauge in the setup may have either or both of these whole numbers, as in
@@ -137,8 +135,8 @@ reconnects and asks again is sent all that still hold.
 **Gauges**
 - The worker can't tell a repeated line from a fresh reading. So a true remeasurement that happens to
   match a remembered, doubtful reading leaves the part held, and costs one more.
-- It can't know the age of a reading that it was never sent, or that got `ERR down`. After a failed
-  check, drop any such readings and measure those parts afresh.
+- It can't know the age of a reading that it was never sent, or that got `ERR down` or `ERR damaged`.
+  After a failed check, drop any such readings and measure those parts afresh.
 - Requests aren't numbered, so wait for the reply to a `CHECK`. If the network lost that reply, the
   repeated check would confirm the parts that were sent after it.
 - For the same reason, if a `REMEASURE` gets no reply and its gauge has been untrusted since the reading
@@ -159,6 +157,16 @@ reconnects and asks again is sent all that still hold.
   appears once all three bays are full, so `REMOVE` a part if one bay is holding up the line.
 - `SHORT` is advice, and reserves neither parts nor places. A part that it asks for can get
   `ERR full`, or go into another set than the one that it was meant for.
+
+### A damaged data folder
+- A start doesn't read every record, so the worker can start on a damaged folder. A request that needs
+  a damaged record then gets `ERR damaged`, which closes the connection, and the log says that the
+  data folder is damaged. Other requests go on. A `CHECK` needs no such record.
+- Restore the folder from a copy soon. The store can't merge a damaged file, so in the end, requests
+  that add a record, such as `BUILT` and `REMOVE`, get `ERR down`. In one trial that came after 1.4
+  million more removals. Checks still worked.
+- A journal that's been cut short after a crash can pass for an unfinished write, and the worker then
+  starts without its latest changes.
 
 ## What's proved
 These hold for any order of requests and changes of setup.
@@ -233,6 +241,7 @@ These hold for any order of requests and changes of setup.
   its tables do. Reading the setup and requests, writing replies and notices (`GAUGES`, `DUE`, `DRIFT`,
   the list and count of suspects, and a `SET`'s range included) and surviving crashes and power cuts are only tested.
 - `ERR down` doesn't count as a refusal here. A request that gets it may still have been saved.
+  Nor does `ERR damaged`, and it's only tested that such a request changes nothing.
 - It's only tested that `READY`, `AWAY`, `RETURN` and `FAILED` pass the right station and set to the
   proved code, and that a valid `REMOVE` request is never turned down.
 - It's only tested that a restocked part gets the lowest place and counts as the newest, and which

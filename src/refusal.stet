@@ -12,3 +12,4 @@ pub type Refusal =
   | wrong_kind  // The gauge measures another kind of part.
   | unchecked   // The gauge has failed its last check, or has never had one.
   | full        // The part's bay has no empty place, or too many stations are waiting.
+  | damaged     // A record that the request needs can't be read from the data folder.

@@ -14,10 +14,11 @@ data Periods { first: Int, current: Int }
 data FailedCheck {}
 
 pub type RemovedParts {
-  // These two grow for as long as the line runs, so they're on disk.
+  // This grows for as long as the line runs, so it's on disk.
   by_serial: store.Table<Name, Removal, store.OnDisk> = store.Table(),
-  // By gauge, and the period that the check ended.
-  failed_checks: store.Table<(Name, Int), FailedCheck, store.OnDisk> = store.Table(),
+  // By gauge, and the period that the check ended. It's in memory so that damage can't stop a
+  // check.
+  failed_checks: store.Table<(Name, Int), FailedCheck> = store.Table(),
   by_gauge: store.Table<Name, Periods> = store.Table(),
 }
 

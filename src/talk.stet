@@ -2,11 +2,12 @@
 import cores
 import error
 import net
+import tasks
 import server/listener
 import server/rules
 import ./commands
 import ./notices { Board }
-import ./protocol
+import ./protocol { Command }
 import ./queries
 import ./refusal { Refusal }
 import ./state { database }
@@ -29,6 +30,10 @@ pub fn handle_connection(edit connection: listener.Connection) {
       match e {
         // The client may be speaking another protocol, so its later lines mustn't be run.
         Refusal(:unknown) => return connection.send("ERR unknown\n")
+        Refusal(:damaged) => {
+          Log.line("can't carry out a request, because the data folder is damaged")
+          return connection.send("ERR damaged\n")
+        }
         Refusal(reason) => "ERR {reason.name}"
         // Nor may later lines overtake one that wasn't saved, such as a failed check.
         error.Error(failure) => {
@@ -78,21 +83,7 @@ pub fn send_goodbye(_socket: net.Conn, _reason: listener.EndReason) {}
 fn respond(edit board: Board, line: [u8]) -> Text {
   match protocol.parse(line) {
     :command(command) => {
-      reply = database.change(rules.no_caller(), (state, tx) => {
-        reply = commands.run(edit state, command)
-
-        // Sets can still be released when room is short, so a failed check has to be saved too.
-        // A removal adds a record, but has to work then all the same, to clear a jam. That's only
-        // for small changes, so the other requests do the filing.
-        if command is :check(_, _) | :remove(_) {
-          tx.allow_when_full()
-        } else {
-          state.gearboxes.file(filing_batch)
-        }
-
-        reply
-      })
-
+      reply = carry_out(command)
       if command is :ready(station) { board.follow(:station(station)) }
       reply
     }
@@ -106,4 +97,29 @@ fn respond(edit board: Board, line: [u8]) -> Text {
       "OK"
     }
   }
+}
+
+// The store stops the task that reads a damaged record, so each change gets one of its own.
+fn carry_out(command: Command) -> Text {
+  tasks.isolated(() => save(command)) catch tasks.StopReport(stop) {
+    if stop.code == tasks.damaged_row_code and not stop.had_side_effect { fail Refusal.damaged }
+    fail listener.EndReason.aborted
+  }
+}
+
+fn save(command: Command) -> Text {
+  database.change(rules.no_caller(), (state, tx) => {
+    reply = commands.run(edit state, command)
+
+    // Sets can still be released when room is short, so a failed check has to be saved too.
+    // A removal adds a record, but has to work then all the same, to clear a jam. That's only
+    // for small changes, so the other requests do the filing.
+    if command is :check(_, _) | :remove(_) {
+      tx.allow_when_full()
+    } else {
+      state.gearboxes.file(filing_batch)
+    }
+
+    reply
+  })
 }
