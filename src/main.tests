@@ -643,6 +643,36 @@ test "whatever fails, just one of the readings that race for the last of an allo
   })
 }
 
+// ## Shortages on the example line
+
+test "a pair that needs the same sizes as others adds to their count" {
+  with_worker(setup_file: example_setup, scene: () => {
+    for check in ["CHECK bore 62000", "CHECK length 60000", "CHECK shim 2000"] {
+      expect ask("gauges", check) == "OK good"
+    }
+
+    for n in 1..=6 {
+      expect ask("gauges", "MEASURE length s{n} 60000") == "OK s{n}@S{n}"
+    }
+
+    for i, size in [62012, 61994, 61994, 61994, 62000] {
+      expect ask("gauges", "MEASURE bore h{i + 1} {size}").starts_with("OK")
+    }
+
+    expect ask("display", "WATCH machinists")
+      == "OK\n+ OUT spacer\n+ SHORT spacer 1940..1952 2\n+ SHORT spacer 1940..1946 3"
+    expect ask("gauges", "MEASURE bore h6 61994") == "OK h6@H6"
+    expect hear("display").lines() == [
+      "- SHORT spacer 1940..1952 2",
+      "- SHORT spacer 1940..1946 3",
+      "+ SHORT spacer 1940..1946 6",
+    ]
+    expect notices_for("machinists") == ["OUT spacer", "SHORT spacer 1940..1946 6"]
+    expect ask("gauges", "MEASURE shim p1 1943") == "OK p1@P1"
+    expect notices_for("machinists") == ["SHORT spacer 1940..1946 5"]
+  })
+}
+
 // ## Restocking on the example line
 
 test "a restocked part feeds a waiting station, and can be restocked again until it's built" {
