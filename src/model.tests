@@ -610,27 +610,32 @@ fn Model.compare_shortages(self, kind: Kind, shorts: [Short]) {
     wanted.grow_by(short.count, short)
   }
 
-  expect @can_complete(wanted, firsts, seconds)
-
-  // Nothing is asked for only if no size that can be made would help.
-  if shorts.is_empty() {
-    for size in makeable.min..=makeable.max {
-      expect not @can_complete([Short { kind, low: size, high: size, count: 1 }], firsts, seconds)
-    }
-  }
+  expect Set.of(shorts.map(short => (short.low, short.high))).size == shorts.size
+  expect @can_complete(kind, wanted, firsts, seconds)
 }
 
-// Tries every way to give each wanted part two leftovers of its own.
-fn Model.can_complete(self, wanted: [Short], firsts: [Text], seconds: [Text]) -> Bool {
-  short = wanted.first() else return true
+// Tries every way to give each wanted part two leftovers of its own, so that no size that can be
+// made would help the rest.
+fn Model.can_complete(self, kind: Kind, wanted: [Short], firsts: [Text], seconds: [Text]) -> Bool {
+  short = wanted.first() else return not firsts.any(first => seconds.any(second => @can_help(kind, first, second)))
   firsts.any(first => seconds.any(second => {
     @suits(short, first, second)
       and @can_complete(
+        kind,
         wanted[1..],
         firsts.filter(other => other != first),
         seconds.filter(other => other != second),
       )
   }))
+}
+
+fn Model.can_help(self, kind: Kind, first: Str, second: Str) -> Bool {
+  makeable = bay(@setup, kind).sizes
+  for size in makeable.min..=makeable.max {
+    if @suits(Short { kind, low: size, high: size, count: 1 }, first, second) { return true }
+  }
+
+  false
 }
 
 // Whether any part of these sizes, read on any gauge of its kind, would fit with the other two.

@@ -51,6 +51,18 @@ pub fn shortages(line_setup: Setup, left: Stock, kind: Kind) -> List<Shortage> {
       and uses_as_second(result, part) <= seconds_for(left, kind).count(other => other == part)
   }
 
+  // No pair is left out. One more part couldn't complete any two leftovers that aren't counted.
+  claim line_setup.worst_error(kind) is some(error) and every first: Part, second: Part {
+    if uses_as_first(result, first) < firsts_for(left, kind).count(other => other == first)
+        and uses_as_second(result, second)
+          < seconds_for(left, kind).count(other => other == second) {
+      is_beyond_help(line_setup, kind, error, first, second)
+    }
+  }
+
+  // Nor is one lost on the way to a client, which would take two equal notices for one.
+  claim has_distinct_ranges(result)
+
   error = line_setup.worst_error(kind) else panic("a setup has a gauge for each kind")
   var (firsts, seconds) = match kind {
     :housing => (left.shafts, left.spacers)
@@ -69,6 +81,13 @@ pub fn shortages(line_setup: Setup, left: Stock, kind: Kind) -> List<Shortage> {
     invariant every part: Part {
       uses_as_second(found, part) + seconds.count(other => other == part)
         == seconds_for(left, kind).count(other => other == part)
+    }
+
+    invariant every earlier: Part, second: Part {
+      if uses_as_first(found, earlier) < firsts[..done].count(other => other == earlier)
+          and seconds.has(second) {
+        is_beyond_help(line_setup, kind, error, earlier, second)
+      }
     }
 
     options =
@@ -136,11 +155,7 @@ fn sizes_needed(
     if made.error == error {
       (result is some(sizes) and sizes.min <= made.size <= sizes.max)
         == (line_setup.bay(kind).sizes.min <= made.size <= line_setup.bay(kind).sizes.max
-          and match kind {
-            :housing => clearance.fits(line_setup.clearance, made, first, second)
-            :shaft => clearance.fits(line_setup.clearance, first, made, second)
-            :spacer => clearance.fits(line_setup.clearance, first, second, made)
-          })
+          and completes(line_setup.clearance, kind, made, first, second))
     }
   }
 
@@ -168,15 +183,46 @@ spec fn seconds_for(left: Stock, kind: Kind) -> [Part] {
 
 // Any part that reads within `sizes`, on a gauge that's at least this good, fits with the pair.
 spec fn suits(line_setup: Setup, kind: Kind, error: GaugeError, sizes: Limits, pair: Pair) -> Bool {
-  (limits, first, second) = (line_setup.clearance, pair.first.reading, pair.second.reading)
   every made: Reading {
     if made.error <= error and sizes.min <= made.size <= sizes.max {
-      match kind {
-        :housing => clearance.fits(limits, made, first, second)
-        :shaft => clearance.fits(limits, first, made, second)
-        :spacer => clearance.fits(limits, first, second, made)
-      }
+      completes(line_setup.clearance, kind, made, pair.first.reading, pair.second.reading)
     }
+  }
+}
+
+// No part that can be made, and is read on a gauge with this error, fits with these two.
+spec fn is_beyond_help(
+  line_setup: Setup,
+  kind: Kind,
+  error: GaugeError,
+  first: Part,
+  second: Part,
+) -> Bool {
+  makeable = line_setup.bay(kind).sizes
+  every made: Reading {
+    if made.error == error and makeable.min <= made.size <= makeable.max {
+      not completes(line_setup.clearance, kind, made, first.reading, second.reading)
+    }
+  }
+}
+
+spec fn completes(
+  limits: Limits,
+  kind: Kind,
+  made: Reading,
+  first: Reading,
+  second: Reading,
+) -> Bool {
+  match kind {
+    :housing => clearance.fits(limits, made, first, second)
+    :shaft => clearance.fits(limits, first, made, second)
+    :spacer => clearance.fits(limits, first, second, made)
+  }
+}
+
+spec fn has_distinct_ranges(found: [Shortage]) -> Bool {
+  every i in 0..found.size {
+    every j in 0..i { found[i].sizes != found[j].sizes }
   }
 }
 

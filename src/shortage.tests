@@ -40,6 +40,32 @@ test "needs that are close make one batch, and others stay apart" {
   ]) == ["OUT spacer", "SHORT spacer 26..34 1", "SHORT spacer 48..54 2"]
 }
 
+// Each of these needs spacers from the thinnest that can be made, so their ranges often coincide.
+type TightHousing = Int where 966 <= it <= 974
+
+test "a client sees one notice for each range, and the counts add up to all the pairs" (
+  drawn: [TightHousing; 12],
+) {
+  var larger = small_setup()
+  larger.housing.places = drawn.size
+  larger.shaft.places = drawn.size
+  var state = new_line(larger), board = notices.Board()
+  board.follow(:machinists)
+  var shown = Set<Text>()
+  for n, size in drawn {
+    send_all(edit state, ["MEASURE bore h{n} {size}", "MEASURE length s{n} 900"])
+    for line in board.update(board.standing(state)).lines() {
+      if line.starts_with("+") { shown.add(line[2..]) } else { shown.swap_remove(line[2..]) }
+    }
+
+    shorts = shown.keys()
+      .filter(line => line.starts_with("SHORT"))
+      .map(line => line.words().map(word => copy word))
+    expect Set.of(shorts.map(words => words[2])).size == shorts.size
+    expect shorts.sum(words => words[3].to_int() else panic("a shortage has a count")) == n + 1
+  }
+}
+
 test "nobody is asked for a size that can't be made, or for one to suit a held part" {
   expect advice(["MEASURE bore h1 1000", "MEASURE length s1 932"])
     == ["OUT spacer", "SHORT spacer 20..22 1"]
