@@ -1,7 +1,10 @@
 # Notes
 
 ## Open questions
-None.
+1. The counts for machinists leave out no pair that one more part could complete. If a kind has gauges
+   with different errors, I take that part to be read on the least accurate, since a `SHORT` promises a
+   fit on any of them. So a pair at the very edge of `sizes`, which only the better gauge could complete,
+   isn't counted. Should it be?
 
 ## What must always hold
 1. Every set that's released is within its clearance, even if all three gauges were as wrong as
@@ -31,6 +34,7 @@ None.
 18. A part that was given a different size while it was out is never released on its old reading.
 19. A failed check takes full effect, however many gearboxes rest on the gauge.
 20. A request that meets a damaged record is answered and changes nothing, and is never a `CHECK`.
+21. The counts that machinists see leave out no pair that one more part could complete.
 
 ## Other rules
 - The clearance has one spacer.

@@ -125,7 +125,7 @@ reconnects and asks again is sent all that still hold.
 | | `DRIFT gauge offset` | Its latest check was drifting. The offset is that reading less the master, as in `+2` or `-3` |
 | | `REMEASURE part` | The part is held |
 | | `SUSPECTS n` | That many gearboxes were built on a failed gauge's readings |
-| machinists | `SHORT kind low..high n` | Any n parts of these sizes could each complete a set, with parts that would otherwise be left over. The matcher may pair them differently, and make fewer. Shortages of different kinds are alternatives |
+| machinists | `SHORT kind low..high n` | Any n parts of these sizes could each complete a set, with parts that would otherwise be left over. The matcher may pair them differently, and make fewer. Each range of a kind has one notice, and a kind's counts leave out no pair that one more part could complete. Shortages of different kinds are alternatives |
 | | `OUT kind` | No part of that kind is free |
 | | `CLEAR part` | The rack is full and nothing fits, so take out at least one of these |
 
@@ -233,8 +233,9 @@ These hold for any order of requests and changes of setup.
 - A station joins the line at the back, and sets go to those at the front. It's only tested that `READY`
   gets it into the line, and that it keeps its turn until it has a set or sends `AWAY`.
 - Each part that a `SHORT` asks for would fit two leftover parts, at any size in the range and on any
-  gauge of its kind. No leftover is counted twice for one kind. It isn't proved that the range has every
-  size that would fit, or that the count is all that's needed.
+  gauge of its kind. No leftover is counted twice for one kind, and no range comes twice. One more part
+  within `sizes`, read on the least accurate gauge of its kind, couldn't complete any two leftovers that
+  aren't counted. It isn't proved that a range has every size that would fit.
 
 ### Where the proofs stop
 - They're about the saved state, from an empty data folder on, and take the store's word for what
@@ -250,8 +251,8 @@ These hold for any order of requests and changes of setup.
   checked by the rack on every release, and a bad one would panic and save nothing.
 - It's only tested that awkward parts go first (with pending parts left out), and that parts which failed
   together stay apart.
-- For machinists, it's only tested which parts count as left over (pending ones included), that a
-  shortage is reported whenever one more part would help, and when `OUT` and `CLEAR` appear.
+- For machinists, it's only tested which parts count as left over (pending ones included), and when
+  `OUT` and `CLEAR` appear.
 
 Most of that is tested by random shifts against a plain model (src/model.tests), which send every
 request that changes something, change the setup, and judge every reply and notice. src/main.tests

@@ -617,7 +617,8 @@ fn Model.compare_shortages(self, kind: Kind, shorts: [Short]) {
 // Tries every way to give each wanted part two leftovers of its own, so that no size that can be
 // made would help the rest.
 fn Model.can_complete(self, kind: Kind, wanted: [Short], firsts: [Text], seconds: [Text]) -> Bool {
-  short = wanted.first() else return not firsts.any(first => seconds.any(second => @can_help(kind, first, second)))
+  short = wanted.first()
+    else return not firsts.any(first => seconds.any(second => @can_help(kind, first, second)))
   firsts.any(first => seconds.any(second => {
     @suits(short, first, second)
       and @can_complete(

@@ -99,7 +99,42 @@ pub fn shortages(line_setup: Setup, left: Stock, kind: Kind) -> List<Shortage> {
     add_need(edit found, sizes, proof_only(Pair { first, second }))
   }
 
-  found.sorted_by(shortage => shortage.sizes.min)
+  one_for_each_range(found.sorted_by(shortage => shortage.sizes.min))
+}
+
+// Batches that began apart can narrow to the same range. They're only joined at the end, or a later
+// need would narrow them both.
+fn one_for_each_range(batches: [Shortage]) -> List<Shortage> {
+  claim has_distinct_ranges(result)
+  claim every line_setup: Setup, kind: Kind, error: GaugeError {
+    if every batch in batches { is_sound(line_setup, kind, error, batch) } {
+      every shortage in result { is_sound(line_setup, kind, error, shortage) }
+    }
+  }
+
+  claim has_same_uses(result, batches)
+
+  var joined = List<Shortage>()
+  for done, batch in batches {
+    invariant has_distinct_ranges(joined) and has_same_uses(joined, batches[..done])
+    invariant every line_setup: Setup, kind: Kind, error: GaugeError {
+      if every other in batches { is_sound(line_setup, kind, error, other) } {
+        every shortage in joined { is_sound(line_setup, kind, error, shortage) }
+      }
+    }
+
+    if joined.find_where(other => other.sizes == batch.sizes) is some(at) {
+      joined[at] = Shortage {
+        sizes: batch.sizes,
+        count: joined[at].count + batch.count,
+        partners: proof_only(joined[at].partners + batch.partners),
+      }
+    } else {
+      joined.push(batch)
+    }
+  }
+
+  joined
 }
 
 fn width(sizes: Limits) -> Int { sizes.max - sizes.min + 1 }
@@ -237,4 +272,11 @@ spec fn uses_as_first(found: [Shortage], part: Part) -> Int {
 
 spec fn uses_as_second(found: [Shortage], part: Part) -> Int {
   found.sum(shortage => shortage.partners.count(pair => pair.second == part))
+}
+
+spec fn has_same_uses(found: [Shortage], others: [Shortage]) -> Bool {
+  every part: Part {
+    uses_as_first(found, part) == uses_as_first(others, part)
+      and uses_as_second(found, part) == uses_as_second(others, part)
+  }
 }
