@@ -55,10 +55,10 @@ streamed, and a gauge has to send its readings in the order that it took them. S
 effect, and **isn't to be sent again**: reconnect, and go on with the next one.
 
 A reading is its gauge, serial and size, whether `MEASURE` or `REMEASURE` carries it. A well-formed one
-that's refused, for any reason but `ERR down` or `ERR damaged`, is remembered until it's accepted, and may be sent again
-later. If its gauge has been untrusted at any time since it was first sent, the part then gets that
-reading and is held. The reading is forgotten, so the next `REMEASURE` lifts the hold, even with the
-same size.
+that's refused, for any reason but `ERR down` or `ERR damaged`, is remembered until it's accepted, and may
+be sent again later. If its gauge has been untrusted at any time since it was first sent, the part then
+gets that reading and is held. The reading is forgotten, so the next `REMEASURE` lifts the hold, even
+with the same size.
 
 ## Restocking
 `RESTOCK` puts back a part that `REMOVE` took out, however long ago, with the reading and the record of
@@ -162,9 +162,9 @@ reconnects and asks again is sent all that still hold.
 - A start doesn't read every record, so the worker can start on a damaged folder. A request that needs
   a damaged record then gets `ERR damaged`, which closes the connection, and the log says that the
   data folder is damaged. Other requests go on. A `CHECK` needs no such record.
-- Restore the folder from a copy soon. The store can't merge a damaged file, so in the end, requests
-  that add a record, such as `BUILT` and `REMOVE`, get `ERR down`. In one trial that came after 1.4
-  million more removals. Checks still worked.
+- The store can't merge a damaged file, so in the end, requests that add a record, such as `BUILT` and
+  `REMOVE`, get `ERR down`. In one trial that came after 1.4 million more removals, and checks still
+  worked. So stop the worker soon, and put back a good copy of that `.table` file.
 - A journal that's been cut short after a crash can pass for an unfinished write, and the worker then
   starts without its latest changes.
 
@@ -213,8 +213,8 @@ These hold for any order of requests and changes of setup.
 - A removed part is remembered until `RESTOCK` or `MEASURE` lets it in. It's restocked with exactly the
   reading and the record of failures that it was last removed with, and uses no allowance.
 - Its gauge's checks and changes count while it's out, and so does a refused reading of another size.
-  So it comes back with the standing that [Restocking](#restocking) gives. A confirmed reading never waits for a check again. The limit on
-  what a failed check can cost covers restocked parts too.
+  So it comes back with the standing that [Restocking](#restocking) gives. A confirmed reading never
+  waits for a check again. The limit on what a failed check can cost covers restocked parts too.
 - A `RESTOCK` is accepted exactly when the part is in the rack, or is remembered and its bay has room.
   One that's refused changes nothing.
 
@@ -224,8 +224,8 @@ These hold for any order of requests and changes of setup.
 - A gearbox becomes suspect exactly when it's built with a held part, or when a gauge whose reading
   of one of its parts hasn't been confirmed fails a check, is changed or is dropped. It stays suspect
   until it's passed or stripped. Once it's passed, it never becomes suspect again.
-- A check or a change of setup rewrites no gearbox's record, so it's as quick to save for millions of
-  them as for one. Later requests tidy those records, which changes none of the above (src/gearboxes.stet).
+- A check or a change of setup rewrites no gearbox's record, however many rest on the gauge. Later
+  requests tidy those records, which changes none of the above (src/gearboxes.stet).
 
 **Stations and machinists** (src/stations.stet, src/shortage.stet)
 - No station waits in the line while three free parts fit, unless they're on record as having failed
@@ -240,7 +240,8 @@ These hold for any order of requests and changes of setup.
 ### Where the proofs stop
 - They're about the saved state, from an empty data folder on, and take the store's word for what
   its tables do. Reading the setup and requests, writing replies and notices (`GAUGES`, `DUE`, `DRIFT`,
-  the list and count of suspects, and a `SET`'s range included) and surviving crashes and power cuts are only tested.
+  the list and count of suspects, and a `SET`'s range included) and surviving crashes and power cuts are
+  only tested.
 - `ERR down` doesn't count as a refusal here. A request that gets it may still have been saved.
   Nor does `ERR damaged`, and it's only tested that such a request changes nothing.
 - It's only tested that `READY`, `AWAY`, `RETURN` and `FAILED` pass the right station and set to the
@@ -256,9 +257,14 @@ These hold for any order of requests and changes of setup.
 
 Most of that is tested by random shifts against a plain model (src/model.tests), which send every
 request that changes something, change the setup, and judge every reply and notice. src/main.tests
-runs the whole worker through races, crashes and disk faults, and test/ runs the built program.
+runs the whole worker through races, crashes, disk faults and damage, and test/ runs the built program.
+The scripts in slow/ fail a gauge under 500,000 gearboxes and damage a long-used folder. They take
+minutes, so run them by hand, as in `TMPDIR=/dev/shm PROGRAM=out/matcher PORT=7000 slow/unchecked.py`.
 
 ## Size
 The search tries every three free parts, so it suits a small rack. With 100 places in each bay,
 choosing a set takes about 5 ms, and a forecast of shortages about 0.1 s. That grows steeply: a
 forecast takes about 4 s with 200 places, and over a minute with 400.
+
+A check takes effect at once, however many gearboxes rest on its gauge. After one fails, the notices for
+gauges take about a second more for each million, until later requests have tidied those records.

@@ -194,8 +194,7 @@ fn apply(edit state: State, command: Command) -> Text {
       is_good = state.rack.check_gauge(gauge, size)
       if is_good and not was_good { state.refused.start_spell(gauge) }
 
-      // Nothing waits on a gauge that isn't good, so a broken one can't fill memory with its
-      // checks.
+      // Nothing waits on a gauge that isn't good, and a broken one mustn't fill memory with checks.
       if was_good {
         state.gearboxes.settle(gauge, is_good)
         state.removed.settle(gauge, is_good)

@@ -16,8 +16,7 @@ data FailedCheck {}
 pub type RemovedParts {
   // This grows for as long as the line runs, so it's on disk.
   by_serial: store.Table<Name, Removal, store.OnDisk> = store.Table(),
-  // By gauge, and the period that the check ended. It's in memory so that damage can't stop a
-  // check.
+  // By gauge, and the period that the check ended. It's in memory, so damage can't stop a check.
   failed_checks: store.Table<(Name, Int), FailedCheck> = store.Table(),
   by_gauge: store.Table<Name, Periods> = store.Table(),
 }
