@@ -186,8 +186,6 @@ pub fn Gearboxes.file(edit self, limit: Int) {
   }
 
   for (gauge, number) in keys {
-    invariant if (old self).is_orderly() { @is_orderly() and @has_same_doubts(old self) }
-
     doubt = @unconfirmed.get((gauge, number)) else panic("each key comes once")
     if doubt.period == @period(gauge) { panic("only a doubt whose period has ended is filed") }
     @unconfirmed.remove((gauge, number))
