@@ -31,6 +31,36 @@ fn hear(connection: Str) -> Text {
   write_bytes(connection, "", 1s).bytes().utf8_lossy().trim_end()
 }
 
+// The notices that stand now.
+fn notices_for(topic: Str) -> List<Text> {
+  reply = ask("observer", "WATCH {topic}")
+  close("observer")
+  expect reply.lines()[0] == "OK"
+  reply.lines()[1..].map(line => copy line.trim_prefix("+ "))
+}
+
+// Sends the requests at once, each on a connection of its own, while anything may fail. Returns
+// what came back for each, which may be nothing.
+fn race(requests: [Str]) -> List<Text> {
+  var replies = List<Text>()
+  simulate(() => {
+    replies = tasks.map(requests, request => ask(request, request))
+  })
+
+  replies
+}
+
+type Crash = kill | power_cut
+
+fn restart_after(crash: Crash) {
+  match crash {
+    :kill => kill()
+    :power_cut => power_loss()
+  }
+
+  start([])
+}
+
 fn check_gauges() {
   for check in good_checks { expect ask("checker", check) == "OK good" }
 }
@@ -39,8 +69,7 @@ test "a part and a gauge's check outlast a power cut" {
   with_worker(scene: () => {
     check_gauges()
     expect ask("before", "MEASURE bore h1 1000") == "OK h1@H1"
-    power_loss()
-    start([])
+    restart_after(:power_cut)
     expect ask("after", "MEASURE bore h2 1000") == "OK h2@H2"
   })
 }
@@ -87,8 +116,7 @@ test "a request to remeasure is pushed at once, and shown again after a restart"
     expect ask("gauge", "CHECK bore 1009") == "OK failed"
     expect hear("inspector") == "+ CALIBRATE bore\n+ REMEASURE h1@H1"
 
-    power_loss()
-    start([])
+    restart_after(:power_cut)
     expect ask("again", "WATCH gauges") == "OK\n+ CALIBRATE bore\n+ REMEASURE h1@H1"
   })
 }
@@ -105,8 +133,7 @@ test "a reading that was refused before its gauge failed is still held after a p
     for n in 1..=3 { measure_set(n) }
     expect ask("before", "MEASURE bore h4 1000") == "ERR full"
     expect ask("before", "MEASURE bore2 h5 1000") == "ERR full"
-    power_loss()
-    start([])
+    restart_after(:power_cut)
     expect ask("after", "CHECK bore 1030") == "OK failed"
     for request in ["CHECK bore 1000", "CHECK bore2 1000", "REMOVE h1", "REMOVE h2"] {
       expect ask("after", request).starts_with("OK")
@@ -124,8 +151,7 @@ test "a waiting station is sent its set, has it again after a restart, and is to
     measure_set(1)
     expect hear("east") == "+ SET east 1 h1@H1 s1@S1 p1@P1 44..56"
 
-    power_loss()
-    start([])
+    restart_after(:power_cut)
     expect ask("again", "READY east") == "OK\n+ SET east 1 h1@H1 s1@S1 p1@P1 44..56"
     expect ask("shim", "CHECK shim 55") == "OK failed"
     expect hear("again") == "- SET east 1 h1@H1 s1@S1 p1@P1 44..56\n+ STOP east 1 h1@H1 s1@S1 p1@P1"
@@ -139,8 +165,7 @@ test "a part that's in a gearbox can't come back, even after a restart" {
     expect ask("east", "READY east").contains("SET east 1")
     expect ask("east", "BUILT east 1") == "OK\n- SET east 1 h1@H1 s1@S1 p1@P1 44..56"
 
-    power_loss()
-    start([])
+    restart_after(:power_cut)
     expect ask("again", "MEASURE bore h1 1000") == "ERR built"
   })
 }
@@ -190,8 +215,7 @@ test "passing and stripping outlast a power cut, and a stripped gearbox's number
     expect ask("gauges", "CHECK bore 1010") == "OK failed"
     for request in ["PASSED 1", "STRIPPED 3"] { expect ask("inspector", request) == "OK" }
 
-    power_loss()
-    start([])
+    restart_after(:power_cut)
     expect ask("after", "SUSPECTS") == "OK 1\n2 h2"
     expect ask("after", "MEASURE bore2 h1 1000") == "ERR built"
     for request in ["MEASURE bore2 h3 1000", "MEASURE length s3 900", "MEASURE shim p3 50"] {
@@ -225,13 +249,6 @@ test "a line may have 1,024 bytes, and one that's longer or isn't text closes th
   })
 }
 
-// The sets that the stations have, each as its words without the "+ SET".
-fn released_sets() -> List<List<Text>> {
-  reply = ask("observer", "WATCH stations")
-  close("observer")
-  reply.lines()[1..].map(line => line.words().map(word => copy word)[2..])
-}
-
 test "whatever fails, stations that ask at once share no part, and keep the sets they were sent" {
   with_worker(scene: () => {
     check_gauges()
@@ -239,17 +256,12 @@ test "whatever fails, stations that ask at once share no part, and keep the sets
     for request in ["MEASURE bore h2 1000", "MEASURE length s2 900"] { _ = ask("gauges", request) }
 
     requests = ["READY a", "READY b", "READY c", "MEASURE shim p2 50"]
-    var replies = List<Text>()
-    simulate(() => {
-      replies = tasks.map(requests, request => ask(request, request))
-    })
-
-    power_loss()
-    start([])
+    replies = race(requests)
+    restart_after(:power_cut)
     if replies[3].starts_with("OK") { expect ask("observer", "RACK").contains("p2@P2") }
     for reply in replies {
       if reply.cut_text("+ SET ").1 is some(sent) {
-        expect released_sets().any(words => words.join(" ") == sent)
+        expect notices_for("stations").has("SET {sent}")
       }
     }
 
@@ -258,8 +270,8 @@ test "whatever fails, stations that ask at once share no part, and keep the sets
       expect reply.starts_with("OK")
     }
 
-    expect released_sets().flat_map(words => copy words[2..5]).sorted()
-      == ["h1@H1", "h2@H2", "p1@P1", "p2@P2", "s1@S1", "s2@S2"]
+    labels = notices_for("stations").flat_map(line => line.words().map(word => copy word)[3..6])
+    expect labels.sorted() == ["h1@H1", "h2@H2", "p1@P1", "p2@P2", "s1@S1", "s2@S2"]
   })
 }
 
@@ -270,17 +282,12 @@ test "whatever fails, a gearbox that's built as its gauge fails ends up suspect"
     expect ask("a", "READY a").contains("SET a 1")
 
     requests = ["BUILT a 1", "CHECK bore 1010"]
-    var replies = List<Text>()
-    simulate(() => {
-      replies = tasks.map(requests, request => ask(request, request))
-    })
-
+    replies = race(requests)
     for i, request in requests {
       if not replies[i].starts_with("OK") { expect ask("again", request).starts_with("OK") }
     }
 
-    power_loss()
-    start([])
+    restart_after(:power_cut)
     expect ask("after", "SUSPECTS") == "OK 1\n1 h1"
     expect ask("after", "WATCH gauges") == "OK\n+ CALIBRATE bore\n+ REMEASURE h2@H2\n+ SUSPECTS 1"
     expect ask("after", "READY b") == "OK"
@@ -347,17 +354,13 @@ fn with_example_line(scene: fn(), setup_file: Str = example_setup) {
 }
 
 test "a remeasurement that a failed gauge sent leaves its part held, until it's sent once more" {
-  mishap = each("nothing", "kill", "power cut")
+  mishap: Crash? = each(none, :kill, :power_cut)
   with_example_line(() => {
     converse("before", [
       ("CHECK bore 62030", "OK failed"),
       ("REMEASURE bore h1 62005", "ERR unchecked"),
     ])
-    if mishap != "nothing" {
-      if mishap == "kill" { kill() } else { power_loss() }
-      start([])
-    }
-
+    if mishap is some(crash) { restart_after(crash) }
     converse("after", [
       ("CHECK bore 62000", "OK good"),
       ("REMEASURE bore h1 62005", "OK h1@H1 held"),
@@ -373,13 +376,8 @@ test "whatever fails, a remeasurement that's refused as its gauge is put right i
   with_example_line(() => {
     expect ask("before", "CHECK bore OVER") == "OK failed"
     requests = ["REMEASURE bore h1 62005", "CHECK bore 62000", "READY east"]
-    var replies = List<Text>()
-    simulate(() => {
-      replies = tasks.map(requests, request => ask(request, request))
-    })
-
-    power_loss()
-    start([])
+    replies = race(requests)
+    restart_after(:power_cut)
     if replies[0] == "ERR unchecked" {
       converse("after", [
         ("CHECK bore 62000", "OK good"),
@@ -498,14 +496,6 @@ fn with_allowance_of_two(scene: fn()) {
   with_example_line(scene, setup_with(`"allowance": 2, "warn": 1`))
 }
 
-// The notices that stand now.
-fn notices_for(topic: Str) -> List<Text> {
-  reply = ask("observer", "WATCH {topic}")
-  close("observer")
-  expect reply.lines()[0] == "OK"
-  reply.lines()[1..].map(line => copy line.trim_prefix("+ "))
-}
-
 fn expect_bore(standing: Str) {
   expect ask("lister", "GAUGES") == "OK 3\nbore {standing}\nlength good -\nshim good -"
   close("lister")
@@ -520,8 +510,7 @@ fn use_up_allowance() {
   expect ask("before", "MEASURE bore h2 62001") == "OK h2@H2"
   expect hear("first display") == "+ DUE bore"
   expect ask("before", "MEASURE bore h3 62002") == "OK h3@H3 pending"
-  if each(true, false) { kill() } else { power_loss() }
-  start([])
+  restart_after(each(Crash.all))
 }
 
 test "a part beyond the allowance is pending and its gauge is due, even after a crash" {
@@ -577,11 +566,7 @@ test "a remeasurement that lifts a hold can leave its part pending" {
 test "a drifting check confirms readings and allows no more, even after a power cut" {
   with_allowance_of_two(() => {
     expect ask("before", "CHECK bore 61998") == "OK good drifting"
-    if each(false, true) {
-      power_loss()
-      start([])
-    }
-
+    if each(false, true) { restart_after(:power_cut) }
     expect_bore("drifting 0")
     expect ask("bore", "MEASURE bore h2 62001") == "OK h2@H2 pending"
     expect notices_for("gauges") == ["DRIFT bore -2", "DUE bore"]
@@ -624,13 +609,8 @@ test "a new allowance makes its gauge due, and takes effect at the next check" {
 test "whatever fails, just one of the readings that race for the last of an allowance gets it" {
   with_allowance_of_two(() => {
     requests = ["MEASURE bore h2 62000", "MEASURE bore h3 62000", "MEASURE bore h4 62000"]
-    var replies = List<Text>()
-    simulate(() => {
-      replies = tasks.map(requests, request => ask(request, request))
-    })
-
-    power_loss()
-    start([])
+    replies = race(requests)
+    restart_after(:power_cut)
     again = requests.map(request => ask("after", request))
     for i, reply in replies {
       if reply.starts_with("OK") { expect again[i] == reply }
@@ -697,8 +677,7 @@ test "a removed part keeps its reading and its standing through a crash" {
       ("REMOVE h1", "OK"),
       ("REMOVE s1", "OK"),
     ])
-    if each(true, false) { kill() } else { power_loss() }
-    start([])
+    restart_after(each(Crash.all))
     converse("after", [
       ("RACK", "OK 1\np1@P1 1980 shim unconfirmed"),
       ("RESTOCK h1", "OK h1@H1"),
@@ -816,8 +795,7 @@ test "the hold for another size outlasts a good check and a crash, and ends at a
       ("REMEASURE bore h1 62040", "ERR no_part"),
       ("CHECK bore 62000", "OK good"),
     ])
-    if each(true, false) { kill() } else { power_loss() }
-    start([])
+    restart_after(each(Crash.all))
     converse("after", [
       ("RESTOCK h1", "OK h1@H1 held"),
       ("REMEASURE bore h1 62002", "OK h1@H1"),
@@ -844,13 +822,8 @@ test "whatever fails, a part whose new size is refused as it's restocked isn't r
   with_example_line(() => {
     converse("before", [("REMOVE h1", "OK"), ("READY east", "OK")])
     requests = ["REMEASURE bore h1 62040", "CHECK bore 62000", "RESTOCK h1"]
-    var replies = List<Text>()
-    simulate(() => {
-      replies = tasks.map(requests, request => ask(request, request))
-    })
-
-    power_loss()
-    start([])
+    replies = race(requests)
+    restart_after(:power_cut)
     if replies[0] == "ERR no_part" {
       converse("after", [("RESTOCK h1", "OK h1@H1 held"), ("READY east", "OK")])
     }
@@ -870,13 +843,8 @@ test "a removed part is in no listing or notice, even when its gauge fails" {
 test "whatever fails, a part that's removed and restocked as its gauge fails ends up held" {
   with_example_line(() => {
     requests = ["REMOVE h1", "CHECK bore 62030", "RESTOCK h1"]
-    var replies = List<Text>()
-    simulate(() => {
-      replies = tasks.map(requests, request => ask(request, request))
-    })
-
-    power_loss()
-    start([])
+    replies = race(requests)
+    restart_after(:power_cut)
     if replies[1] != "OK failed" { expect ask("after", requests[1]) == "OK failed" }
     converse("after", [
       ("CHECK bore 62000", "OK good"),
@@ -895,13 +863,8 @@ test "whatever fails, just one of the parts that race for a place gets it, and t
       ("REMOVE h2", "OK"),
     ])
     requests = ["RESTOCK h1", "RESTOCK h2"]
-    var replies = List<Text>()
-    simulate(() => {
-      replies = tasks.map(requests, request => ask(request, request))
-    })
-
-    power_loss()
-    start([])
+    replies = race(requests)
+    restart_after(:power_cut)
     again = requests.map(request => ask("after", request))
     for i, reply in replies {
       if reply.starts_with("OK") or reply == "ERR full" { expect again[i] == reply }
