@@ -52,3 +52,40 @@ test "a fault that isn't a known gauge's check fails no gauge" {
     ("READY east", "OK\n+ SET east 1 h1@H1 s1@S1 p1@P1 52..68"),
   ]))
 }
+
+test "a held part that's removed is free again if its old MEASURE is repeated on a good gauge" {
+  with_example_line(() => {
+    converse("bore", [
+      ("CHECK bore 1", "OK failed"),
+      ("REMOVE h1", "OK"),
+      ("CHECK bore 62000", "OK good"),
+      ("MEASURE bore h1 62000", "OK h1@H1"),
+    ])
+    expect ask("bore", "RACK").lines().has("h1@H1 62000 bore unconfirmed")
+  })
+}
+
+test "gearboxes and removed parts are each judged by the check that came next, after a crash too" {
+  with_example_line(() => {
+    converse("before", [
+      ("READY east", "OK\n+ SET east 1 h1@H1 s1@S1 p1@P1 52..68"),
+      ("BUILT east 1", "OK\n- SET east 1 h1@H1 s1@S1 p1@P1 52..68"),
+      ("MEASURE bore h2 62000", "OK h2@H1"),
+      ("CHECK bore 62000", "OK good"),
+      ("REMOVE h2", "OK"),
+      ("MEASURE bore h3 62000", "OK h3@H1"),
+      ("REMOVE h3", "OK"),
+      ("CHECK bore 1", "OK failed"),
+      ("CHECK bore 1", "OK failed"),
+      ("CHECK bore 62000", "OK good"),
+    ])
+    restart_after(:kill)
+    converse("after", [
+      ("SUSPECTS", "OK 0"),
+      ("RESTOCK h2", "OK h2@H1"),
+      ("RESTOCK h3", "OK h3@H2 held"),
+      ("CHECK shim 1", "OK failed"),
+      ("SUSPECTS", "OK 1\n1 h1"),
+    ])
+  })
+}

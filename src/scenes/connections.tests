@@ -1,6 +1,8 @@
 // Lines, connections, and replies that wait for the disk.
 import server/scenarios { kill, set_disk_fault, start, wait, write_bytes }
-import ../main { ask, check_gauges, hear, measure_set, restart_after, with_worker }
+import ../main {
+  ask, check_gauges, hear, measure_set, restart_after, with_example_gauges, with_worker,
+}
 
 with scenarios
 
@@ -62,5 +64,19 @@ test "a request that can't be saved ends the connection, and releases nothing" {
     reply = write_bytes("east", "READY east\nREADY west\n", 10s)
     expect reply.bytes() == "ERR down\n" and reply.is_closed()
     expect hear("observer") == ""
+  })
+}
+
+test "every verb is known even with too many words, so the connection stays open" {
+  verbs = [
+    "CHECK", "MEASURE", "REMEASURE", "REMOVE", "RESTOCK", "READY", "AWAY", "RETURN", "FAILED",
+    "BUILT", "PASSED", "STRIPPED", "RACK", "SUSPECTS", "GAUGES", "WATCH",
+  ]
+  with_example_gauges(() => {
+    for verb in verbs {
+      reply = write_bytes("line", "{verb} bore a b c\n", 10s)
+      answer = if verb == "CHECK" { "OK failed\n" } else { "ERR bad\n" }
+      expect (verb, reply.bytes().utf8_lossy()) == (verb, answer) and not reply.is_closed()
+    }
   })
 }

@@ -1,7 +1,10 @@
 // Reading the setup, and changing it between two starts.
 import server/scenarios { power_loss, run_command, send_sigterm, start, write_file }
 import ../helpers { setup_json }
-import ../main { arguments, ask, check_gauges, example_with_bore, measure_set, with_worker }
+import ../main {
+  arguments, ask, check_gauges, example_setup, example_with_bore, expect_bore, measure_set,
+  with_example_line, with_worker,
+}
 
 with scenarios
 
@@ -88,5 +91,21 @@ test "a gauge that's changed while the worker is stopped has its parts held and 
     start([])
     expect ask("second", "WATCH gauges")
       == "OK\n+ CALIBRATE length\n+ REMEASURE s2@S2\n+ SUSPECTS 1"
+  })
+}
+
+test "a start that can't listen has still taken up its setup" {
+  with_example_line(() => {
+    send_sigterm()
+
+    // A worker with another data folder takes the port.
+    start(arguments.replace("--data data", "--data other").words().map(word => copy word))
+    write_file("setup.json", example_setup.replace(`3, "master": 62000`, `2, "master": 62000`))
+    expect run_command(arguments).exit_code == 1
+
+    write_file("setup.json", example_setup)
+    start(arguments.words().map(word => copy word))
+    expect_bore("untrusted 0")
+    expect ask("after", "RACK").lines().has("h1@H1 62000 bore held")
   })
 }

@@ -2,7 +2,8 @@
 import tasks
 import server/scenarios
 import ../main {
-  ask, check_gauges, hear, measure_set, notices_for, race, restart_after, with_worker,
+  ask, check_gauges, converse, hear, measure_set, notices_for, race, restart_after,
+  with_example_line, with_worker,
 }
 
 with scenarios
@@ -44,5 +45,22 @@ test "whatever fails, stations that ask at once share no part, and keep the sets
 
     labels = notices_for("stations").flat_map(line => line.words().map(word => copy word)[3..6])
     expect labels.sorted() == ["h1@H1", "h2@H2", "p1@P1", "p2@P2", "s1@S1", "s2@S2"]
+  })
+}
+
+test "a READY from a station that has a set is a repeat, so it has to ask again after reporting" {
+  with_example_line(() => {
+    converse("gauges", [
+      ("MEASURE bore h2 62000", "OK h2@H2"),
+      ("MEASURE length s2 59960", "OK s2@S2"),
+      ("MEASURE shim p2 1980", "OK p2@P2"),
+    ])
+    converse("east", [
+      ("READY east", "OK\n+ SET east 1 h1@H1 s1@S1 p1@P1 52..68"),
+      ("READY east", "OK"),
+      ("BUILT east 1", "OK\n- SET east 1 h1@H1 s1@S1 p1@P1 52..68"),
+    ])
+    expect notices_for("stations") == []
+    expect ask("east", "READY east") == "OK\n+ SET east 2 h2@H2 s2@S2 p2@P2 52..68"
   })
 }
