@@ -1,14 +1,34 @@
 // Plays long random shifts against a plain model of the line, which is written from the spec. It
 // sees only requests, replies and notices, and tells time by counting requests.
-import random
-import ./commands
-import ./helpers { new_line, send, small_setup }
-import ./notices
-import ./rack { Obstacle }
-import ./setup { Bay, Gauge, Kind, Limits, Name, Setup }
-import ./state { State }
+import ../commands
+import ../helpers { send, small_setup }
+import ../notices
+import ../rack { Obstacle }
+import ../setup { Bay, Gauge, Kind, Name, Setup }
+import ../state { State }
 
-data Piece {
+// One thing that happens on the line.
+pub type Step =
+  | check(gauge: Name, size: Int)
+  | fault(gauge: Name, words: Text)  // A check with something other than one whole number.
+  | measure(Reading)
+  | remeasure(Reading)
+  | remove(serial: Text)
+  | restock(serial: Text)
+  | ready(station: Text)
+  | away(station: Text)
+  | report(outcome: Outcome, station: Text, number: Int)
+  | pass(number: Int)
+  | strip(number: Int)
+  | restart(Setup)  // The worker is started again, with this in its setup file.
+
+pub table Outcome | verb: Str {
+  built           | "BUILT"
+  failed          | "FAILED"
+  returned        | "RETURN"
+}
+
+pub data Piece {
   kind: Kind,
   place: Int,
   gauge: Name,
@@ -21,17 +41,17 @@ data Piece {
   failures: List<Int> = [],
 }
 
-data Refused { gauge: Name, serial: Text, size: Int }
-data Job { number: Int, serials: List<Text> }
-data Gearbox { station: Text, pieces: Map<Text, Piece>, has_passed: Bool = false }
+pub data Reading { gauge: Name, serial: Text, size: Int }
+pub data Job { number: Int, serials: List<Text> }
+pub data Gearbox { station: Text, pieces: Map<Text, Piece>, has_passed: Bool = false }
 
-fn Gearbox.is_suspect(self) -> Bool { not @has_passed and @pieces.any((_, piece) => piece.is_held) }
+pub fn Gearbox.is_suspect(self) -> Bool {
+  not @has_passed and @pieces.any((_, piece) => piece.is_held)
+}
 
-type Model {
+pub data Model {
   now: Int = 0,
   setup: Setup = small_setup(),
-  has_allowances: Bool,  // Whether this shift's setups have `allowance` and `warn`.
-  has_restocks: Bool,    // Whether this shift often removes parts, and puts them back.
   last_good_check: Map<Name, Int> = Map(),
   // What each gauge's last good check allowed it, if that was limited, and its readings since then.
   allowed: Map<Name, Int> = Map(),
@@ -41,17 +61,12 @@ type Model {
   failed_gauges: Set<Name> = Set(),
   pieces: Map<Text, Piece> = Map(),
   removed: Map<Text, Piece> = Map(),
-  removed_unconfirmed: Set<Text> = Set(),  // The ones that were unconfirmed when last removed.
   // The readings that were refused, and whether their gauge has been untrusted at any time since.
-  refused: Map<Refused, Bool> = Map(),
+  refused: Map<Reading, Bool> = Map(),
   jobs: Map<Text, Job> = Map(),
   waiting: List<Text> = [],
   gearboxes: Map<Int, Gearbox> = Map(),
-  stripped_serials: List<Text> = [],
   set_count: Int = 0,
-  built_count: Int = 0,
-  // What has happened, so that a test can tell whether it tried everything.
-  seen: Set<Text> = Set(),
 }
 
 // This doesn't call Setup.bay, which the code and its claims already share.
@@ -59,15 +74,23 @@ fn bay(line_setup: Setup, kind: Kind) -> Bay {
   [line_setup.housing, line_setup.shaft, line_setup.spacer][Int(kind)]
 }
 
-fn Model.is_at_station(self, serial: Str) -> Bool { @jobs.any((_, job) => job.serials.has(serial)) }
+pub fn Model.is_at_station(self, serial: Str) -> Bool {
+  @jobs.any((_, job) => job.serials.has(serial))
+}
 
-fn Model.awaits_check(self, piece: Piece) -> Bool {
+pub fn Model.is_built(self, serial: Str) -> Bool {
+  @gearboxes.any((_, gearbox) => gearbox.pieces.has(serial))
+}
+
+pub fn Model.awaits_check(self, piece: Piece) -> Bool {
   not piece.is_held and piece.measured_at > (@last_good_check.get(piece.gauge) else 0)
 }
 
-fn Model.is_pending(self, piece: Piece) -> Bool { piece.is_over_allowance and @awaits_check(piece) }
+pub fn Model.is_pending(self, piece: Piece) -> Bool {
+  piece.is_over_allowance and @awaits_check(piece)
+}
 
-fn Model.has_pending(self, gauge: Name) -> Bool {
+pub fn Model.has_pending(self, gauge: Name) -> Bool {
   @pieces.any((_, piece) => piece.gauge == gauge and @is_pending(piece))
 }
 
@@ -94,7 +117,6 @@ fn Model.check(edit self, edit state: State, name: Name, size: Int) {
     is_drifting =
       gauge.warn is some(warn) and not (gauge.master - warn <= size <= gauge.master + warn)
     expect reply == if is_drifting { "OK good drifting" } else { "OK good" }
-    if @has_pending(name) { @seen.add("a check confirmed a pending part") }
     @failed_gauges.swap_remove(name)
     @last_good_check[name] = @now
     @reading_counts[name] = 0
@@ -109,8 +131,6 @@ fn Model.check(edit self, edit state: State, name: Name, size: Int) {
       } else {
         "+{size - gauge.master}"
       }
-
-      if gauge.allowance is none { @seen.add("a gauge with no allowance drifted") }
     }
   } else {
     expect reply == "OK failed"
@@ -119,31 +139,25 @@ fn Model.check(edit self, edit state: State, name: Name, size: Int) {
 }
 
 // The sets that have been stopped, and the gearboxes that are suspect.
-fn Model.damage(self) -> Int {
+pub fn Model.spoiled_count(self) -> Int {
   @jobs.count((_, job) => job.serials.any(serial => @pieces[serial].is_held)) + @suspects().size
 }
 
 fn Model.fail_check(edit self, gauge: Name) {
-  damage = @damage()
+  spoiled = @spoiled_count()
   @fail_gauge(gauge)
   allowed = @allowed.get(gauge) else return
-  expect @damage() - damage <= allowed
-  if @damage() - damage == allowed and allowed > 0 {
-    @seen.add("a failed check cost its whole allowance")
-  }
+  expect @spoiled_count() - spoiled <= allowed
 }
 
 // The gauge sends something other than one whole number for its check.
 fn Model.report_fault(edit self, edit state: State, name: Name, fault: Str) {
   expect send(edit state, "CHECK {name} {fault}")
     == if @setup.gauges.has(name) { "OK failed" } else { "ERR no_gauge" }
-  suspect_count = @suspects().size
   @fail_check(name)
-  if @suspects().size > suspect_count { @seen.add("a reported fault made a suspect") }
 }
 
 fn Model.fail_gauge(edit self, gauge: Name) {
-  if @has_pending(gauge) { @seen.add("a pending part was held") }
   @failed_gauges.add(gauge)
   @due.swap_remove(gauge)
   @offsets.swap_remove(gauge)
@@ -164,13 +178,13 @@ fn hold(edit pieces: Map<Text, Piece>, gauge: Name, since: Int) {
 
 // Returns the reply, and whether the gauge has been untrusted since the reading was first sent, by
 // either request.
-fn Model.send_reading(edit self, edit state: State, verb: Str, reading: Refused) -> (Text, Bool) {
+fn Model.send_reading(edit self, edit state: State, verb: Str, reading: Reading) -> (Text, Bool) {
   reply = send(edit state, "{verb} {reading.gauge} {reading.serial} {reading.size}")
   is_held = @failed_gauges.has(reading.gauge) or @refused.get(reading) == true
   if reply.starts_with("OK") {
     @refused.swap_remove(reading)
   } else {
-    @doubt_removed(reading)
+    @hold_if_resized(reading)
     @refused[reading] = is_held
   }
 
@@ -178,21 +192,15 @@ fn Model.send_reading(edit self, edit state: State, verb: Str, reading: Refused)
 }
 
 // A part that's out may have been reworked, if a refused reading gives it another size.
-fn Model.doubt_removed(edit self, reading: Refused) {
+fn Model.hold_if_resized(edit self, reading: Reading) {
   edit piece = @removed.get(reading.serial) else return
-  if piece.is_held { return }
-  piece.is_held = piece.size != reading.size
-  if @has_restocks {
-    line = if @refused.has(reading) { "a repeated line" } else { "a new line" }
-    @seen.add("{line} {if piece.is_held { "held" } else { "didn't hold" }} a removed part")
-  }
+  if piece.size != reading.size { piece.is_held = true }
 }
 
 fn Model.measure(edit self, edit state: State, name: Name, serial: Str, size: Int) {
-  (reply, is_held) = @send_reading(edit state, "MEASURE", Refused { gauge: name, serial, size })
-  if @gearboxes.any((_, gearbox) => gearbox.pieces.has(serial)) {
+  (reply, is_held) = @send_reading(edit state, "MEASURE", Reading { gauge: name, serial, size })
+  if @is_built(serial) {
     expect reply == "ERR built"
-    @seen.add("a built part was refused")
     return
   }
 
@@ -213,7 +221,6 @@ fn Model.measure(edit self, edit state: State, name: Name, serial: Str, size: In
     return
   }
 
-  if is_held and not @failed_gauges.has(name) { @seen.add("a refused reading outlasted a failure") }
   is_over_allowance = not is_held and @count_reading(name)
   @pieces[serial] = Piece {
     kind,
@@ -227,10 +234,7 @@ fn Model.measure(edit self, edit state: State, name: Name, serial: Str, size: In
   }
 
   expect reply == @placed(serial)
-  if @stripped_serials.has(serial) { @seen.add("a stripped part came back") }
-  if @removed.swap_remove(serial) is not none and @has_restocks {
-    @seen.add("a removed part was measured in")
-  }
+  @removed.swap_remove(serial)
 }
 
 fn Model.lowest_empty_place(self, kind: Kind) -> Int? {
@@ -245,8 +249,7 @@ fn Model.placed(self, serial: Str) -> Text {
 }
 
 fn Model.remeasure(edit self, edit state: State, name: Name, serial: Str, size: Int) {
-  reading = Refused { gauge: name, serial, size }
-  was_refused = @refused.has(reading)
+  reading = Reading { gauge: name, serial, size }
   (reply, is_held) = @send_reading(edit state, "REMEASURE", reading)
   if not @setup.gauges.has(name) {
     expect reply == "ERR no_gauge"
@@ -262,7 +265,6 @@ fn Model.remeasure(edit self, edit state: State, name: Name, serial: Str, size: 
     (kind, place, error_then) =
       (@pieces[serial].kind, @pieces[serial].place, @setup.gauges[name].error)
     is_over_allowance = not is_held and @count_reading(name)
-    if is_over_allowance and @pieces[serial].is_held { @seen.add("a held part became pending") }
     @pieces[serial] = Piece {
       kind,
       place,
@@ -275,9 +277,6 @@ fn Model.remeasure(edit self, edit state: State, name: Name, serial: Str, size: 
     }
 
     expect reply == @placed(serial)
-    if was_refused {
-      @seen.add("a refused reading {if is_held { "held" } else { "freed" }} a remeasured part")
-    }
   }
 }
 
@@ -289,8 +288,6 @@ fn Model.remove(edit self, edit state: State, serial: Str) {
     expect reply == if @pieces.has(serial) { "OK" } else { "ERR no_part" }
     piece = @pieces.get(serial) else return
     @removed[serial] = piece
-    @removed_unconfirmed.swap_remove(serial)
-    if @awaits_check(piece) and not @is_pending(piece) { @removed_unconfirmed.add(serial) }
     @pieces.retain((other, _) => other != serial)
   }
 }
@@ -299,92 +296,70 @@ fn Model.restock(edit self, edit state: State, serial: Str) {
   reply = send(edit state, "RESTOCK {serial}")
   if @pieces.has(serial) {
     expect reply == @placed(serial)
-    if @is_at_station(serial) { @seen.add("a part at a station was restocked") }
     return
   }
 
-  if @gearboxes.any((_, gearbox) => gearbox.pieces.has(serial)) {
+  if @is_built(serial) {
     expect reply == "ERR built"
-    @seen.add("a built part wasn't restocked")
     return
   }
 
   piece = @removed.get(serial) else {
     expect reply == "ERR no_part"
-    if @stripped_serials.has(serial) { @seen.add("a stripped part wasn't restocked") }
     return
   }
 
   place = @lowest_empty_place(piece.kind) else {
     expect reply == "ERR full"
-    @seen.add("a full bay kept a removed part out")
     return
   }
 
   @pieces[serial] = Piece { ..piece, place }
-  if @removed_unconfirmed.has(serial) and not @awaits_check(piece) {
-    @seen.add("an unconfirmed part came back {if piece.is_held { "held" } else { "confirmed" }}")
-  }
-
-  if @is_pending(piece) { @seen.add("a part came back pending") }
-  if not piece.failures.is_empty() { @seen.add("a part that had failed came back") }
   @removed.swap_remove(serial)
   expect reply == @placed(serial)
 }
 
-// Takes a part out, sends a reading of one that's out, or tries to bring back any part.
-fn Model.move_part(edit self, edit state: State, edit rng: random.Rng, known: Str) {
-  out = rng.choice(@removed.keys()) else known
-  match rng.below(11) {
-    0..=2 => @remove(edit state, known)
-    3..=7 => @restock(edit state, out)
-    8 => @restock(edit state, known)
-    9 => if @removed.get(out)?.size is some(size) {
-      @remeasure(edit state, gauge_names[rng.below(4)], out, size + rng.below(3) - 1)
-    }
-    else => @restock(edit state, "n{rng.below(150)}")
-  }
-}
-
 // The worker is started again, with this in its setup file.
 fn Model.restart(edit self, edit state: State, next: Setup) {
-  if next != @setup and not @jobs.is_empty() {
-    expect commands.adopt(edit state, next) fails Obstacle.set_at_station
-    @seen.add("a set kept the setup from changing")
-    return
-  }
+  if @obstacle_to(next) is some(obstacle) {
+    match obstacle {
+      :set_at_station => {
+        expect commands.adopt(edit state, next) fails Obstacle.set_at_station
+      }
+      :place_in_use => {
+        expect commands.adopt(edit state, next) fails Obstacle.place_in_use
+      }
+    }
 
-  if @pieces.any((_, piece) => piece.place > bay(next, piece.kind).places) {
-    expect commands.adopt(edit state, next) fails Obstacle.place_in_use
-    @seen.add("a part kept its bay from shrinking")
     return
   }
 
   commands.adopt(edit state, next)
   for name in gauge_names {
     if next.gauges.get(name) == @setup.gauges.get(name) { continue }
-    if next.gauges.get(name) is some(now)
-        and @setup.gauges.get(name) is some(was)
-        and now == Gauge { ..was, allowance: now.allowance, warn: now.warn } {
-      @seen.add("only a gauge's allowance or warn changed")
+    if @only_tunes(next, name) {
       if not @failed_gauges.has(name) { @due.add(name) }
       continue
     }
 
-    if @pieces.any((_, piece) => piece.gauge == name and not piece.is_held) {
-      @seen.add(
-        if next.gauges.has(name) { "a gauge in use changed" } else { "a gauge in use was dropped" }
-      )
-    }
-
-    suspect_count = @suspects().size
     @fail_gauge(name)
     hold(edit @pieces, name, 0)
     hold(edit @removed, name, 0)
-    if @suspects().size > suspect_count { @seen.add("a new setup made a suspect") }
   }
 
   @setup = next
+}
+
+pub fn Model.obstacle_to(self, next: Setup) -> Obstacle? {
+  if next != @setup and not @jobs.is_empty() { return :set_at_station }
+  if @pieces.any((_, piece) => piece.place > bay(next, piece.kind).places) { return :place_in_use }
+  none
+}
+
+pub fn Model.only_tunes(self, next: Setup, name: Name) -> Bool {
+  next.gauges.get(name) is some(now)
+    and @setup.gauges.get(name) is some(was)
+    and now == Gauge { ..was, allowance: now.allowance, warn: now.warn }
 }
 
 // A station with no set asks for one, and otherwise reports on the one that it has.
@@ -398,7 +373,6 @@ fn Model.work(edit self, edit state: State, station: Str, verb: Str) {
   is_suspect = verb == "BUILT" and job.serials.any(serial => @pieces[serial].is_held)
   expect send(edit state, "{verb} {station} {job.number}")
     == if is_suspect { "OK suspect" } else { "OK" }
-  if verb == "BUILT" { @built_count += 1 }
   for serial in job.serials {
     if verb == "BUILT" {
       piece = @pieces[serial]
@@ -415,17 +389,14 @@ fn Model.work(edit self, edit state: State, station: Str, verb: Str) {
 
 fn Model.leave(edit self, edit state: State, station: Str) {
   expect send(edit state, "AWAY {station}") == if @jobs.has(station) { "ERR in_set" } else { "OK" }
-  if @waiting.has(station) { @seen.add("a waiting station left") }
   @waiting.retain(other => other != station)
 }
 
 // A report that's late, repeated or from the wrong station changes nothing.
 fn Model.misreport(edit self, edit state: State, station: Str, verb: Str, number: Int) {
-  if @jobs.get(station)?.number == number { return }
   reply = send(edit state, "{verb} {station} {number}")
   if verb == "BUILT" and @gearboxes.get(number) is some(gearbox) and gearbox.station == station {
     expect reply == if gearbox.is_suspect() { "OK suspect" } else { "OK" }
-    @seen.add("a gearbox was reported twice")
   } else {
     expect reply == "ERR no_set"
   }
@@ -435,16 +406,13 @@ fn Model.pass(edit self, edit state: State, number: Int) {
   expect send(edit state, "PASSED {number}")
     == if @gearboxes.has(number) { "OK" } else { "ERR no_gearbox" }
   edit gearbox = @gearboxes.get(number) else return
-  if gearbox.is_suspect() { @seen.add("a suspect passed") }
   gearbox.has_passed = true
 }
 
 fn Model.strip(edit self, edit state: State, number: Int) {
   expect send(edit state, "STRIPPED {number}")
     == if @gearboxes.has(number) { "OK" } else { "ERR no_gearbox" }
-  gearbox = @gearboxes.swap_remove(number) else return
-  if gearbox.is_suspect() { @seen.add("a suspect was stripped") }
-  @stripped_serials.extend(gearbox.pieces.keys())
+  @gearboxes.swap_remove(number)
 }
 
 // The least and the most that a piece's true size can be.
@@ -536,9 +504,9 @@ fn Model.set_notice(self, station: Str) -> Text {
   "SET {details} {least}..{most}"
 }
 
-data Short { kind: Kind, low: Int, high: Int, count: Int }
+pub data Short { kind: Kind, low: Int, high: Int, count: Int }
 
-fn parse_short(line: Str) -> Short? {
+pub fn parse_short(line: Str) -> Short? {
   ["SHORT", kind, sizes, count] = line.words().list()[..] else return none
   (low, high) = sizes.cut_text("..")
   Short {
@@ -569,35 +537,30 @@ fn Model.compare_advice(edit self, state: State) {
   kept_places = if @waiting.is_empty() { 0 } else { @jobs.size }
   if Kind.all.all(kind => 0 < ahead.free(kind).size == bay(@setup, kind).places - kept_places) {
     for kind in Kind.all { expected.push("CLEAR {@label(ahead.free(kind)[0])}") }
-    @seen.add("the rack jammed")
   }
 
   expect advice.filter(line => parse_short(line) is none) == expected
   for kind in Kind.all {
     shorts = advice.filter_map(line => parse_short(line)).filter(short => short.kind == kind)
     ahead.compare_shortages(kind, shorts)
-    if shorts.any(short => short.count > 1) { @seen.add("several parts of a size were short") }
-    if shorts.size > 1 { @seen.add("several sizes of a kind were short") }
   }
 }
 
-// If a station is waiting and no part can come in, then someone has to be asked to remeasure or
-// take out a part, or to check a pending part's gauge, without counting on another station to
-// report. That only can't help when all of one kind are at stations.
-fn Model.expect_no_silent_stall(edit self, state: State) {
-  is_stalled = not @waiting.is_empty() and Kind.all.all(kind => {
+// A station is waiting, no part can come in, and not all of any kind are at stations.
+pub fn Model.is_stalled(self) -> Bool {
+  not @waiting.is_empty() and Kind.all.all(kind => {
     places = bay(@setup, kind).places
     @pieces.count((_, piece) => piece.kind == kind) == places and @jobs.size < places
   })
+}
 
-  if not is_stalled { return }
-
+// In a stall, someone has to be asked to remeasure or take out a part, or to check a pending part's
+// gauge, without counting on another station to report.
+fn Model.expect_no_silent_stall(edit self, state: State) {
+  if not @is_stalled() { return }
   lines = notices.current(state, :gauges) + notices.current(state, :machinists)
   if gauge_names.any(name => @has_pending(name) and lines.has("DUE {name}")) { return }
   expect lines.any(line => line.starts_with("REMEASURE") or line.starts_with("CLEAR"))
-  if not @jobs.is_empty() and not lines.any(line => line.starts_with("REMEASURE")) {
-    @seen.add("the rack jammed around a station's set")
-  }
 }
 
 fn Model.compare_shortages(self, kind: Kind, shorts: [Short]) {
@@ -649,7 +612,7 @@ fn Model.suits(self, short: Short, first: Str, second: Str) -> Bool {
   })
 }
 
-fn Model.suspects(self) -> List<Int> {
+pub fn Model.suspects(self) -> List<Int> {
   @gearboxes.keys().filter(number => @gearboxes[number].is_suspect()).sorted()
 }
 
@@ -709,210 +672,34 @@ fn Model.describe_gauge(self, name: Name) -> Text {
 
 fn Model.housing_in(self, gearbox: Int) -> Text { @gearboxes[gearbox].pieces.keys()[0] }
 
-const gauge_names: List<Name> = ["bore", "bore2", "length", "shim"]
+pub const gauge_names: List<Name> = ["bore", "bore2", "length", "shim"]
 
-// Changes one thing, or nothing. Only bore2 is dropped or moved, so each kind keeps a gauge.
-fn altered(line_setup: Setup, edit rng: random.Rng) -> Setup {
-  var next = copy line_setup
-  match rng.below(10) {
-    0 => next.clearance = Limits { min: 38 + rng.below(4), max: 59 + rng.below(4) }
-    1 => next.housing.places = 2 + rng.below(3)
-    2 => next.shaft.places = 2 + rng.below(3)
-    3 => next.spacer.places = 2 + rng.below(3)
-    4 => { next.gauges.swap_remove("bore2") }
-    5 => next.gauges["bore2"] = small_setup().gauges[gauge_names[rng.below(4)]]
-    6 | 7 => if edit next.gauges.get(gauge_names[rng.below(4)]) is some(gauge) {
-      if rng.below(4) == 0 {
-        gauge.master += 1
-      } else {
-        error = rng.below(4)
-        gauge = Gauge { ..gauge, error, warn: gauge.warn.map(warn => min(warn, error)) }
-      }
-    }
-    8 => next.spacer.sizes = Limits { min: 20 + rng.below(35), max: 55 + rng.below(25) }
-    else => {}
-  }
-
-  next
-}
-
-// Gives one gauge another allowance or warn, or takes one away.
-fn rescheduled(line_setup: Setup, edit rng: random.Rng) -> Setup {
-  var next = copy line_setup
-  if edit next.gauges.get(gauge_names[rng.below(4)]) is some(gauge) {
-    match rng.below(10) {
-      0 => gauge.allowance = none
-      1 => gauge.warn = none
-      2..=5 => gauge.warn = rng.below(gauge.error + 1)
-      else => gauge.allowance = rng.below(5)
-    }
-  }
-
-  next
-}
-
-// Takes one random step, and compares all that can be seen afterwards.
-fn Model.step(edit self, edit state: State, edit rng: random.Rng) {
+pub fn Model.take_step(edit self, edit state: State, step: Step) {
   @now += 1
-  gauge = gauge_names[rng.below(4)]
-  master = @setup.gauges.get(gauge)?.master else 1000
-  size = master + rng.below(13) - 6
-  fresh = "n{rng.below(150)}"
-  known = rng.choice(@pieces.keys()) else fresh
-  station = ["a", "b", "c"][rng.below(3)]
-  recent_set = max(@set_count + 1 - rng.below(6), 0)
-  match rng.below(if @has_restocks { 50 } else { 40 }) {
-    0 => if rng.below(4) == 0 {
-      @report_fault(edit state, gauge, ["", "OVER", "{master}.0", "{master} LOW"][rng.below(4)])
+  match step {
+    :check(gauge, size) => @check(edit state, gauge, size)
+    :fault(gauge, words) => @report_fault(edit state, gauge, words)
+    :measure(sent) => @measure(edit state, sent.gauge, sent.serial, sent.size)
+    :remeasure(sent) => @remeasure(edit state, sent.gauge, sent.serial, sent.size)
+    :remove(serial) => @remove(edit state, serial)
+    :restock(serial) => @restock(edit state, serial)
+    :ready(station) => @work(edit state, station, "READY")
+    :away(station) => @leave(edit state, station)
+    :report(outcome, station, number) => if @jobs.get(station)?.number == number {
+      @work(edit state, station, outcome.verb)
     } else {
-      @check(edit state, gauge, size)
+      @misreport(edit state, station, outcome.verb, number)
     }
-    1 if @has_allowances => @check(edit state, gauge, master + rng.below(5) - 2)
-    1..=3 => @check(edit state, gauge, master)
-    // Someone answers a call for a check, or a small allowance would leave little to build with.
-    4 | 5 if @has_allowances and rng.choice(@due.keys()) is some(due) =>
-      @check(edit state, due, @setup.gauges[due].master)
-    4..=14 => @measure(edit state, gauge, fresh, size)
-    15..=19 => @remeasure(edit state, gauge, known, size)
-    20 => @remove(edit state, known)
-    21 => @work(edit state, station, "RETURN")
-    22 | 23 => @work(edit state, station, "FAILED")
-    24..=29 => @work(edit state, station, "BUILT")
-    30 => @leave(edit state, station)
-    31 => @misreport(edit state, station, ["BUILT", "FAILED", "RETURN"][rng.below(3)], recent_set)
-    32 => @pass(edit state, recent_set)
-    33 => @strip(edit state, recent_set)
-    34 => if @pieces.get(known) is some(piece) {
-      @measure(edit state, piece.gauge, known, piece.size)
-    }
-    35 | 36 => if rng.choice(@refused.keys()) is some(again) {
-      @measure(edit state, again.gauge, again.serial, again.size)
-    }
-    37 | 38 => if rng.choice(@refused.keys().filter(sent => @pieces.has(sent.serial)))
-        is some(again) {
-      @remeasure(edit state, again.gauge, again.serial, again.size)
-    }
-    40..=49 => @move_part(edit state, edit rng, known)
-    else => if @has_allowances and rng.below(2) == 0 {
-      @restart(edit state, rescheduled(@setup, edit rng))
-    } else {
-      @restart(edit state, altered(@setup, edit rng))
-    }
+    :pass(number) => @pass(edit state, number)
+    :strip(number) => @strip(edit state, number)
+    :restart(next) => @restart(edit state, next)
   }
+}
 
-  // Filing lags far behind the checks in these shifts, as it would after a very large one.
-  if @now % 50 == 0 { state.gearboxes.file(2) }
+// Compares all that can be seen.
+pub fn Model.compare_all(edit self, edit state: State) {
   @read_sets(state)
   @compare(edit state)
   @compare_advice(state)
   @expect_no_silent_stall(state)
-}
-
-fn play_shift(seed: Int, has_allowances: Bool = false, has_restocks: Bool = false) -> Model {
-  var rng = random.new(seed), state = new_line(), model = Model { has_allowances, has_restocks }
-  if has_allowances {
-    for _ in 0..16 {
-      model.restart(edit state, rescheduled(model.setup, edit rng))
-    }
-  }
-
-  for _ in 0..1_500 { model.step(edit state, edit rng) }
-  model
-}
-
-test "whole shifts agree with the model" {
-  set_time_limit(120s)
-  var seen = Set<Text>()
-  for seed in 0..20 {
-    model = play_shift(seed)
-    expect model.built_count >= 5  // Otherwise the shift has tested very little.
-    seen.add_all(model.seen)
-  }
-
-  expect seen.keys().sorted() == [
-    "a built part was refused",
-    "a gauge in use changed",
-    "a gauge in use was dropped",
-    "a gearbox was reported twice",
-    "a new setup made a suspect",
-    "a part kept its bay from shrinking",
-    "a refused reading freed a remeasured part",
-    "a refused reading held a remeasured part",
-    "a refused reading outlasted a failure",
-    "a reported fault made a suspect",
-    "a set kept the setup from changing",
-    "a stripped part came back",
-    "a suspect passed",
-    "a suspect was stripped",
-    "a waiting station left",
-    "several parts of a size were short",
-    "several sizes of a kind were short",
-    "the rack jammed",
-    "the rack jammed around a station's set",
-  ]
-}
-
-test "whole shifts with allowances agree with the model" {
-  set_time_limit(120s)
-  var seen = Set<Text>()
-  for seed in 0..20 {
-    model = play_shift(seed, has_allowances: true)
-    expect model.built_count >= 5
-    seen.add_all(model.seen)
-  }
-
-  for event in [
-    "a check confirmed a pending part",
-    "a failed check cost its whole allowance",
-    "a gauge with no allowance drifted",
-    "a held part became pending",
-    "a pending part was held",
-    "only a gauge's allowance or warn changed",
-  ] {
-    expect seen.has(event)
-  }
-}
-
-test "whole shifts with restocking agree with the model" {
-  set_time_limit(120s)
-  var seen = Set<Text>()
-  for seed in 0..20 {
-    model = play_shift(seed, has_allowances: seed % 2 == 0, has_restocks: true)
-    expect model.built_count >= 5
-    seen.add_all(model.seen)
-  }
-
-  for event in [
-    "a built part wasn't restocked",
-    "a failed check cost its whole allowance",
-    "a full bay kept a removed part out",
-    "a new line didn't hold a removed part",
-    "a new line held a removed part",
-    "a part at a station was restocked",
-    "a part came back pending",
-    "a part that had failed came back",
-    "a removed part was measured in",
-    "a repeated line held a removed part",
-    "a stripped part wasn't restocked",
-    "an unconfirmed part came back confirmed",
-    "an unconfirmed part came back held",
-  ] {
-    expect seen.has(event)
-  }
-}
-
-// `stet test --for 5m` gives these new seeds for as long as it runs.
-test "any shift agrees with the model" (seed: Int) {
-  set_time_limit(120s)
-  _ = play_shift(seed)
-}
-
-test "any shift with allowances agrees with the model" (seed: Int) {
-  set_time_limit(120s)
-  _ = play_shift(seed, has_allowances: true)
-}
-
-test "any shift with restocking agrees with the model" (seed: Int, has_allowances: Bool) {
-  set_time_limit(120s)
-  _ = play_shift(seed, has_allowances, has_restocks: true)
 }
