@@ -1,11 +1,11 @@
-// Plays long random shifts against a plain model of the line, which is written from the spec. It
-// sees only requests, replies and notices, and tells time by counting requests.
-import ../commands
-import ../helpers { send, small_setup }
-import ../notices
+// A plain model of the line, which is written from the spec. It says what reply each step should
+// get, and what clients should then see. It runs none of the worker's code, and tells time by
+// counting steps.
+import ../helpers { small_setup }
 import ../rack { Obstacle }
 import ../setup { Bay, Gauge, Kind, Name, Setup }
-import ../state { State }
+
+pub const gauge_names: List<Name> = ["bore", "bore2", "length", "shim"]
 
 // One thing that happens on the line.
 pub type Step =
@@ -69,8 +69,202 @@ pub data Model {
   set_count: Int = 0,
 }
 
+// Returns the reply that the step should get.
+pub fn Model.take_step(edit self, step: Step) -> Text {
+  @now += 1
+  match step {
+    :check(gauge, size) => @check(gauge, size)
+    :fault(gauge, _) => @check(gauge, none)
+    :measure(reading) => @remember(reading, @measure(reading))
+    :remeasure(reading) => @remember(reading, @remeasure(reading))
+    :remove(serial) => @remove(serial)
+    :restock(serial) => @restock(serial)
+    :ready(station) => @join(station)
+    :away(station) => @leave(station)
+    :report(outcome, station, number) => @report(outcome, station, number)
+    :pass(number) => @pass(number)
+    :strip(number) => @strip(number)
+    :restart(next) => @restart(next)
+  }
+}
+
+// ## Gauges
+
+fn Model.check(edit self, name: Name, reading: Int?) -> Text {
+  gauge = @setup.gauges.get(name) else return "ERR no_gauge"
+  if reading is some(size) and gauge.master - gauge.error <= size <= gauge.master + gauge.error {
+    @pass_gauge(name, gauge, size)
+    return if @offsets.has(name) { "OK good drifting" } else { "OK good" }
+  }
+
+  @fail_gauge(name)
+  "OK failed"
+}
+
+fn Model.pass_gauge(edit self, name: Name, gauge: Gauge, size: Int) {
+  @failed_gauges.swap_remove(name)
+  @last_good_check[name] = @now
+  @reading_counts[name] = 0
+  @due.swap_remove(name)
+  @allowed.swap_remove(name)
+  if gauge.allowance is some(allowance) { @allowed[name] = allowance }
+  @offsets.swap_remove(name)
+  if gauge.warn is some(warn) and not (gauge.master - warn <= size <= gauge.master + warn) {
+    @allowed[name] = 0
+    @offsets[name] = if size < gauge.master {
+      "-{gauge.master - size}"
+    } else {
+      "+{size - gauge.master}"
+    }
+  }
+}
+
+fn Model.fail_gauge(edit self, gauge: Name) {
+  @failed_gauges.add(gauge)
+  @due.swap_remove(gauge)
+  @offsets.swap_remove(gauge)
+  since = @last_good_check.get(gauge) else 0
+  hold(edit @pieces, gauge, since)
+  hold(edit @removed, gauge, since)
+  for _, edit gearbox in @gearboxes { hold(edit gearbox.pieces, gauge, since) }
+  for reading, edit is_doubtful in @refused {
+    if reading.gauge == gauge { is_doubtful = true }
+  }
+}
+
+fn hold(edit pieces: Map<Text, Piece>, gauge: Name, since: Int) {
+  for _, edit piece in pieces {
+    if piece.gauge == gauge and piece.measured_at > since { piece.is_held = true }
+  }
+}
+
+// Counts a reading that doesn't leave its part held, and returns whether it's one too many.
+fn Model.count_reading(edit self, gauge: Name) -> Bool {
+  @reading_counts.increment(gauge)
+  allowed = @allowed.get(gauge) else return false
+  if @reading_counts[gauge] >= allowed { @due.add(gauge) }
+  @reading_counts[gauge] > allowed
+}
+
+// The worker is started again. Returns "started", or the name of what's in the way.
+fn Model.restart(edit self, next: Setup) -> Text {
+  if @obstacle_to(next) is some(obstacle) { return obstacle.name }
+  for name in gauge_names {
+    if next.gauges.get(name) == @setup.gauges.get(name) { continue }
+    if @only_tunes(next, name) {
+      if not @failed_gauges.has(name) { @due.add(name) }
+    } else {
+      @fail_gauge(name)
+      hold(edit @pieces, name, 0)
+      hold(edit @removed, name, 0)
+    }
+  }
+
+  @setup = next
+  "started"
+}
+
+pub fn Model.obstacle_to(self, next: Setup) -> Obstacle? {
+  if next != @setup and not @jobs.is_empty() { return :set_at_station }
+  if @pieces.any((_, piece) => piece.place > bay(next, piece.kind).places) { return :place_in_use }
+  none
+}
+
+pub fn Model.only_tunes(self, next: Setup, name: Name) -> Bool {
+  next.gauges.get(name) is some(now)
+    and @setup.gauges.get(name) is some(was)
+    and now == Gauge { ..was, allowance: now.allowance, warn: now.warn }
+}
+
+// ## Parts
+
+fn Model.measure(edit self, reading: Reading) -> Text {
+  if @is_built(reading.serial) { return "ERR built" }
+  gauge = @setup.gauges.get(reading.gauge) else return "ERR no_gauge"
+  if @pieces.get(reading.serial) is some(known) {
+    is_repeat = known.gauge == reading.gauge
+      and known.size == reading.size
+      and known.error_then == gauge.error
+    return if is_repeat { @placed(reading.serial) } else { "ERR in_rack" }
+  }
+
+  place = @lowest_empty_place(gauge.measures) else return "ERR full"
+  @removed.swap_remove(reading.serial)
+  @accept(reading, gauge, place)
+}
+
+fn Model.remeasure(edit self, reading: Reading) -> Text {
+  gauge = @setup.gauges.get(reading.gauge) else return "ERR no_gauge"
+  known = @pieces.get(reading.serial) else return "ERR no_part"
+  if known.kind != gauge.measures { return "ERR wrong_kind" }
+  if @failed_gauges.has(reading.gauge) { return "ERR unchecked" }
+  if @is_at_station(reading.serial) { return "ERR in_set" }
+  @accept(reading, gauge, known.place)
+}
+
+fn Model.accept(edit self, reading: Reading, gauge: Gauge, place: Int) -> Text {
+  is_held = @is_untrusted(reading)
+  is_over_allowance = not is_held and @count_reading(reading.gauge)
+  @pieces[reading.serial] = Piece {
+    kind: gauge.measures,
+    place,
+    gauge: reading.gauge,
+    size: reading.size,
+    error_then: gauge.error,
+    measured_at: @now,
+    is_held,
+    is_over_allowance,
+  }
+
+  @placed(reading.serial)
+}
+
+// Whether the gauge has been untrusted since the reading was first sent, by either request.
+fn Model.is_untrusted(self, reading: Reading) -> Bool {
+  @failed_gauges.has(reading.gauge) or @refused.get(reading) == true
+}
+
+// A refused reading is remembered until it's accepted. Returns the reply that it's given.
+fn Model.remember(edit self, reading: Reading, reply: Text) -> Text {
+  if reply.starts_with("OK") {
+    @refused.swap_remove(reading)
+    return reply
+  }
+
+  @refused[reading] = @is_untrusted(reading)
+
+  // A part that's out may have been reworked, if the reading gives it another size.
+  if edit @removed.get(reading.serial) is some(piece) and piece.size != reading.size {
+    piece.is_held = true
+  }
+
+  reply
+}
+
+fn Model.remove(edit self, serial: Str) -> Text {
+  if @is_at_station(serial) { return "ERR in_set" }
+  @removed[serial] = @pieces.get(serial) else return "ERR no_part"
+  @pieces.retain((other, _) => other != serial)
+  "OK"
+}
+
+fn Model.restock(edit self, serial: Str) -> Text {
+  if @pieces.has(serial) { return @placed(serial) }
+  if @is_built(serial) { return "ERR built" }
+  piece = @removed.get(serial) else return "ERR no_part"
+  place = @lowest_empty_place(piece.kind) else return "ERR full"
+  @pieces[serial] = Piece { ..piece, place }
+  @removed.swap_remove(serial)
+  @placed(serial)
+}
+
+fn Model.lowest_empty_place(self, kind: Kind) -> Int? {
+  taken = @pieces.values().filter(piece => piece.kind == kind).map(piece => piece.place)
+  List.filled_by(bay(@setup, kind).places, i => i + 1).first_where(n => not taken.has(n))
+}
+
 // This doesn't call Setup.bay, which the code and its claims already share.
-fn bay(line_setup: Setup, kind: Kind) -> Bay {
+pub fn bay(line_setup: Setup, kind: Kind) -> Bay {
   [line_setup.housing, line_setup.shaft, line_setup.spacer][Int(kind)]
 }
 
@@ -94,48 +288,70 @@ pub fn Model.has_pending(self, gauge: Name) -> Bool {
   @pieces.any((_, piece) => piece.gauge == gauge and @is_pending(piece))
 }
 
-// Counts a reading that doesn't leave its part held, and returns whether it's one too many.
-fn Model.count_reading(edit self, gauge: Name) -> Bool {
-  @reading_counts.increment(gauge)
-  allowed = @allowed.get(gauge) else return false
-  if @reading_counts[gauge] >= allowed { @due.add(gauge) }
-  @reading_counts[gauge] > allowed
+// ## Stations and gearboxes
+
+fn Model.join(edit self, station: Str) -> Text {
+  if not @jobs.has(station) { @waiting.push_unique(station) }
+  "OK"
 }
 
-fn Model.label(self, serial: Str) -> Text {
-  "{serial}@{@pieces[serial].kind.letter}{@pieces[serial].place}"
+fn Model.leave(edit self, station: Str) -> Text {
+  if @jobs.has(station) { return "ERR in_set" }
+  @waiting.retain(other => other != station)
+  "OK"
 }
 
-fn Model.check(edit self, edit state: State, name: Name, size: Int) {
-  reply = send(edit state, "CHECK {name} {size}")
-  gauge = @setup.gauges.get(name) else {
-    expect reply == "ERR no_gauge"
-    return
+// The station that has waited longest gets these parts. Returns that station.
+pub fn Model.release(edit self, serials: List<Text>) -> Text {
+  station = @waiting.remove(0)
+  @set_count += 1
+  @jobs[station] = Job { number: @set_count, serials }
+  station
+}
+
+fn Model.report(edit self, outcome: Outcome, station: Str, number: Int) -> Text {
+  if @jobs.get(station) is some(job) and job.number == number {
+    @end_job(outcome, station, job)
+    if outcome is not :built { return "OK" }
   }
 
-  if gauge.master - gauge.error <= size <= gauge.master + gauge.error {
-    is_drifting =
-      gauge.warn is some(warn) and not (gauge.master - warn <= size <= gauge.master + warn)
-    expect reply == if is_drifting { "OK good drifting" } else { "OK good" }
-    @failed_gauges.swap_remove(name)
-    @last_good_check[name] = @now
-    @reading_counts[name] = 0
-    @due.swap_remove(name)
-    @allowed.swap_remove(name)
-    if gauge.allowance is some(allowance) { @allowed[name] = allowance }
-    @offsets.swap_remove(name)
-    if is_drifting {
-      @allowed[name] = 0
-      @offsets[name] = if size < gauge.master {
-        "-{gauge.master - size}"
-      } else {
-        "+{size - gauge.master}"
-      }
-    }
+  // A report that's late, repeated or from the wrong station changes nothing.
+  if outcome is :built and @gearboxes.get(number) is some(gearbox) and gearbox.station == station {
+    if gearbox.is_suspect() { "OK suspect" } else { "OK" }
   } else {
-    expect reply == "OK failed"
-    @fail_check(name)
+    "ERR no_set"
   }
+}
+
+fn Model.end_job(edit self, outcome: Outcome, station: Str, job: Job) {
+  @jobs.swap_remove(station)
+  match outcome {
+    :built => {
+      pieces = Map.of(job.serials, serial => (serial, @pieces[serial]))
+      @gearboxes[job.number] = Gearbox { station, pieces }
+      @pieces.retain((serial, _) => not job.serials.has(serial))
+    }
+    :failed => for serial in job.serials {
+      edit piece = @pieces[serial]
+      piece.failures.push(job.number)
+      if piece.failures.size > 1 { piece.is_held = true }
+    }
+    :returned => {}
+  }
+}
+
+fn Model.pass(edit self, number: Int) -> Text {
+  edit gearbox = @gearboxes.get(number) else return "ERR no_gearbox"
+  gearbox.has_passed = true
+  "OK"
+}
+
+fn Model.strip(edit self, number: Int) -> Text {
+  if @gearboxes.swap_remove(number) is none { "ERR no_gearbox" } else { "OK" }
+}
+
+pub fn Model.suspects(self) -> List<Int> {
+  @gearboxes.keys().filter(number => @gearboxes[number].is_suspect()).sorted()
 }
 
 // The sets that have been stopped, and the gearboxes that are suspect.
@@ -143,277 +359,7 @@ pub fn Model.spoiled_count(self) -> Int {
   @jobs.count((_, job) => job.serials.any(serial => @pieces[serial].is_held)) + @suspects().size
 }
 
-fn Model.fail_check(edit self, gauge: Name) {
-  spoiled = @spoiled_count()
-  @fail_gauge(gauge)
-  allowed = @allowed.get(gauge) else return
-  expect @spoiled_count() - spoiled <= allowed
-}
-
-// The gauge sends something other than one whole number for its check.
-fn Model.report_fault(edit self, edit state: State, name: Name, fault: Str) {
-  expect send(edit state, "CHECK {name} {fault}")
-    == if @setup.gauges.has(name) { "OK failed" } else { "ERR no_gauge" }
-  @fail_check(name)
-}
-
-fn Model.fail_gauge(edit self, gauge: Name) {
-  @failed_gauges.add(gauge)
-  @due.swap_remove(gauge)
-  @offsets.swap_remove(gauge)
-  since = @last_good_check.get(gauge) else 0
-  hold(edit @pieces, gauge, since)
-  hold(edit @removed, gauge, since)
-  for _, edit gearbox in @gearboxes { hold(edit gearbox.pieces, gauge, since) }
-  for reading, edit is_doubtful in @refused {
-    if reading.gauge == gauge { is_doubtful = true }
-  }
-}
-
-fn hold(edit pieces: Map<Text, Piece>, gauge: Name, since: Int) {
-  for _, edit piece in pieces {
-    if piece.gauge == gauge and piece.measured_at > since { piece.is_held = true }
-  }
-}
-
-// Returns the reply, and whether the gauge has been untrusted since the reading was first sent, by
-// either request.
-fn Model.send_reading(edit self, edit state: State, verb: Str, reading: Reading) -> (Text, Bool) {
-  reply = send(edit state, "{verb} {reading.gauge} {reading.serial} {reading.size}")
-  is_held = @failed_gauges.has(reading.gauge) or @refused.get(reading) == true
-  if reply.starts_with("OK") {
-    @refused.swap_remove(reading)
-  } else {
-    @hold_if_resized(reading)
-    @refused[reading] = is_held
-  }
-
-  (reply, is_held)
-}
-
-// A part that's out may have been reworked, if a refused reading gives it another size.
-fn Model.hold_if_resized(edit self, reading: Reading) {
-  edit piece = @removed.get(reading.serial) else return
-  if piece.size != reading.size { piece.is_held = true }
-}
-
-fn Model.measure(edit self, edit state: State, name: Name, serial: Str, size: Int) {
-  (reply, is_held) = @send_reading(edit state, "MEASURE", Reading { gauge: name, serial, size })
-  if @is_built(serial) {
-    expect reply == "ERR built"
-    return
-  }
-
-  gauge = @setup.gauges.get(name) else {
-    expect reply == "ERR no_gauge"
-    return
-  }
-
-  if @pieces.get(serial) is some(known) {
-    is_repeat = known.gauge == name and known.size == size and known.error_then == gauge.error
-    expect reply == if is_repeat { @placed(serial) } else { "ERR in_rack" }
-    return
-  }
-
-  kind = gauge.measures
-  place = @lowest_empty_place(kind) else {
-    expect reply == "ERR full"
-    return
-  }
-
-  is_over_allowance = not is_held and @count_reading(name)
-  @pieces[serial] = Piece {
-    kind,
-    place,
-    gauge: name,
-    size,
-    error_then: gauge.error,
-    measured_at: @now,
-    is_held,
-    is_over_allowance,
-  }
-
-  expect reply == @placed(serial)
-  @removed.swap_remove(serial)
-}
-
-fn Model.lowest_empty_place(self, kind: Kind) -> Int? {
-  taken = @pieces.values().filter(piece => piece.kind == kind).map(piece => piece.place)
-  List.filled_by(bay(@setup, kind).places, i => i + 1).first_where(n => not taken.has(n))
-}
-
-fn Model.placed(self, serial: Str) -> Text {
-  piece = @pieces[serial]
-  ending = if piece.is_held { " held" } else if @is_pending(piece) { " pending" } else { "" }
-  "OK {@label(serial)}{ending}"
-}
-
-fn Model.remeasure(edit self, edit state: State, name: Name, serial: Str, size: Int) {
-  reading = Reading { gauge: name, serial, size }
-  (reply, is_held) = @send_reading(edit state, "REMEASURE", reading)
-  if not @setup.gauges.has(name) {
-    expect reply == "ERR no_gauge"
-  } else if not @pieces.has(serial) {
-    expect reply == "ERR no_part"
-  } else if @pieces[serial].kind != @setup.gauges[name].measures {
-    expect reply == "ERR wrong_kind"
-  } else if @failed_gauges.has(name) {
-    expect reply == "ERR unchecked"
-  } else if @is_at_station(serial) {
-    expect reply == "ERR in_set"
-  } else {
-    (kind, place, error_then) =
-      (@pieces[serial].kind, @pieces[serial].place, @setup.gauges[name].error)
-    is_over_allowance = not is_held and @count_reading(name)
-    @pieces[serial] = Piece {
-      kind,
-      place,
-      gauge: name,
-      size,
-      error_then,
-      measured_at: @now,
-      is_held,
-      is_over_allowance,
-    }
-
-    expect reply == @placed(serial)
-  }
-}
-
-fn Model.remove(edit self, edit state: State, serial: Str) {
-  reply = send(edit state, "REMOVE {serial}")
-  if @is_at_station(serial) {
-    expect reply == "ERR in_set"
-  } else {
-    expect reply == if @pieces.has(serial) { "OK" } else { "ERR no_part" }
-    piece = @pieces.get(serial) else return
-    @removed[serial] = piece
-    @pieces.retain((other, _) => other != serial)
-  }
-}
-
-fn Model.restock(edit self, edit state: State, serial: Str) {
-  reply = send(edit state, "RESTOCK {serial}")
-  if @pieces.has(serial) {
-    expect reply == @placed(serial)
-    return
-  }
-
-  if @is_built(serial) {
-    expect reply == "ERR built"
-    return
-  }
-
-  piece = @removed.get(serial) else {
-    expect reply == "ERR no_part"
-    return
-  }
-
-  place = @lowest_empty_place(piece.kind) else {
-    expect reply == "ERR full"
-    return
-  }
-
-  @pieces[serial] = Piece { ..piece, place }
-  @removed.swap_remove(serial)
-  expect reply == @placed(serial)
-}
-
-// The worker is started again, with this in its setup file.
-fn Model.restart(edit self, edit state: State, next: Setup) {
-  if @obstacle_to(next) is some(obstacle) {
-    match obstacle {
-      :set_at_station => {
-        expect commands.adopt(edit state, next) fails Obstacle.set_at_station
-      }
-      :place_in_use => {
-        expect commands.adopt(edit state, next) fails Obstacle.place_in_use
-      }
-    }
-
-    return
-  }
-
-  commands.adopt(edit state, next)
-  for name in gauge_names {
-    if next.gauges.get(name) == @setup.gauges.get(name) { continue }
-    if @only_tunes(next, name) {
-      if not @failed_gauges.has(name) { @due.add(name) }
-      continue
-    }
-
-    @fail_gauge(name)
-    hold(edit @pieces, name, 0)
-    hold(edit @removed, name, 0)
-  }
-
-  @setup = next
-}
-
-pub fn Model.obstacle_to(self, next: Setup) -> Obstacle? {
-  if next != @setup and not @jobs.is_empty() { return :set_at_station }
-  if @pieces.any((_, piece) => piece.place > bay(next, piece.kind).places) { return :place_in_use }
-  none
-}
-
-pub fn Model.only_tunes(self, next: Setup, name: Name) -> Bool {
-  next.gauges.get(name) is some(now)
-    and @setup.gauges.get(name) is some(was)
-    and now == Gauge { ..was, allowance: now.allowance, warn: now.warn }
-}
-
-// A station with no set asks for one, and otherwise reports on the one that it has.
-fn Model.work(edit self, edit state: State, station: Str, verb: Str) {
-  job = @jobs.swap_remove(station) else {
-    expect send(edit state, "READY {station}") == "OK"
-    @waiting.push_unique(station)
-    return
-  }
-
-  is_suspect = verb == "BUILT" and job.serials.any(serial => @pieces[serial].is_held)
-  expect send(edit state, "{verb} {station} {job.number}")
-    == if is_suspect { "OK suspect" } else { "OK" }
-  for serial in job.serials {
-    if verb == "BUILT" {
-      piece = @pieces[serial]
-      @pieces.retain((other, _) => other != serial)
-      @gearboxes.get_or_insert(job.number, Gearbox { station, pieces: Map() }).pieces[serial] =
-        piece
-    } else if verb == "FAILED" {
-      edit piece = @pieces[serial]
-      piece.failures.push(job.number)
-      if piece.failures.size > 1 { piece.is_held = true }
-    }
-  }
-}
-
-fn Model.leave(edit self, edit state: State, station: Str) {
-  expect send(edit state, "AWAY {station}") == if @jobs.has(station) { "ERR in_set" } else { "OK" }
-  @waiting.retain(other => other != station)
-}
-
-// A report that's late, repeated or from the wrong station changes nothing.
-fn Model.misreport(edit self, edit state: State, station: Str, verb: Str, number: Int) {
-  reply = send(edit state, "{verb} {station} {number}")
-  if verb == "BUILT" and @gearboxes.get(number) is some(gearbox) and gearbox.station == station {
-    expect reply == if gearbox.is_suspect() { "OK suspect" } else { "OK" }
-  } else {
-    expect reply == "ERR no_set"
-  }
-}
-
-fn Model.pass(edit self, edit state: State, number: Int) {
-  expect send(edit state, "PASSED {number}")
-    == if @gearboxes.has(number) { "OK" } else { "ERR no_gearbox" }
-  edit gearbox = @gearboxes.get(number) else return
-  gearbox.has_passed = true
-}
-
-fn Model.strip(edit self, edit state: State, number: Int) {
-  expect send(edit state, "STRIPPED {number}")
-    == if @gearboxes.has(number) { "OK" } else { "ERR no_gearbox" }
-  @gearboxes.swap_remove(number)
-}
+// ## Which parts fit
 
 // The least and the most that a piece's true size can be.
 fn Model.extremes(self, piece: Piece) -> (Int, Int) {
@@ -439,7 +385,7 @@ fn Model.is_free(self, serial: Str) -> Bool {
   not @pieces[serial].is_held and not @is_pending(@pieces[serial]) and not @is_at_station(serial)
 }
 
-fn Model.could_be_released(self, serials: [Text]) -> Bool {
+pub fn Model.could_be_released(self, serials: [Text]) -> Bool {
   [h, s, p] = serials.map(serial => @pieces[serial])[..] else return false
   if not (h.kind is :housing and s.kind is :shaft and p.kind is :spacer) { return false }
   if not serials.all(serial => @is_free(serial)) { return false }
@@ -448,11 +394,11 @@ fn Model.could_be_released(self, serials: [Text]) -> Bool {
 }
 
 // The serials of the free pieces of one kind, with the oldest first.
-fn Model.free(self, kind: Kind) -> List<Text> {
+pub fn Model.free(self, kind: Kind) -> List<Text> {
   @pieces.keys().filter(serial => @pieces[serial].kind == kind and @is_free(serial))
 }
 
-fn Model.possible_sets(self) -> List<List<Text>> {
+pub fn Model.possible_sets(self) -> List<List<Text>> {
   var sets = List<List<Text>>()
   for h in @free(:housing) {
     for s in @free(:shaft) {
@@ -465,85 +411,14 @@ fn Model.possible_sets(self) -> List<List<Text>> {
   sets
 }
 
-fn serial_of(label: Str) -> Text { label.cut('@').0 }
-
 // The lower this is, the sooner the set should go.
-fn Model.rank(self, set: [Text]) -> (List<Int>, Int) {
+pub fn Model.rank(self, set: [Text]) -> (List<Int>, Int) {
   possible = @possible_sets()
   uses = set.map(serial => possible.count(other => other.has(serial))).sorted()
   older_count = set.sum(
     serial => @free(@pieces[serial].kind).find(serial) else panic("a possible set's parts are free")
   )
   (uses, older_count)
-}
-
-// Takes note of the sets that have just been released, and compares those at stations.
-fn Model.read_sets(edit self, state: State) {
-  lines = notices.current(state, :stations).map(line => line.words().map(word => copy word))
-  for words in lines.sorted_by(words => words[2].to_int() else panic("a set has a number")) {
-    (station, serials) = (words[1], words[3..6].map(label => serial_of(label)))
-    if not @jobs.has(station) {
-      expect @could_be_released(serials) and @waiting.remove(0) == station
-      for other in @possible_sets() { expect @rank(serials) <= @rank(other) }
-      @set_count += 1
-      @jobs[station] = Job { number: @set_count, serials }
-    }
-
-    expect words.join(" ") == @set_notice(station)
-    expect notices.current(state, :station(station)) == [@set_notice(station)]
-  }
-
-  expect lines.size == @jobs.size
-}
-
-fn Model.set_notice(self, station: Str) -> Text {
-  job = @jobs[station]
-  details = "{station} {job.number} {job.serials.map(serial => @label(serial)).join(" ")}"
-  if job.serials.any(serial => @pieces[serial].is_held) { return "STOP {details}" }
-  (least, most) = @clearance(job.serials)
-  "SET {details} {least}..{most}"
-}
-
-pub data Short { kind: Kind, low: Int, high: Int, count: Int }
-
-pub fn parse_short(line: Str) -> Short? {
-  ["SHORT", kind, sizes, count] = line.words().list()[..] else return none
-  (low, high) = sizes.cut_text("..")
-  Short {
-    kind: try Kind.from_name(kind),
-    low: try low.to_int(),
-    high: try (try high).to_int(),
-    count: try count.to_int(),
-  }
-}
-
-// The advice is about the parts that are left once every possible set has gone. So this sends them
-// all to spare stations, on a copy of the line, and judges the advice by what's still free there.
-// Pending parts count as free, so their gauges are checked first, with no station waiting.
-fn Model.compare_advice(edit self, state: State) {
-  var ahead = copy self, state_ahead = copy state
-  for station in @waiting { ahead.leave(edit state_ahead, station) }
-  for name, gauge in @setup.gauges {
-    if @has_pending(name) { ahead.check(edit state_ahead, name, gauge.master) }
-  }
-
-  var expected = Kind.all.filter(kind => ahead.free(kind).is_empty()).map(kind => "OUT {kind.name}")
-  while not ahead.possible_sets().is_empty() {
-    ahead.work(edit state_ahead, "spare{ahead.set_count}", "BUILT")
-    ahead.read_sets(state_ahead)
-  }
-
-  advice = notices.current(state, :machinists)
-  kept_places = if @waiting.is_empty() { 0 } else { @jobs.size }
-  if Kind.all.all(kind => 0 < ahead.free(kind).size == bay(@setup, kind).places - kept_places) {
-    for kind in Kind.all { expected.push("CLEAR {@label(ahead.free(kind)[0])}") }
-  }
-
-  expect advice.filter(line => parse_short(line) is none) == expected
-  for kind in Kind.all {
-    shorts = advice.filter_map(line => parse_short(line)).filter(short => short.kind == kind)
-    ahead.compare_shortages(kind, shorts)
-  }
 }
 
 // A station is waiting, no part can come in, and not all of any kind are at stations.
@@ -554,32 +429,20 @@ pub fn Model.is_stalled(self) -> Bool {
   })
 }
 
-// In a stall, someone has to be asked to remeasure or take out a part, or to check a pending part's
-// gauge, without counting on another station to report.
-fn Model.expect_no_silent_stall(edit self, state: State) {
-  if not @is_stalled() { return }
-  lines = notices.current(state, :gauges) + notices.current(state, :machinists)
-  if gauge_names.any(name => @has_pending(name) and lines.has("DUE {name}")) { return }
-  expect lines.any(line => line.starts_with("REMEASURE") or line.starts_with("CLEAR"))
-}
+// ## Which parts are short
 
-fn Model.compare_shortages(self, kind: Kind, shorts: [Short]) {
-  [firsts, seconds] = Kind.all.filter(other => other != kind).map(other => @free(other))[..]
-    else panic("there are three kinds")
-  makeable = bay(@setup, kind).sizes
-  var wanted = List<Short>()
-  for short in shorts {
-    expect makeable.min <= short.low <= short.high <= makeable.max and short.count >= 1
-    wanted.grow_by(short.count, short)
-  }
-
-  expect Set.of(shorts.map(short => (short.low, short.high))).size == shorts.size
-  expect @can_complete(kind, wanted, firsts, seconds)
-}
+// `count` parts of these sizes.
+pub data Short { kind: Kind, low: Int, high: Int, count: Int }
 
 // Tries every way to give each wanted part two leftovers of its own, so that no size that can be
 // made would help the rest.
-fn Model.can_complete(self, kind: Kind, wanted: [Short], firsts: [Text], seconds: [Text]) -> Bool {
+pub fn Model.can_complete(
+  self,
+  kind: Kind,
+  wanted: [Short],
+  firsts: [Text],
+  seconds: [Text],
+) -> Bool {
   short = wanted.first()
     else return not firsts.any(first => seconds.any(second => @can_help(kind, first, second)))
   firsts.any(first => seconds.any(second => {
@@ -612,24 +475,27 @@ fn Model.suits(self, short: Short, first: Str, second: Str) -> Bool {
   })
 }
 
-pub fn Model.suspects(self) -> List<Int> {
-  @gearboxes.keys().filter(number => @gearboxes[number].is_suspect()).sorted()
+// ## What clients see
+
+pub fn Model.label(self, serial: Str) -> Text {
+  "{serial}@{@pieces[serial].kind.letter}{@pieces[serial].place}"
 }
 
-fn Model.compare(self, edit state: State) {
-  expect @waiting.is_empty() or @possible_sets().is_empty()
-  expect notices.current(state, :gauges).sorted() == @gauge_notices().sorted()
-  for name in gauge_names { expect @due.has(name) or not @has_pending(name) }
-
-  serials = @pieces.keys().sorted_by(serial => (Int(@pieces[serial].kind), @pieces[serial].place))
-  expect send(edit state, "RACK") == listing(serials.map(serial => @describe(serial)))
-  expect send(edit state, "SUSPECTS") == listing(@suspects().map(n => "{n} {@housing_in(n)}"))
-
-  names = gauge_names.filter(name => @setup.gauges.has(name))
-  expect send(edit state, "GAUGES") == listing(names.map(name => @describe_gauge(name)))
+fn Model.placed(self, serial: Str) -> Text {
+  piece = @pieces[serial]
+  ending = if piece.is_held { " held" } else if @is_pending(piece) { " pending" } else { "" }
+  "OK {@label(serial)}{ending}"
 }
 
-fn Model.gauge_notices(self) -> List<Text> {
+pub fn Model.set_notice(self, station: Str) -> Text {
+  job = @jobs[station]
+  details = "{station} {job.number} {job.serials.map(serial => @label(serial)).join(" ")}"
+  if job.serials.any(serial => @pieces[serial].is_held) { return "STOP {details}" }
+  (least, most) = @clearance(job.serials)
+  "SET {details} {least}..{most}"
+}
+
+pub fn Model.gauge_notices(self) -> List<Text> {
   var lines = List<Text>()
   for name in @failed_gauges {
     if @setup.gauges.has(name) { lines.push("CALIBRATE {name}") }
@@ -643,6 +509,19 @@ fn Model.gauge_notices(self) -> List<Text> {
 
   if not @suspects().is_empty() { lines.push("SUSPECTS {@suspects().size}") }
   lines
+}
+
+pub fn Model.rack_listing(self) -> Text {
+  serials = @pieces.keys().sorted_by(serial => (Int(@pieces[serial].kind), @pieces[serial].place))
+  listing(serials.map(serial => @describe(serial)))
+}
+
+pub fn Model.suspect_listing(self) -> Text {
+  listing(@suspects().map(number => "{number} {@gearboxes[number].pieces.keys()[0]}"))
+}
+
+pub fn Model.gauge_listing(self) -> Text {
+  listing(gauge_names.filter(name => @setup.gauges.has(name)).map(name => @describe_gauge(name)))
 }
 
 fn listing(lines: List<Text>) -> Text { (["OK {lines.size}"] + lines).join("\n") }
@@ -668,38 +547,4 @@ fn Model.describe_gauge(self, name: Name) -> Text {
   if @offsets.has(name) { return "{name} drifting 0" }
   allowed = @allowed.get(name) else return "{name} good -"
   "{name} good {max(allowed - @reading_counts[name], 0)}"
-}
-
-fn Model.housing_in(self, gearbox: Int) -> Text { @gearboxes[gearbox].pieces.keys()[0] }
-
-pub const gauge_names: List<Name> = ["bore", "bore2", "length", "shim"]
-
-pub fn Model.take_step(edit self, edit state: State, step: Step) {
-  @now += 1
-  match step {
-    :check(gauge, size) => @check(edit state, gauge, size)
-    :fault(gauge, words) => @report_fault(edit state, gauge, words)
-    :measure(sent) => @measure(edit state, sent.gauge, sent.serial, sent.size)
-    :remeasure(sent) => @remeasure(edit state, sent.gauge, sent.serial, sent.size)
-    :remove(serial) => @remove(edit state, serial)
-    :restock(serial) => @restock(edit state, serial)
-    :ready(station) => @work(edit state, station, "READY")
-    :away(station) => @leave(edit state, station)
-    :report(outcome, station, number) => if @jobs.get(station)?.number == number {
-      @work(edit state, station, outcome.verb)
-    } else {
-      @misreport(edit state, station, outcome.verb, number)
-    }
-    :pass(number) => @pass(edit state, number)
-    :strip(number) => @strip(edit state, number)
-    :restart(next) => @restart(edit state, next)
-  }
-}
-
-// Compares all that can be seen.
-pub fn Model.compare_all(edit self, edit state: State) {
-  @read_sets(state)
-  @compare(edit state)
-  @compare_advice(state)
-  @expect_no_silent_stall(state)
 }

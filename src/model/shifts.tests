@@ -1,28 +1,28 @@
-// Plays long random shifts on the worker and on a plain model of the line.
+// Plays long random shifts on the worker and on a plain model of the line. In this folder,
+// rules.tests is the model, draw.tests chooses each step, judge.tests compares the two, and
+// tally.tests notes what has happened.
 import random
-import ../helpers { new_line }
-import ../notices
 import ./draw { Mix }
-import ./rules { Model }
+import ./judge { Line }
 import ./tally { Tally, events_in }
 
 fn play_shift(seed: Int, mix: Mix) -> Tally {
-  var rng = random.new(seed), state = new_line(), model = Model {}, tally = Tally()
+  var rng = random.new(seed), line = Line(), tally = Tally()
   for _ in 0..mix.first_tunings() {
-    model.take_step(edit state, :restart(draw.tuned(model.setup, edit rng)))
+    line.take_step(:restart(draw.tuned(line.model.setup, edit rng)))
   }
 
   for turn in 1..=1_500 {
-    if draw.next_step(model, mix, edit rng) is some(step) {
-      before = copy model
-      model.take_step(edit state, step)
-      tally.note_step(before, step, model)
+    if draw.next_step(line.model, mix, edit rng) is some(step) {
+      before = copy line.model
+      line.take_step(step)
+      tally.note_step(before, step, line.model)
     }
 
     // Filing lags far behind the checks in these shifts, as it would after a very large one.
-    if turn % 50 == 0 { state.gearboxes.file(2) }
-    model.compare_all(edit state)
-    tally.note_advice(model, notices.current(state, :machinists))
+    if turn % 50 == 0 { line.state.gearboxes.file(2) }
+    advice = line.compare()
+    tally.note_advice(line.model, advice)
   }
 
   tally

@@ -2,7 +2,8 @@
 // here says what's right.
 import ../setup { Name }
 import ./draw { Mix }
-import ./rules { Model, Reading, Step, parse_short }
+import ./judge { parse_short }
+import ./rules { Model, Reading, Step }
 
 // What twenty shifts of any mix should meet between them.
 const everyday_events: List<Text> = [
