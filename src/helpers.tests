@@ -38,7 +38,9 @@ pub fn new_line(line_setup: Setup = small_setup()) -> State {
   state
 }
 
-// Handles a request as talk.stet does, but with no disk.
+// Returns the reply to a request, and keeps its change unless it fails. There's no disk or
+// connection. Unlike the worker, this never files gearboxes, so a test can choose when that
+// happens.
 pub fn send(edit state: State, line: Str) -> Text {
   var draft = copy state
   reply = respond(edit draft, line) catch e { return "ERR {e.name}" }
@@ -73,6 +75,15 @@ pub fn measure_set(edit state: State, n: Int) {
   send_all(edit state, [
     "MEASURE bore h{n} 1000",
     "MEASURE length s{n} 900",
+    "MEASURE shim p{n} 50",
+  ])
+}
+
+// The same, but the shaft is too long for them to fit. A few of these jam the rack.
+pub fn measure_misfits(edit state: State, n: Int) {
+  send_all(edit state, [
+    "MEASURE bore h{n} 1000",
+    "MEASURE length s{n} 920",
     "MEASURE shim p{n} 50",
   ])
 }

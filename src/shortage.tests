@@ -1,5 +1,5 @@
 import ./commands
-import ./helpers { measure_set, new_line, play, send_all, small_setup }
+import ./helpers { measure_misfits, measure_set, new_line, play, send_all, small_setup }
 import ./notices
 
 fn advice(requests: [Str]) -> List<Text> {
@@ -78,11 +78,7 @@ test "a rack that's full of parts that don't fit says which to take out" {
   var state = new_line()
   for n in 1..=3 {
     expect not notices.current(state, :machinists).any(line => line.starts_with("CLEAR"))
-    send_all(edit state, [
-      "MEASURE bore h{n} 1000",
-      "MEASURE length s{n} 920",
-      "MEASURE shim p{n} 50",
-    ])
+    measure_misfits(edit state, n)
   }
 
   expect notices.current(state, :machinists).last_items(3)
@@ -104,14 +100,7 @@ test "a set that's left at a station doesn't hide a jam from the stations that a
   var state = new_line()
   send_all(edit state, ["READY gone"])
   measure_set(edit state, 1)
-  for n in 2..=3 {
-    send_all(edit state, [
-      "MEASURE bore h{n} 1000",
-      "MEASURE length s{n} 920",
-      "MEASURE shim p{n} 50",
-    ])
-  }
-
+  for n in 2..=3 { measure_misfits(edit state, n) }
   expect not notices.current(state, :machinists).any(line => line.starts_with("CLEAR"))
   play(edit state, [("READY a", "OK"), ("MEASURE shim thin 30", "ERR full")])
   expect notices.current(state, :machinists).last_items(3)
@@ -121,7 +110,7 @@ test "a set that's left at a station doesn't hide a jam from the stations that a
   expect notices.current(state, :station("a")) == ["SET a 2 h2@H2 s2@S2 thin@P2 44..56"]
 }
 
-// The next two are the cases in NOTES.md where the matcher makes fewer sets than a notice allows.
+// SHORT is only advice. In the next two, the matcher makes fewer sets than a notice allows.
 
 test "a part that was asked for can change which part is the most awkward" {
   var state = new_line()

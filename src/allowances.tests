@@ -1,9 +1,11 @@
+// Allowances, pending parts and drift.
 import ./commands
-import ./helpers { measure_set, new_line, play, send_all, small_setup }
+import ./helpers { measure_misfits, measure_set, new_line, play, send_all, small_setup }
 import ./notices
-import ./setup { GaugeError }
+import ./setup { Allowance, GaugeError, Setup }
 
-fn setup_with(allowance: Allowance?, warn: GaugeError? = none) -> Setup {
+// The small setup, with this `allowance` and `warn` on bore.
+fn bore_allowing(allowance: Allowance?, warn: GaugeError? = none) -> Setup {
   var line_setup = small_setup()
   line_setup.gauges["bore"].allowance = allowance
   line_setup.gauges["bore"].warn = warn
@@ -11,7 +13,7 @@ fn setup_with(allowance: Allowance?, warn: GaugeError? = none) -> Setup {
 }
 
 test "a new part and a remeasurement each use one reading, and only a check gives any back" {
-  var state = new_line(setup_with(3))
+  var state = new_line(bore_allowing(3))
   play(edit state, [
     ("MEASURE bore h1 1000", "OK h1@H1"),
     ("MEASURE bore h1 1000", "OK h1@H1"),
@@ -32,7 +34,7 @@ test "a new part and a remeasurement each use one reading, and only a check give
 }
 
 test "a pending part can be remeasured on a gauge that has readings left" {
-  var state = new_line(setup_with(0))
+  var state = new_line(bore_allowing(0))
   measure_set(edit state, 1)
   send_all(edit state, ["READY a", "CHECK bore2 1000"])
   expect notices.current(state, :stations) == []
@@ -42,7 +44,7 @@ test "a pending part can be remeasured on a gauge that has readings left" {
 }
 
 test "a pending part is held when its gauge fails, is changed or is dropped" {
-  var state = new_line(setup_with(0)), next = setup_with(0)
+  var state = new_line(bore_allowing(0)), next = bore_allowing(0)
   play(edit state, [("MEASURE bore h1 1000", "OK h1@H1 pending")])
   match each("fails", "changed", "dropped") {
     "fails" => send_all(edit state, ["CHECK bore 1004"])
@@ -55,7 +57,7 @@ test "a pending part is held when its gauge fails, is changed or is dropped" {
 }
 
 test "a pending part doesn't make the shaft that it would fit less awkward" {
-  var state = new_line(setup_with(0))
+  var state = new_line(bore_allowing(0))
   send_all(edit state, [
     "MEASURE bore2 h1 1000",
     "MEASURE bore2 h2 996",
@@ -75,26 +77,19 @@ test "a pending part doesn't make the shaft that it would fit less awkward" {
 }
 
 test "machinists are told the same of pending parts as of free ones" {
-  var state = new_line(setup_with(each(none, 0)))
+  var state = new_line(bore_allowing(each(none, 0)))
   send_all(edit state, ["MEASURE bore h1 1000", "MEASURE length s1 920"])
   expect notices.current(state, :machinists) == ["OUT spacer", "SHORT spacer 26..34 1"]
 
   send_all(edit state, ["MEASURE shim p1 50"])
-  for n in 2..=3 {
-    send_all(edit state, [
-      "MEASURE bore h{n} 1000",
-      "MEASURE length s{n} 920",
-      "MEASURE shim p{n} 50",
-    ])
-  }
-
+  for n in 2..=3 { measure_misfits(edit state, n) }
   expect notices.current(state, :machinists).last_items(3)
     == ["CLEAR h1@H1", "CLEAR s1@S1", "CLEAR p1@P1"]
 }
 
 test "a gauge is due from the last of its allowance until its next check, even with no part left" {
   allowance = each(0, 1)
-  var state = new_line(setup_with(allowance))
+  var state = new_line(bore_allowing(allowance))
   expect notices.current(state, :gauges) == []
 
   send_all(edit state, ["MEASURE bore h1 1000"])
@@ -109,7 +104,7 @@ test "a gauge is due from the last of its allowance until its next check, even w
 }
 
 test "a new allowance or warn makes a trusted gauge due, even if it's changed back" {
-  var state = new_line(setup_with(2)), next = setup_with(2)
+  var state = new_line(bore_allowing(2)), next = bore_allowing(2)
   send_all(edit state, ["CHECK shim 60"])
   next.gauges["shim"].allowance = 5
   match each("changed", "dropped", "added") {
@@ -118,7 +113,7 @@ test "a new allowance or warn makes a trusted gauge due, even if it's changed ba
     else => next.gauges["bore"].warn = 1
   }
 
-  for line_setup in [next, setup_with(2)] {
+  for line_setup in [next, bore_allowing(2)] {
     commands.adopt(edit state, line_setup)
     expect notices.current(state, :gauges) == ["DUE bore", "CALIBRATE shim"]
   }
@@ -141,14 +136,14 @@ test "a good check drifts once it's beyond warn, and then no reading may be used
     (3, 1003, "OK good", "", "OK h1@H1"),
     (3, 1004, "OK failed", "CALIBRATE bore", "OK h1@H1 held"),
   )
-  var state = new_line(setup_with(each(none, 5), warn))
+  var state = new_line(bore_allowing(each(none, 5), warn))
   play(edit state, [("CHECK bore {size}", reply)])
   expect notices.current(state, :gauges).join("\n") == notice
   play(edit state, [("MEASURE bore h1 1000", measured)])
 }
 
 test "a drift outlasts a new warn, and ends at a check or when the gauge is changed or dropped" {
-  var state = new_line(setup_with(none, 1)), next = setup_with(none)
+  var state = new_line(bore_allowing(none, 1)), next = bore_allowing(none)
   send_all(edit state, ["CHECK bore 1002"])
   commands.adopt(edit state, next)
   expect notices.current(state, :gauges) == ["DRIFT bore +2", "DUE bore"]
@@ -167,7 +162,7 @@ test "a drift outlasts a new warn, and ends at a check or when the gauge is chan
 }
 
 test "a drifting gauge is still trusted, so it casts no doubt on a reading that was refused" {
-  var state = new_line(setup_with(none, 1))
+  var state = new_line(bore_allowing(none, 1))
   play(edit state, [
     ("REMEASURE bore h1 1000", "ERR no_part"),
     ("CHECK bore 1002", "OK good drifting"),
