@@ -1,4 +1,5 @@
-// What the tests in src/scenes share. Those run the real main on a simulated network, disk and clock.
+// What the tests in src/scenes share. Those run the real main on a simulated network, disk and
+// clock.
 import tasks
 import server/scenarios { close, kill, power_loss, start, write_bytes }
 import ./helpers { good_checks, setup_json }

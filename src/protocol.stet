@@ -24,37 +24,68 @@ pub type Command =
   | passed(gearbox: Int)
   | stripped(gearbox: Int)
 
+// A line that doesn't begin with one of these verbs is `unknown`, and any other fault is `bad`.
 pub fn parse(line: [u8]) -> Request {
   text = line.utf8() else fail Refusal.unknown
-  match text.words().list()[..] {
-    ["CHECK", gauge, size] => :command(:check(name(gauge), size.to_int()))
-    ["CHECK", gauge, ..] => :command(:check(name(gauge), none))
-    ["MEASURE", gauge, serial, size] => :command(:measure(name(gauge), name(serial), microns(size)))
-    ["REMEASURE", gauge, serial, size] =>
-      :command(:remeasure(name(gauge), name(serial), microns(size)))
-    ["REMOVE", serial] => :command(:remove(name(serial)))
-    ["RESTOCK", serial] => :command(:restock(name(serial)))
-    ["READY", station] => :command(:ready(name(station)))
-    ["AWAY", station] => :command(:away(name(station)))
-    ["RETURN", station, set] => :command(:give_back(name(station), number(set)))
-    ["FAILED", station, set] => :command(:failed(name(station), number(set)))
-    ["BUILT", station, set] => :command(:built(name(station), number(set)))
-    ["PASSED", gearbox] => :command(:passed(number(gearbox)))
-    ["STRIPPED", gearbox] => :command(:stripped(number(gearbox)))
-    ["RACK"] => :query(:rack)
-    ["SUSPECTS"] => :query(:suspects)
-    ["GAUGES"] => :query(:gauges)
-    ["WATCH", "gauges"] => :watch(:gauges)
-    ["WATCH", "machinists"] => :watch(:machinists)
-    ["WATCH", "stations"] => :watch(:stations)
-    [verb, ..] if is_verb(verb) => fail Refusal.bad
+  words = text.words().list()
+  verb = words.first() else fail Refusal.unknown
+  rest = words[1..]
+  match verb {
+    "CHECK" => :command(check(rest))
+    "MEASURE" => :command(reading(rest, (gauge, serial, size) => :measure(gauge, serial, size)))
+    "REMEASURE" => :command(reading(rest, (gauge, serial, size) => :remeasure(gauge, serial, size)))
+    "REMOVE" => :command(:remove(name(only(rest))))
+    "RESTOCK" => :command(:restock(name(only(rest))))
+    "READY" => :command(:ready(name(only(rest))))
+    "AWAY" => :command(:away(name(only(rest))))
+    "RETURN" => :command(report(rest, (station, set) => :give_back(station, set)))
+    "FAILED" => :command(report(rest, (station, set) => :failed(station, set)))
+    "BUILT" => :command(report(rest, (station, set) => :built(station, set)))
+    "PASSED" => :command(:passed(number(only(rest))))
+    "STRIPPED" => :command(:stripped(number(only(rest))))
+    "RACK" => query(rest, :rack)
+    "SUSPECTS" => query(rest, :suspects)
+    "GAUGES" => query(rest, :gauges)
+    "WATCH" => :watch(topic(only(rest)))
     else => fail Refusal.unknown
   }
 }
 
-fn is_verb(word: Str) -> Bool {
-  word is "CHECK" | "MEASURE" | "REMEASURE" | "REMOVE" | "RESTOCK" | "READY" | "AWAY" | "RETURN"
-    | "FAILED" | "BUILT" | "PASSED" | "STRIPPED" | "RACK" | "SUSPECTS" | "GAUGES" | "WATCH"
+fn check(words: [Str]) -> Command {
+  match words {
+    [gauge, size] => :check(name(gauge), size.to_int())
+    [gauge, ..] => :check(name(gauge), none)
+    [] => fail Refusal.bad
+  }
+}
+
+fn reading(words: [Str], command: fn(take Name, take Name, Microns) -> Command) -> Command {
+  [gauge, serial, size] = words else fail Refusal.bad
+  command(name(gauge), name(serial), microns(size))
+}
+
+fn report(words: [Str], command: fn(take Name, Int) -> Command) -> Command {
+  [station, set] = words else fail Refusal.bad
+  command(name(station), number(set))
+}
+
+fn query(words: [Str], asked: Query) -> Request {
+  if not words.is_empty() { fail Refusal.bad }
+  :query(asked)
+}
+
+fn only(words: [Str]) -> Str {
+  [word] = words else fail Refusal.bad
+  word
+}
+
+fn topic(word: Str) -> Topic {
+  match word {
+    "gauges" => :gauges
+    "machinists" => :machinists
+    "stations" => :stations
+    else => fail Refusal.bad
+  }
 }
 
 fn name(word: Str) -> Name { Name.of(word) else fail Refusal.bad }
