@@ -110,16 +110,15 @@ fn carry_out(command: Command) -> Text {
 fn save(command: Command) -> Text {
   database.change(rules.no_caller(), (state, tx) => {
     reply = commands.run(edit state, command)
-
-    // Sets can still be released when room is short, so a failed check has to be saved too.
-    // A removal adds a record, but has to work then all the same, to clear a jam. That's only
-    // for small changes, so the other requests do the filing.
-    if command is :check(_, _) | :remove(_) {
-      tx.allow_when_full()
-    } else {
-      state.gearboxes.file(filing_batch)
-    }
-
+    if must_work_when_full(command) { tx.allow_when_full() }
+    if does_filing(command) { state.gearboxes.file(filing_batch) }
     reply
   })
 }
+
+// Sets can still be released when the disk is nearly full, so a failed check has to be saved too.
+// A removal adds a record, but has to work then all the same, to clear a jam.
+fn must_work_when_full(command: Command) -> Bool { command is :check(_, _) | :remove(_) }
+
+// Only a small change can be saved on a full disk, so the other requests do the filing.
+fn does_filing(command: Command) -> Bool { not must_work_when_full(command) }
