@@ -199,7 +199,7 @@ These hold for any order of requests and changes of setup.
 
 **Allowances and drift** (src/rack.stet, src/commands.stet)
 - A failed check stops or makes suspect no more sets and gearboxes, taken together, than the allowance
-  that the gauge's previous check gave it, whatever happened in between (src/damage.stet).
+  that the gauge's previous check gave it, whatever happened in between (src/check_cost.stet).
 - A good check is drifting exactly when it's beyond `warn`. It gives an allowance of 0 if so, and
   otherwise the setup's. Only the gauge's own new parts and accepted remeasurements use any: one each,
   unless the part is left held.
