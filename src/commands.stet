@@ -15,34 +15,48 @@ import ./state { State }
 
 // Returns the reply.
 pub fn run(edit state: State, command: Command) -> Text {
+  // The state stays valid, and no station is left waiting for a set that the rack has.
   claim if succeeds and (old state).is_valid() { state.is_valid() }
-  claim state.rack.reuses_no_number(old state.rack)
   claim if succeeds { state.stations.is_fed(state.rack) }
+
+  // What's accepted, and what a refusal leaves behind.
   claim if (old state).is_valid() and is_owed(old state, command) { succeeds }
-  claim if succeeds and (old state).is_valid() { records_parts(old state, command, state) }
-  claim if succeeds and (old state).is_valid() { records_checks_due(old state, command, state) }
-  claim if succeeds and (old state).is_valid() { records_suspects(old state, command, state) }
+  claim if fails { is_known_refusal(old state, command) }
+  claim if fails and command is :restock(_) { identical(state, old state) }
+
+  // Gauges.
+  claim if succeeds { records_trust(old state, command, state) }
+  claim if succeeds { records_allowances(old state, command, state) }
+
+  // Parts in the rack.
+  claim if succeeds { admits_as_sent(old state, command, state) }
+  claim if succeeds { admits_no_other(old state, command, state) }
+  claim if succeeds { records_readings(old state, command, state) }
+  claim if succeeds and (old state).is_valid() { keeps_confirmations(old state, command, state) }
+
+  // Refused readings.
   claim if succeeds and (old state).is_valid() { records_refusals(old state, command, state) }
-  claim if succeeds and (old state).is_valid() { admits_as_sent(old state, command, state) }
+  claim if succeeds { state.trusts_no_doubtful_reading(old state) }
+
+  // Removed parts.
   claim if succeeds and (old state).is_valid() { records_removals(old state, command, state) }
   claim if succeeds and (old state).is_valid() { restocks_as_removed(old state, command, state) }
-  claim if succeeds and (old state).is_valid() { keeps_confirmations(old state, command, state) }
-  claim if fails and command is :restock(_) { identical(state, old state) }
-  claim if command is :check(_, _) { state.gearboxes.has_same_rows(old state.gearboxes) }
-  claim if fails { is_known_refusal(old state, command) }
   claim if (old state).is_valid() {
     heeds_size(if fails { old state } else { state }, command)
   }
 
-  claim if succeeds { records_readings(old state, command, state) }
-  claim if succeeds { admits_no_other(old state, command, state) }
-  claim if succeeds { state.trusts_no_doubtful_reading(old state) }
-  claim if succeeds { records_trust(old state, command, state) }
-  claim if succeeds { records_allowances(old state, command, state) }
+  // Sets.
+  claim state.rack.reuses_no_number(old state.rack)
   claim if succeeds { state.rack.released_no_held_part(old state.rack) }
   claim if command is :check(_, _) {
     every station, set in (old state).rack.sets { state.rack.sets.get(station) == set }
   }
+
+  // Gearboxes.
+  claim if succeeds and (old state).is_valid() { records_parts(old state, command, state) }
+  claim if succeeds and (old state).is_valid() { records_checks_due(old state, command, state) }
+  claim if succeeds and (old state).is_valid() { records_suspects(old state, command, state) }
+  claim if command is :check(_, _) { state.gearboxes.has_same_rows(old state.gearboxes) }
 
   reply = apply(edit state, command)
   state.stations.feed(edit state.rack)
@@ -167,77 +181,50 @@ pub fn adopt(edit state: State, line_setup: Setup) {
   state.stations.feed(edit state.rack)
 }
 
+// ## Each request
+//
+// The prover reads these functions to prove `run`'s claims. A few of those are too much for it in
+// one search, so they're repeated here, where it can take one request at a time.
+
 fn apply(edit state: State, command: Command) -> Text {
   claim if succeeds and (old state).is_valid() { state.is_valid() }
-  claim state.rack.reuses_no_number(old state.rack)
-  claim if (old state).is_valid() and is_owed(old state, command) { succeeds }
-  claim if succeeds and (old state).is_valid() { records_parts(old state, command, state) }
-  claim if succeeds and (old state).is_valid() { records_checks_due(old state, command, state) }
-  claim if succeeds and (old state).is_valid() { records_suspects(old state, command, state) }
-  claim if succeeds and (old state).is_valid() { records_refusals(old state, command, state) }
-  claim if succeeds and (old state).is_valid() { admits_as_sent(old state, command, state) }
-  claim if succeeds and (old state).is_valid() { records_removals(old state, command, state) }
-  claim if succeeds and (old state).is_valid() { restocks_as_removed(old state, command, state) }
-  claim if succeeds and (old state).is_valid() { keeps_confirmations(old state, command, state) }
-  claim if fails and command is :restock(_) { identical(state, old state) }
-  claim if command is :check(_, _) { state.gearboxes.has_same_rows(old state.gearboxes) }
-  claim if fails { is_known_refusal(old state, command) }
-  claim if (old state).is_valid() {
-    heeds_size(if fails { old state } else { state }, command)
-  }
 
-  claim if succeeds { records_readings(old state, command, state) }
-  claim if succeeds { admits_no_other(old state, command, state) }
-  claim if succeeds { state.trusts_no_doubtful_reading(old state) }
-  claim if succeeds { records_trust(old state, command, state) }
-  claim if succeeds { records_allowances(old state, command, state) }
+  // Only `run` releases sets, once the request has been carried out.
   claim every station, set in state.rack.sets { (old state).rack.sets.get(station) == set }
 
-  // The steps below show the state to be valid one request at a time, where the proof is longest.
   match command {
-    :check(gauge, size) => {
-      was_good = state.rack.good_gauges.has(gauge)
-      is_good = state.rack.check_gauge(gauge, size)
-      if is_good and not was_good { state.refused.start_spell(gauge) }
-
-      // Nothing waits on a gauge that isn't good, and a broken one mustn't fill memory with checks.
-      if was_good {
-        state.gearboxes.settle(gauge, is_good)
-        state.removed.settle(gauge, is_good)
-      }
-
-      prove if (old state).is_valid() { state.is_valid() }
-      if not is_good { return "OK failed" }
-      return if state.rack.drifts.has(gauge) { "OK good drifting" } else { "OK good" }
-    }
+    :check(gauge, size) => return check(edit state, gauge, size)
     :measure(gauge, serial, size) | :remeasure(gauge, serial, size) =>
       return take_reading(edit state, command, gauge, serial, size)
-    :remove(serial) => {
-      state.removed.add(state.rack.remove(serial))
-      prove if (old state).is_valid() { state.is_valid() }
-    }
+    :remove(serial) => state.removed.add(state.rack.remove(serial))
     :restock(serial) => return placed(restock(edit state, serial))
     :ready(station) => state.stations.join(state.rack, station)
     :away(station) => state.stations.leave(state.rack, station)
     :give_back(station, set) => state.rack.take_back(station, set)
     :failed(station, set) => state.rack.take_back_failed(station, set)
-    :built(station, set) => {
-      // A station that missed the answer may report the same gearbox again.
-      if not state.gearboxes.was_built_at(station, set) {
-        state.gearboxes.add(station, set, state.rack.take_out_built(station, set))
-        prove if (old state).is_valid() { state.is_valid() }
-      }
-
-      if state.gearboxes.has_suspect(set) { return "OK suspect" }
-    }
+    :built(station, set) => return build(edit state, station, set)
     :passed(gearbox) => state.gearboxes.mark_passed(gearbox)
-    :stripped(gearbox) => {
-      state.gearboxes.strip(gearbox)
-      prove if (old state).is_valid() { state.is_valid() }
-    }
+    :stripped(gearbox) => state.gearboxes.strip(gearbox)
   }
 
   "OK"
+}
+
+fn check(edit state: State, gauge: Name, size: Int?) -> Text {
+  claim if succeeds and (old state).is_valid() { state.is_valid() }
+
+  was_good = state.rack.good_gauges.has(gauge)
+  is_good = state.rack.check_gauge(gauge, size)
+  if is_good and not was_good { state.refused.start_spell(gauge) }
+
+  // Nothing waits on a gauge that isn't good, and a broken one mustn't fill memory with checks.
+  if was_good {
+    state.gearboxes.settle(gauge, is_good)
+    state.removed.settle(gauge, is_good)
+  }
+
+  if not is_good { return "OK failed" }
+  if state.rack.drifts.has(gauge) { "OK good drifting" } else { "OK good" }
 }
 
 // Carries out a MEASURE or a REMEASURE. A refusal only fails if it leaves nothing to save, which is
@@ -252,21 +239,8 @@ fn take_reading(
   proved require carries(command, gauge, serial, size)
 
   claim if (old state).is_valid() { state.is_valid() }
-  claim state.rack.reuses_no_number(old state.rack)
-  claim identical(state.gearboxes, old state.gearboxes)
-
-  claim if fails { is_known_refusal(old state, command) }
-  claim if (old state).is_valid() {
-    heeds_size(if fails { old state } else { state }, command)
-  }
-
-  claim if succeeds and (old state).is_valid() { records_removals(old state, command, state) }
   claim if is_owed(old state, command) { succeeds }
-  claim if succeeds and (old state).is_valid() { records_refusals(old state, command, state) }
-  claim if succeeds { admits_as_sent(old state, command, state) }
-  claim if succeeds { records_readings(old state, command, state) }
-  claim if succeeds { admits_no_other(old state, command, state) }
-  claim if succeeds { records_allowances(old state, command, state) }
+  claim identical(state.gearboxes, old state.gearboxes)
 
   is_stale = state.refused.is_stale(gauge, serial, size)
   part = {
@@ -291,7 +265,6 @@ fn take_reading(
 // Returns the part as it's now in the rack. Someone who missed the answer may ask again.
 fn restock(edit state: State, serial: Name) -> Part {
   claim if succeeds and (old state).is_valid() { state.is_valid() }
-  claim if succeeds { state.trusts_no_doubtful_reading(old state) }
 
   if state.rack.parts.get(serial) is some(known) { return known }
   if state.gearboxes.has_part(serial) { fail Refusal.built }
@@ -305,6 +278,21 @@ fn restock(edit state: State, serial: Name) -> Part {
   part = state.rack.restock(removed)
   state.removed.forget(serial)
   part
+}
+
+fn build(edit state: State, station: Name, set: Int) -> Text {
+  claim if succeeds and (old state).is_valid() {
+    records_parts(old state, :built(station, set), state)
+  }
+
+  claim if succeeds and (old state).is_valid() { state.is_valid() }
+
+  // A station that missed the answer may report the same gearbox again.
+  if not state.gearboxes.was_built_at(station, set) {
+    state.gearboxes.add(station, set, state.rack.take_out_built(station, set))
+  }
+
+  if state.gearboxes.has_suspect(set) { "OK suspect" } else { "OK" }
 }
 
 fn placed(part: Part) -> Text {
