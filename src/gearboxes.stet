@@ -1,11 +1,11 @@
 // The record of the gearboxes that have been built. Each has the number of its set.
 //
-// There's no limit to how many rest on a gauge, and there is one to how much a change can save, so
-// a check doesn't visit them. It ends one of its gauge's periods, and a gearbox is judged by how
-// the one that it was built in has ended. `file` then tidies up, a batch at a time.
+// A gauge's check reaches them through its periods (see periods.stet). `file` then tidies up their
+// records, a batch at a time.
 import system
 import server/store
 import ./part { Part }
+import ./periods { FailedChecks, end_period }
 import ./refusal { Refusal }
 import ./setup { Name }
 
@@ -17,7 +17,6 @@ pub data Tag { housing: Name }
 
 data Doubt { housing: Name, period: Int = 0 }
 data Period { number: Int }
-data FailedCheck {}
 
 pub type Gearboxes {
   // These two grow for as long as the line runs, so they're on disk.
@@ -29,8 +28,7 @@ pub type Gearboxes {
   suspects: store.Table<Int, Tag> = store.Table(),
   // The current period of each gauge that's past its first.
   periods: store.Table<Name, Period> = store.Table(),
-  // By gauge, and the period that the check ended.
-  failed_checks: store.Table<(Name, Int), FailedCheck> = store.Table(),
+  failed_checks: FailedChecks = store.Table(),
 }
 
 pub Gearboxes is store.Tables
@@ -47,7 +45,7 @@ pub fn Gearboxes.was_built_at(self, station: Name, number: Int) -> Bool {
   @built.get(number)?.station == station
 }
 
-fn Gearboxes.period(self, gauge: Name) -> Int {
+fn Gearboxes.current_period(self, gauge: Name) -> Int {
   claim result == @period_of(gauge)
 
   @periods.get(gauge)?.number else 0
@@ -90,7 +88,7 @@ fn Gearboxes.unfiled_suspects(self) -> Map<Int, Tag> {
 // Visits up to `limit` of a gauge's doubts whose periods have ended. Its doubts are in the order of
 // their periods, since a set that's released before a check has no unconfirmed reading after it.
 fn Gearboxes.each_unfiled(self, gauge: Name, limit: Int, visit: fn(Int, Doubt)) {
-  current = @period(gauge)
+  current = @current_period(gauge)
   for row in @unconfirmed.all().under(gauge).limit(limit) {
     doubt = row.value()
     if doubt.period == current { return }
@@ -142,7 +140,10 @@ pub fn Gearboxes.add(edit self, station: Name, number: Int, parts: List<Part>) {
       :confirmed => {}
       :unconfirmed => {
         gauge = part.reading.gauge
-        @unconfirmed.put((gauge, number), Doubt { housing: housing.serial, period: @period(gauge) })
+        @unconfirmed.put((gauge, number), Doubt {
+          housing: housing.serial,
+          period: @current_period(gauge),
+        })
       }
       :held => @suspects.put(number, tag)  // The station was told to stop, but too late.
       :pending => panic("no set has a pending part")
@@ -168,9 +169,8 @@ pub fn Gearboxes.settle(edit self, gauge: Name, is_good: Bool) {
     }
   }
 
-  period = @period(gauge)
-  if not is_good { @failed_checks.put((gauge, period), FailedCheck {}) }
-  @periods.put(gauge, Period { number: period + 1 })
+  next = end_period(edit @failed_checks, gauge, @current_period(gauge), is_good)
+  @periods.put(gauge, Period { number: next })
 }
 
 // Forgets up to `limit` of the doubts that checks have settled, and moves to `suspects` the
@@ -187,7 +187,10 @@ pub fn Gearboxes.file(edit self, limit: Int) {
 
   for (gauge, number) in keys {
     doubt = @unconfirmed.get((gauge, number)) else panic("each key comes once")
-    if doubt.period == @period(gauge) { panic("only a doubt whose period has ended is filed") }
+    if doubt.period == @current_period(gauge) {
+      panic("only a doubt whose period has ended is filed")
+    }
+
     @unconfirmed.remove((gauge, number))
     if @failed_checks.has((gauge, doubt.period)) {
       @suspects.put(number, Tag { housing: doubt.housing })

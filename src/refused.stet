@@ -4,7 +4,10 @@
 import server/store
 import ./setup { Name }
 
-// A gauge starts a new spell whenever it passes a check after not being good.
+// A gauge starts a new spell whenever it passes a check after not being good. A spell isn't one of
+// the periods in periods.stet, which say how the next check after a reading went. No good check
+// vouches for a refused reading, so none ends a spell, and all that matters is whether the gauge
+// has been untrusted at any time since.
 data Spell { number: Int }
 
 pub type RefusedReadings {

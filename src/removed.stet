@@ -1,41 +1,43 @@
 // The parts that have been taken out of the rack, and may be put back. Their gauges go on being
 // checked and changed meanwhile, and that bears on their readings as it would in the rack.
 //
-// There's no limit to how many there are, so a check doesn't visit them. Each check or change of a
-// gauge ends one of its periods, and a part is judged by how the one that it left in has ended.
+// A gauge's check reaches them through its periods (see periods.stet).
 import server/store
 import ./part { Part, Standing }
+import ./periods { FailedChecks, end_period }
 import ./setup { Microns, Name }
 
 data Removal { part: Part, period: Int }
 
-// A gauge's periods since it was last changed or dropped.
-data Periods { first: Int, current: Int }
-data FailedCheck {}
+// Changing or dropping a gauge holds even its confirmed parts, so those from any period before
+// `first` are held, whatever checks came. Gearboxes have no such rule.
+data Period { first: Int, number: Int }
+
+Period is store.Row { number as "current" }
 
 pub type RemovedParts {
   // This grows for as long as the line runs, so it's on disk.
   by_serial: store.Table<Name, Removal, store.OnDisk> = store.Table(),
-  // By gauge, and the period that the check ended. It's in memory, so damage can't stop a check.
-  failed_checks: store.Table<(Name, Int), FailedCheck> = store.Table(),
-  by_gauge: store.Table<Name, Periods> = store.Table(),
+  failed_checks: FailedChecks = store.Table(),
+  // The current period of each gauge that's past its first.
+  by_gauge: store.Table<Name, Period> = store.Table(),
 }
 
 pub RemovedParts is store.Tables
 
 pub fn RemovedParts.new() -> RemovedParts { RemovedParts {} }
 
-fn RemovedParts.periods(self, gauge: Name) -> Periods {
-  claim result == @periods_of(gauge)
+fn RemovedParts.current_period(self, gauge: Name) -> Period {
+  claim result == @period_of(gauge)
 
-  @by_gauge.get(gauge) else Periods { first: 0, current: 0 }
+  @by_gauge.get(gauge) else Period { first: 0, number: 0 }
 }
 
 pub fn RemovedParts.add(edit self, part: Part) {
   claim if (old self).is_orderly() { @is_orderly() and @as_if_kept(part.serial) == part }
   claim @differs_only_at(old self, part.serial)
 
-  @by_serial.put(part.serial, Removal { part, period: @periods(part.reading.gauge).current })
+  @by_serial.put(part.serial, Removal { part, period: @current_period(part.reading.gauge).number })
 }
 
 pub fn RemovedParts.forget(edit self, serial: Name) {
@@ -66,10 +68,10 @@ pub fn RemovedParts.get(self, serial: Name) -> Part? {
 
   Removal { part, period } = try @by_serial.get(serial)
   if part.serial != serial { panic("each part is under its own serial") }
-  periods = @periods(part.reading.gauge)
-  standing: Standing = if period < periods.first {
+  current = @current_period(part.reading.gauge)
+  standing: Standing = if period < current.first {
     :held
-  } else if period == periods.current or part.standing is :confirmed | :held {
+  } else if period == current.number or part.standing is :confirmed | :held {
     part.standing
   } else if @failed_checks.has((part.reading.gauge, period)) {
     :held
@@ -85,9 +87,9 @@ pub fn RemovedParts.settle(edit self, gauge: Name, is_good: Bool) {
   claim @has_same_parts(old self)
   claim if (old self).is_orderly() { @is_orderly() and @has_settled(old self, gauge, is_good) }
 
-  periods = @periods(gauge)
-  if not is_good { @failed_checks.put((gauge, periods.current), FailedCheck {}) }
-  @by_gauge.put(gauge, Periods { ..periods, current: periods.current + 1 })
+  current = @current_period(gauge)
+  next = end_period(edit @failed_checks, gauge, current.number, is_good)
+  @by_gauge.put(gauge, Period { ..current, number: next })
 }
 
 // Holds all the removed parts of a gauge that has been changed or dropped.
@@ -102,8 +104,8 @@ pub fn RemovedParts.hold_all(edit self, gauge: Name) {
     }
   }
 
-  next = @periods(gauge).current + 1
-  @by_gauge.put(gauge, Periods { first: next, current: next })
+  next = @current_period(gauge).number + 1
+  @by_gauge.put(gauge, Period { first: next, number: next })
 }
 
 // ## What the claims mean
@@ -113,9 +115,9 @@ pub fn RemovedParts.hold_all(edit self, gauge: Name) {
 pub spec fn RemovedParts.as_if_kept(self, serial: Name) -> Part? {
   removal = try @by_serial.row(serial)
   gauge = removal.part.reading.gauge
-  if removal.period < @periods_of(gauge).first { return Part { ..removal.part, standing: :held } }
+  if removal.period < @period_of(gauge).first { return Part { ..removal.part, standing: :held } }
   if removal.part.standing is :unconfirmed | :pending
-      and removal.period != @periods_of(gauge).current {
+      and removal.period != @period_of(gauge).number {
     has_failed = @failed_checks.row((gauge, removal.period)) is not none
     return Part { ..removal.part, standing: if has_failed { :held } else { :confirmed } }
   }
@@ -162,18 +164,18 @@ pub spec fn RemovedParts.differs_only_at(self, before: RemovedParts, serial: Nam
 
 // Each part is under its own serial, and no record is of a period that's still to come.
 pub spec fn RemovedParts.is_orderly(self) -> Bool {
-  (every gauge: Name { @periods_of(gauge).first <= @periods_of(gauge).current })
+  (every gauge: Name { @period_of(gauge).first <= @period_of(gauge).number })
     and (every serial: Name {
       if @by_serial.row(serial) is some(removal) {
         removal.part.serial == serial
-          and removal.period <= @periods_of(removal.part.reading.gauge).current
+          and removal.period <= @period_of(removal.part.reading.gauge).number
       }
     })
     and every gauge: Name, period: Int {
-      if @failed_checks.row((gauge, period)) is not none { period < @periods_of(gauge).current }
+      if @failed_checks.row((gauge, period)) is not none { period < @period_of(gauge).number }
     }
 }
 
-spec fn RemovedParts.periods_of(self, gauge: Name) -> Periods {
-  @by_gauge.row(gauge) else Periods { first: 0, current: 0 }
+spec fn RemovedParts.period_of(self, gauge: Name) -> Period {
+  @by_gauge.row(gauge) else Period { first: 0, number: 0 }
 }
