@@ -7,8 +7,8 @@ import ./setup { Limits }
 // The least and the most that the clearance can be, given what the gauges read.
 pub fn range(housing: Reading, shaft: Reading, spacer: Reading) -> (Int, Int) {
   measured = housing.size - shaft.size - spacer.size
-  doubt = housing.error + shaft.error + spacer.error
-  (measured - doubt, measured + doubt)
+  total_error = housing.error + shaft.error + spacer.error
+  (measured - total_error, measured + total_error)
 }
 
 pub fn fits(limits: Limits, housing: Reading, shaft: Reading, spacer: Reading) -> Bool {

@@ -15,7 +15,8 @@ data BuiltIn { gearbox: Int }
 // People find a gearbox by the serial on its housing.
 pub data Tag { housing: Name }
 
-data Doubt { housing: Name, period: Int = 0 }
+// A reading that was unconfirmed when its gearbox was built.
+data Unconfirmed { housing: Name, period: Int = 0 }
 data Period { number: Int }
 
 pub type Gearboxes {
@@ -23,7 +24,7 @@ pub type Gearboxes {
   built: store.Table<Int, Gearbox, store.OnDisk> = store.Table(),
   by_serial: store.Table<Name, BuiltIn, store.OnDisk> = store.Table(),
   // For each gauge, the gearboxes that were built on an unconfirmed reading, and aren't filed yet.
-  unconfirmed: store.Table<(Name, Int), Doubt> = store.Table(),
+  unconfirmed: store.Table<(Name, Int), Unconfirmed> = store.Table(),
   // The gearboxes that were built with a held part, or have been filed after a failed check.
   suspects: store.Table<Int, Tag> = store.Table(),
   // The current period of each gauge that's past its first.
@@ -55,7 +56,8 @@ pub fn Gearboxes.has_suspect(self, number: Int) -> Bool {
   claim if @is_orderly() { result == @is_suspect(number) }
 
   @suspects.has(number) or @periods.all().keys().any(gauge => {
-    @unconfirmed.get((gauge, number)) is some(doubt) and @failed_checks.has((gauge, doubt.period))
+    @unconfirmed.get((gauge, number)) is some(reading)
+      and @failed_checks.has((gauge, reading.period))
   })
 }
 
@@ -75,9 +77,9 @@ fn Gearboxes.unfiled_suspects(self) -> Map<Int, Tag> {
     // Watchers ask after every change, so don't go through millions that good checks have cleared.
     [oldest] = @unconfirmed.all().under(gauge).limit(1).values()[..] else continue
     if @failed_checks.all().under(gauge).from((gauge, oldest.period)).count() == 0 { continue }
-    @each_unfiled(gauge, system.no_limit, (number, doubt) => {
-      if @failed_checks.has((gauge, doubt.period)) and not @suspects.has(number) {
-        found[number] = Tag { housing: doubt.housing }
+    @each_unfiled(gauge, system.no_limit, (number, reading) => {
+      if @failed_checks.has((gauge, reading.period)) and not @suspects.has(number) {
+        found[number] = Tag { housing: reading.housing }
       }
     })
   }
@@ -85,14 +87,14 @@ fn Gearboxes.unfiled_suspects(self) -> Map<Int, Tag> {
   found
 }
 
-// Visits up to `limit` of a gauge's doubts whose periods have ended. Its doubts are in the order of
+// Visits up to `limit` of a gauge's readings whose periods have ended. They're in the order of
 // their periods, since a set that's released before a check has no unconfirmed reading after it.
-fn Gearboxes.each_unfiled(self, gauge: Name, limit: Int, visit: fn(Int, Doubt)) {
+fn Gearboxes.each_unfiled(self, gauge: Name, limit: Int, visit: fn(Int, Unconfirmed)) {
   current = @current_period(gauge)
   for row in @unconfirmed.all().under(gauge).limit(limit) {
-    doubt = row.value()
-    if doubt.period == current { return }
-    visit(row.key().1, doubt)
+    reading = row.value()
+    if reading.period == current { return }
+    visit(row.key().1, reading)
   }
 }
 
@@ -116,7 +118,7 @@ pub fn Gearboxes.add(edit self, station: Name, number: Int, parts: List<Part>) {
       == if has_serial(parts, serial) { some(number) } else { (old self).home_of(serial) }
   }
 
-  claim if (old self).is_orderly() { @adds_doubts(old self, number, parts) }
+  claim if (old self).is_orderly() { @adds_only(old self, number, parts) }
 
   housing = parts.first_where(part => part.kind is :housing) else panic("every set has a housing")
   tag = Tag { housing: housing.serial }
@@ -127,7 +129,7 @@ pub fn Gearboxes.add(edit self, station: Name, number: Int, parts: List<Part>) {
     }
 
     invariant if (old self).is_orderly() and not (old self).exists(number) {
-      @has_none_from_the_future() and @adds_doubts(old self, number, parts[..done])
+      @has_none_from_the_future() and @adds_only(old self, number, parts[..done])
     }
 
     invariant every other: Int, gauge: Name {
@@ -140,7 +142,7 @@ pub fn Gearboxes.add(edit self, station: Name, number: Int, parts: List<Part>) {
       :confirmed => {}
       :unconfirmed => {
         gauge = part.reading.gauge
-        @unconfirmed.put((gauge, number), Doubt {
+        @unconfirmed.put((gauge, number), Unconfirmed {
           housing: housing.serial,
           period: @current_period(gauge),
         })
@@ -173,11 +175,11 @@ pub fn Gearboxes.settle(edit self, gauge: Name, is_good: Bool) {
   @periods.put(gauge, Period { number: next })
 }
 
-// Forgets up to `limit` of the doubts that checks have settled, and moves to `suspects` the
+// Forgets up to `limit` of the readings that checks have settled, and moves to `suspects` the
 // gearboxes whose check failed. That frees memory, and changes nothing that a client can see.
 pub fn Gearboxes.file(edit self, limit: Int) {
   claim @has_same_parts(old self)
-  claim if (old self).is_orderly() { @is_orderly() and @has_same_doubts(old self) }
+  claim if (old self).is_orderly() { @is_orderly() and @has_same_verdicts(old self) }
 
   var keys = List<(Name, Int)>()
   for gauge in @periods.all().keys() {
@@ -186,14 +188,14 @@ pub fn Gearboxes.file(edit self, limit: Int) {
   }
 
   for (gauge, number) in keys {
-    doubt = @unconfirmed.get((gauge, number)) else panic("each key comes once")
-    if doubt.period == @current_period(gauge) {
-      panic("only a doubt whose period has ended is filed")
+    reading = @unconfirmed.get((gauge, number)) else panic("each key comes once")
+    if reading.period == @current_period(gauge) {
+      panic("only a reading whose period has ended is filed")
     }
 
     @unconfirmed.remove((gauge, number))
-    if @failed_checks.has((gauge, doubt.period)) {
-      @suspects.put(number, Tag { housing: doubt.housing })
+    if @failed_checks.has((gauge, reading.period)) {
+      @suspects.put(number, Tag { housing: reading.housing })
     }
   }
 }
@@ -299,8 +301,8 @@ pub spec fn Gearboxes.has_same_rows(self, other: Gearboxes) -> Bool {
 // The claims on the methods above say how this and `awaits` change, without any talk of periods.
 pub spec fn Gearboxes.is_suspect(self, number: Int) -> Bool {
   @suspects.row(number) is not none or any gauge: Name {
-    @unconfirmed.row((gauge, number)) is some(doubt)
-      and @failed_checks.row((gauge, doubt.period)) is not none
+    @unconfirmed.row((gauge, number)) is some(reading)
+      and @failed_checks.row((gauge, reading.period)) is not none
   }
 }
 
@@ -311,12 +313,12 @@ pub spec fn Gearboxes.awaits(self, number: Int, gauge: Name) -> Bool {
 
 spec fn Gearboxes.period_of(self, gauge: Name) -> Int { @periods.row(gauge)?.number else 0 }
 
-pub spec fn Gearboxes.has_same_doubts(self, other: Gearboxes) -> Bool {
+pub spec fn Gearboxes.has_same_verdicts(self, other: Gearboxes) -> Bool {
   (every number: Int { @is_suspect(number) == other.is_suspect(number) })
     and every number: Int, gauge: Name { @awaits(number, gauge) == other.awaits(number, gauge) }
 }
 
-// Only a real gearbox is in doubt, and only over the gauges that measured its parts.
+// Only a real gearbox is suspect or awaits a check, and only of a gauge that measured its parts.
 pub spec fn Gearboxes.is_orderly(self) -> Bool {
   @has_none_from_the_future()
     and (every number: Int {
@@ -330,7 +332,7 @@ pub spec fn Gearboxes.is_orderly(self) -> Bool {
 spec fn Gearboxes.has_none_from_the_future(self) -> Bool {
   (every gauge: Name { @period_of(gauge) >= 0 })
     and (every number: Int, gauge: Name {
-      if @unconfirmed.row((gauge, number)) is some(doubt) { doubt.period <= @period_of(gauge) }
+      if @unconfirmed.row((gauge, number)) is some(reading) { reading.period <= @period_of(gauge) }
     })
     and every gauge: Name, period: Int {
       if @failed_checks.row((gauge, period)) is not none { 0 <= period < @period_of(gauge) }
@@ -355,8 +357,8 @@ spec fn has_unconfirmed(parts: [Part], gauge: Name) -> Bool {
   }
 }
 
-// The doubts about a new gearbox are those about its parts, and the others are as they were.
-spec fn Gearboxes.adds_doubts(self, before: Gearboxes, number: Int, parts: [Part]) -> Bool {
+// A new gearbox is suspect, or awaits a check, as its parts say. The others are as they were.
+spec fn Gearboxes.adds_only(self, before: Gearboxes, number: Int, parts: [Part]) -> Bool {
   (every other: Int {
     @is_suspect(other) == (before.is_suspect(other) or (other == number and has_held(parts)))
   })
@@ -366,7 +368,7 @@ spec fn Gearboxes.adds_doubts(self, before: Gearboxes, number: Int, parts: [Part
     }
 }
 
-// The doubts about this gearbox are gone, and those about the others are as they were.
+// This gearbox isn't suspect, and awaits no check. The others are as they were.
 spec fn Gearboxes.clears_only(self, before: Gearboxes, number: Int) -> Bool {
   (every other: Int {
     @is_suspect(other) == (other != number and before.is_suspect(other))

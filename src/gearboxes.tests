@@ -118,7 +118,7 @@ test "clients can't tell how much has been filed, and filing keeps to its limit"
     expect notices.current(behind, :gauges) == notices.current(prompt, :gauges)
     expect prompt.gearboxes.unconfirmed.all()
       .to_list()
-      .all(((key, doubt)) => doubt.period == prompt.gearboxes.current_period(key.0))
+      .all(((key, reading)) => reading.period == prompt.gearboxes.current_period(key.0))
 
     if step is :file(limit) {
       had = behind.gearboxes.unconfirmed.size()

@@ -83,14 +83,14 @@ pub fn Setup.worst_error(self, kind: Kind) -> GaugeError? {
 
 // Says why some parts could never go into a set, whatever their sizes.
 pub fn Setup.problem(self) -> LogLine? {
-  var doubt = 0
+  var span = 0
   for kind in Kind.all {
     error = @worst_error(kind) else return "no gauge measures a {kind.name}"
-    doubt += 2 * error
+    span += 2 * error
   }
 
-  if doubt > @clearance.max - @clearance.min {
-    return "the gauges' errors span {doubt} microns, which is more than the clearance allows"
+  if span > @clearance.max - @clearance.min {
+    return "the gauges' errors span {span} microns, which is more than the clearance allows"
   }
 
   none

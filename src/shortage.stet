@@ -194,8 +194,8 @@ fn sizes_needed(
     }
   }
 
-  doubt = error + first.error + second.error
-  (least, most) = (line_setup.clearance.min + doubt, line_setup.clearance.max - doubt)
+  total_error = error + first.error + second.error
+  (least, most) = (line_setup.clearance.min + total_error, line_setup.clearance.max - total_error)
   makeable = line_setup.bay(kind).sizes
   if kind is :housing {
     contents = first.size + second.size

@@ -64,7 +64,8 @@ pub spec fn State.part(self, serial: Name) -> Part? {
   @rack.parts.get(serial) else @removed.as_if_kept(serial)
 }
 
-// Whether this reading was refused, and its gauge has been untrusted at any time since.
+// Whether this reading was refused, and its gauge has been untrusted at any time since. That's all
+// that "doubt" means in this program.
 pub spec fn State.is_doubtful(self, gauge: Name, serial: Name, size: Int) -> Bool {
   @refused.has(gauge, serial, size)
     and (not @rack.good_gauges.has(gauge) or @refused.is_from_earlier_spell(gauge, serial, size))

@@ -38,7 +38,7 @@ test "a stopped set's parts stay with it until it's returned, and its held part 
   expect notices.current(state, :stations) == []
   expect notices.current(state, :gauges) == ["REMEASURE h1@H1"]
 
-  // The better gauge leaves less doubt, so this fits where the same reading on `bore` wouldn't.
+  // The better gauge has less error, so this fits where the same reading on `bore` wouldn't.
   send_all(edit state, ["REMEASURE bore2 h1 1006"])
   expect notices.current(state, :stations) == ["SET b 2 h1@H1 s1@S1 p1@P1 52..60"]
 }

@@ -203,7 +203,7 @@ fn Model.remeasure(edit self, reading: Reading) -> Text {
 }
 
 fn Model.accept(edit self, reading: Reading, gauge: Gauge, place: Int) -> Text {
-  is_held = @is_untrusted(reading)
+  is_held = @is_from_untrusted(reading)
   is_over_allowance = not is_held and @count_reading(reading.gauge)
   @pieces[reading.serial] = Piece {
     kind: gauge.measures,
@@ -220,7 +220,7 @@ fn Model.accept(edit self, reading: Reading, gauge: Gauge, place: Int) -> Text {
 }
 
 // Whether the gauge has been untrusted since the reading was first sent, by either request.
-fn Model.is_untrusted(self, reading: Reading) -> Bool {
+fn Model.is_from_untrusted(self, reading: Reading) -> Bool {
   @failed_gauges.has(reading.gauge) or @refused.get(reading) == true
 }
 
@@ -231,7 +231,7 @@ fn Model.remember(edit self, reading: Reading, reply: Text) -> Text {
     return reply
   }
 
-  @refused[reading] = @is_untrusted(reading)
+  @refused[reading] = @is_from_untrusted(reading)
 
   // A part that's out may have been reworked, if the reading gives it another size.
   if edit @removed.get(reading.serial) is some(piece) and piece.size != reading.size {
