@@ -204,24 +204,10 @@ pub fn Gearboxes.file(edit self, limit: Int) {
 pub fn Gearboxes.mark_passed(edit self, number: Int) {
   claim succeeds == (old self).exists(number)
   claim if (old self).is_orderly() { @clears_only(old self, number) and @is_orderly() }
-
   claim @has_same_parts(old self)
 
   gearbox = @built.get(number) else fail Refusal.no_gearbox
-  for done, part in gearbox.parts {
-    invariant every other: Int, gauge: Name {
-      @unconfirmed.row((gauge, other))
-        == if other == number and has_reading(gearbox.parts[..done], gauge) {
-          none
-        } else {
-          (old self).unconfirmed.row((gauge, other))
-        }
-    }
-
-    @unconfirmed.remove((part.reading.gauge, number))
-  }
-
-  @suspects.remove(number)
+  @clear(number, gearbox.parts)
 }
 
 // The gearbox has been taken apart. Its parts may be measured into the rack again, as new ones are.
@@ -243,15 +229,25 @@ pub fn Gearboxes.strip(edit self, number: Int) {
   }
 
   gearbox = @built.get(number) else fail Refusal.no_gearbox
+  @clear(number, gearbox.parts)
   for done, part in gearbox.parts {
     invariant every serial: Name {
       @home_of(serial)
         == if has_serial(gearbox.parts[..done], serial) { none } else { (old self).home_of(serial) }
     }
 
+    @by_serial.remove(part.serial)
+  }
+
+  @built.remove(number)
+}
+
+// Leaves a gearbox with these parts neither suspect nor awaiting any check.
+fn Gearboxes.clear(edit self, number: Int, parts: [Part]) {
+  for done, part in parts {
     invariant every other: Int, gauge: Name {
       @unconfirmed.row((gauge, other))
-        == if other == number and has_reading(gearbox.parts[..done], gauge) {
+        == if other == number and has_reading(parts[..done], gauge) {
           none
         } else {
           (old self).unconfirmed.row((gauge, other))
@@ -259,11 +255,9 @@ pub fn Gearboxes.strip(edit self, number: Int) {
     }
 
     @unconfirmed.remove((part.reading.gauge, number))
-    @by_serial.remove(part.serial)
   }
 
   @suspects.remove(number)
-  @built.remove(number)
 }
 
 // ## What the claims mean
