@@ -2,13 +2,13 @@
 // discarded if it fails with a Refusal. promises.stet says what the claims here mean.
 import ./part { Part }
 import ./promises {
-  admits_as_sent, admits_no_other, carries, heeds_size, is_known_refusal, is_owed,
-  keeps_confirmations, only_tunes, records_allowances, records_checks_due, records_parts,
+  admits_as_sent, admits_no_other, at_most_holds_parts, carries, distrusts_changed_gauges,
+  heeds_size, holds_removed_parts, is_known_refusal, is_owed, keeps_confirmations,
+  keeps_parts_and_suspects, only_tunes, records_allowances, records_checks_due, records_parts,
   records_readings, records_refusals, records_removals, records_suspects, records_trust,
-  restocks_as_removed,
+  restocks_as_removed, suspects_gearboxes,
 }
 import ./protocol { Command }
-import ./rack { is_changed }
 import ./refusal { Refusal }
 import ./setup { Microns, Name, Setup }
 import ./state { State }
@@ -66,118 +66,34 @@ pub fn run(edit state: State, command: Command) -> Text {
 
 // Runs when the worker starts. A gauge that has changed counts as having failed a check.
 pub fn adopt(edit state: State, line_setup: Setup) {
+  // The state stays valid, has this setup, and leaves no station waiting for a set that it has.
   claim if succeeds and (old state).is_valid() { state.is_valid() }
-  claim state.rack.reuses_no_number(old state.rack)
   claim if succeeds {
     state.rack.setup == line_setup and state.stations.is_fed(state.rack)
   }
 
-  claim state.gearboxes.has_same_rows(old state.gearboxes)
+  claim state.rack.reuses_no_number(old state.rack)
+
+  // Gauges, parts in the rack and refused readings.
+  claim if succeeds { distrusts_changed_gauges(old state, line_setup, state) }
+  claim if succeeds { at_most_holds_parts(old state, state) }
   claim identical(state.refused, old state.refused)
   claim if succeeds { state.trusts_no_doubtful_reading(old state) }
 
-  // The gearboxes that awaited a check of such a gauge become suspect instead, and no others do.
-  claim if succeeds and (old state).is_valid() {
-    every number: Int, gauge: Name {
-      state.gearboxes.awaits(number, gauge)
-        == ((old state).gearboxes.awaits(number, gauge)
-          and not is_changed((old state).rack.setup, line_setup, gauge))
-    }
-  }
-
-  claim if succeeds and (old state).is_valid() {
-    every number: Int {
-      state.gearboxes.is_suspect(number)
-        == ((old state).gearboxes.is_suspect(number) or any gauge: Name {
-          (old state).gearboxes.awaits(number, gauge)
-            and is_changed((old state).rack.setup, line_setup, gauge)
-        })
-    }
-  }
-
-  // The other gauges keep their trust, allowances and drifts, and are due if they've been tuned.
-  claim if succeeds {
-    every gauge: Name {
-      state.rack.good_gauges.has(gauge)
-          == ((old state).rack.good_gauges.has(gauge)
-            and not is_changed((old state).rack.setup, line_setup, gauge))
-        and if state.rack.good_gauges.has(gauge) {
-          state.rack.readings_left.get(gauge) == (old state).rack.readings_left.get(gauge)
-            and state.rack.drifts.get(gauge) == (old state).rack.drifts.get(gauge)
-            and state.rack.due_gauges.has(gauge)
-              == ((old state).rack.due_gauges.has(gauge)
-                or line_setup.gauges.get(gauge) != (old state).rack.setup.gauges.get(gauge))
-        }
-    }
-  }
-
-  // The most that can happen to a part is that it's held.
-  claim if succeeds {
-    every serial, part in state.rack.parts {
-      part.standing is :held or (old state).rack.parts.get(serial) == part
-    }
-  }
-
-  // A removed part stays as it was, except that it's held if it's one of such a gauge's.
+  // Removed parts and gearboxes.
+  claim if succeeds and (old state).is_valid() { holds_removed_parts(old state, line_setup, state) }
+  claim if succeeds and (old state).is_valid() { suspects_gearboxes(old state, line_setup, state) }
   claim state.removed.has_same_parts(old state.removed)
-  claim if succeeds and (old state).is_valid() {
-    every serial: Name {
-      if (old state).removed.as_if_kept(serial) is some(was) {
-        state.removed.as_if_kept(serial)
-          == if is_changed((old state).rack.setup, line_setup, was.reading.gauge) {
-            Part { ..was, standing: :held }
-          } else {
-            was
-          }
-      }
-    }
-  }
+  claim state.gearboxes.has_same_rows(old state.gearboxes)
 
   // It's always safe to tune `allowance` and `warn`.
   claim if succeeds and (old state).is_valid() and only_tunes((old state).rack.setup, line_setup) {
-    (every serial, was in (old state).rack.parts { state.rack.parts.get(serial) == was })
-      and every number: Int {
-        state.gearboxes.is_suspect(number) == (old state).gearboxes.is_suspect(number)
-      }
+    keeps_parts_and_suspects(old state, state)
   }
 
   changed = state.rack.adopt(line_setup)
-  spec before = state.gearboxes
-  for done, gauge in changed {
-    invariant state.gearboxes.has_same_rows(before)
-    invariant if (old state).is_valid() {
-      state.gearboxes.is_orderly() and every number: Int, other: Name {
-        state.gearboxes.awaits(number, other)
-          == (before.awaits(number, other) and not changed[..done].has(other))
-      }
-    }
-
-    invariant if (old state).is_valid() {
-      every number: Int {
-        state.gearboxes.is_suspect(number)
-          == (before.is_suspect(number)
-            or any other in changed[..done] { before.awaits(number, other) })
-      }
-    }
-
-    invariant state.removed.has_same_parts(old state.removed)
-    invariant if (old state).is_valid() {
-      state.removed.is_orderly() and every serial: Name {
-        if (old state).removed.as_if_kept(serial) is some(was) {
-          state.removed.as_if_kept(serial)
-            == if changed[..done].has(was.reading.gauge) {
-              Part { ..was, standing: :held }
-            } else {
-              was
-            }
-        }
-      }
-    }
-
-    state.gearboxes.settle(gauge, false)
-    state.removed.hold_all(gauge)
-  }
-
+  state.gearboxes.fail_gauges(changed)
+  state.removed.hold_all(changed)
   state.stations.feed(edit state.rack)
 }
 
@@ -240,6 +156,7 @@ fn take_reading(
 
   claim if (old state).is_valid() { state.is_valid() }
   claim if is_owed(old state, command) { succeeds }
+  claim if succeeds and (old state).is_valid() { records_removals(old state, command, state) }
   claim identical(state.gearboxes, old state.gearboxes)
 
   is_stale = state.refused.is_stale(gauge, serial, size)

@@ -175,6 +175,19 @@ pub fn Gearboxes.settle(edit self, gauge: Name, is_good: Bool) {
   @periods.put(gauge, Period { number: next })
 }
 
+// Treats each of these gauges, which have been changed or dropped, as having failed a check.
+pub fn Gearboxes.fail_gauges(edit self, gauges: [Name]) {
+  claim @has_same_rows(old self)
+  claim if (old self).is_orderly() { @is_orderly() and @has_failed(old self, gauges) }
+
+  for done, gauge in gauges {
+    invariant @has_same_rows(old self)
+    invariant if (old self).is_orderly() { @is_orderly() and @has_failed(old self, gauges[..done]) }
+
+    @settle(gauge, false)
+  }
+}
+
 // Forgets up to `limit` of the readings that checks have settled, and moves to `suspects` the
 // gearboxes whose check failed. That frees memory, and changes nothing that a client can see.
 pub fn Gearboxes.file(edit self, limit: Int) {
@@ -359,6 +372,17 @@ spec fn Gearboxes.adds_only(self, before: Gearboxes, number: Int, parts: [Part])
     and every other: Int, gauge: Name {
       @awaits(other, gauge)
         == (before.awaits(other, gauge) or (other == number and has_unconfirmed(parts, gauge)))
+    }
+}
+
+// The gearboxes that awaited a check of one of these gauges are suspect instead.
+spec fn Gearboxes.has_failed(self, before: Gearboxes, gauges: [Name]) -> Bool {
+  (every number: Int {
+    @is_suspect(number)
+      == (before.is_suspect(number) or any gauge in gauges { before.awaits(number, gauge) })
+  })
+    and every number: Int, gauge: Name {
+      @awaits(number, gauge) == (before.awaits(number, gauge) and not gauges.has(gauge))
     }
 }
 

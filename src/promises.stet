@@ -2,6 +2,7 @@
 // the program. It's written apart from that code, so that a slip in one isn't in both.
 import ./part { Part, Reading }
 import ./protocol { Command }
+import ./rack { is_changed }
 import ./setup { Gauge, Microns, Name, Setup }
 import ./state { State }
 
@@ -266,6 +267,60 @@ pub spec fn records_suspects(before: State, command: Command, after: State) -> B
 
 // ## A new setup
 
+// A changed gauge loses its trust. The others keep their trust, allowances and drifts, and are due
+// if they've been tuned.
+pub spec fn distrusts_changed_gauges(before: State, line_setup: Setup, after: State) -> Bool {
+  every gauge: Name {
+    after.rack.good_gauges.has(gauge)
+        == (before.rack.good_gauges.has(gauge)
+          and not is_changed(before.rack.setup, line_setup, gauge))
+      and if after.rack.good_gauges.has(gauge) {
+        after.rack.readings_left.get(gauge) == before.rack.readings_left.get(gauge)
+          and after.rack.drifts.get(gauge) == before.rack.drifts.get(gauge)
+          and after.rack.due_gauges.has(gauge)
+            == (before.rack.due_gauges.has(gauge)
+              or line_setup.gauges.get(gauge) != before.rack.setup.gauges.get(gauge))
+      }
+  }
+}
+
+// The most that can happen to a part is that it's held. Rack.adopt says which parts are.
+pub spec fn at_most_holds_parts(before: State, after: State) -> Bool {
+  every serial, part in after.rack.parts {
+    part.standing is :held or before.rack.parts.get(serial) == part
+  }
+}
+
+// A removed part stays as it was, except that it's held if its gauge has changed.
+pub spec fn holds_removed_parts(before: State, line_setup: Setup, after: State) -> Bool {
+  every serial: Name {
+    if before.removed.as_if_kept(serial) is some(was) {
+      after.removed.as_if_kept(serial)
+        == if is_changed(before.rack.setup, line_setup, was.reading.gauge) {
+          Part { ..was, standing: :held }
+        } else {
+          was
+        }
+    }
+  }
+}
+
+// The gearboxes that awaited a check of a changed gauge become suspect instead, and no others do.
+pub spec fn suspects_gearboxes(before: State, line_setup: Setup, after: State) -> Bool {
+  (every number: Int, gauge: Name {
+    after.gearboxes.awaits(number, gauge)
+      == (before.gearboxes.awaits(number, gauge)
+        and not is_changed(before.rack.setup, line_setup, gauge))
+  })
+    and every number: Int {
+      after.gearboxes.is_suspect(number)
+        == (before.gearboxes.is_suspect(number) or any gauge: Name {
+          before.gearboxes.awaits(number, gauge)
+            and is_changed(before.rack.setup, line_setup, gauge)
+        })
+    }
+}
+
 // Every gauge is still there, and differs in nothing but `allowance` and `warn`.
 pub spec fn only_tunes(before: Setup, after: Setup) -> Bool {
   every name, was in before.gauges {
@@ -273,4 +328,11 @@ pub spec fn only_tunes(before: Setup, after: Setup) -> Bool {
       and Gauge { ..now, allowance: none, warn: none }
         == Gauge { ..was, allowance: none, warn: none }
   }
+}
+
+pub spec fn keeps_parts_and_suspects(before: State, after: State) -> Bool {
+  (every serial, was in before.rack.parts { after.rack.parts.get(serial) == was })
+    and every number: Int {
+      after.gearboxes.is_suspect(number) == before.gearboxes.is_suspect(number)
+    }
 }

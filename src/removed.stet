@@ -92,20 +92,17 @@ pub fn RemovedParts.settle(edit self, gauge: Name, is_good: Bool) {
   @by_gauge.put(gauge, Period { ..current, number: next })
 }
 
-// Holds all the removed parts of a gauge that has been changed or dropped.
-pub fn RemovedParts.hold_all(edit self, gauge: Name) {
+// Holds all the removed parts of these gauges, which have been changed or dropped.
+pub fn RemovedParts.hold_all(edit self, gauges: [Name]) {
   claim @has_same_parts(old self)
-  claim if (old self).is_orderly() {
-    @is_orderly() and every serial: Name {
-      if (old self).as_if_kept(serial) is some(was) {
-        @as_if_kept(serial)
-          == if was.reading.gauge == gauge { Part { ..was, standing: :held } } else { was }
-      }
-    }
-  }
+  claim if (old self).is_orderly() { @is_orderly() and @has_held(old self, gauges) }
 
-  next = @current_period(gauge).number + 1
-  @by_gauge.put(gauge, Period { first: next, number: next })
+  for done, gauge in gauges {
+    invariant if (old self).is_orderly() { @is_orderly() and @has_held(old self, gauges[..done]) }
+
+    next = @current_period(gauge).number + 1
+    @by_gauge.put(gauge, Period { first: next, number: next })
+  }
 }
 
 // ## What the claims mean
@@ -150,6 +147,16 @@ pub spec fn RemovedParts.has_settled(
         } else {
           was
         }
+    }
+  }
+}
+
+// Every part of these gauges is held, and the others are as they were.
+spec fn RemovedParts.has_held(self, before: RemovedParts, gauges: [Name]) -> Bool {
+  every serial: Name {
+    if before.as_if_kept(serial) is some(was) {
+      @as_if_kept(serial)
+        == if gauges.has(was.reading.gauge) { Part { ..was, standing: :held } } else { was }
     }
   }
 }
