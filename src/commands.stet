@@ -128,6 +128,9 @@ fn apply(edit state: State, command: Command) -> Text {
 
 fn check(edit state: State, gauge: Name, size: Int?) -> Text {
   claim if succeeds and (old state).is_valid() { state.is_valid() }
+  claim if succeeds and (old state).is_valid() {
+    records_checks_due(old state, :check(gauge, size), state)
+  }
 
   was_good = state.rack.good_gauges.has(gauge)
   is_good = state.rack.check_gauge(gauge, size)
@@ -182,6 +185,7 @@ fn take_reading(
 // Returns the part as it's now in the rack. Someone who missed the answer may ask again.
 fn restock(edit state: State, serial: Name) -> Part {
   claim if succeeds and (old state).is_valid() { state.is_valid() }
+  claim if (old state).is_valid() and is_owed(old state, :restock(serial)) { succeeds }
 
   if state.rack.parts.get(serial) is some(known) { return known }
   if state.gearboxes.has_part(serial) { fail Refusal.built }
