@@ -4,7 +4,7 @@ import sys
 from pathlib import Path
 
 sys.dont_write_bytecode = True
-from line import Client, example_setup, send_all, start_with, stream
+from line import Client, Worker, example_setup, send_all, stream
 
 GEARBOXES = 129_000
 CHECKS = ["CHECK bore 62000", "CHECK length 60000", "CHECK shim 2000"]
@@ -28,17 +28,15 @@ def invert_byte(path, fraction):
     path.write_bytes(contents)
 
 
-worker = start_with(example_setup())
-try:
+with Worker(example_setup()) as worker:
     send_all(CHECKS)
     for first in range(1, GEARBOXES + 1, 100):
         send_all([line for n in range(first, first + 100) for line in build(n)] + CHECKS)
-    worker.terminate()
-    assert worker.wait(20) == 0
+    worker.stop()
     invert_byte(min(Path("data/store").glob("*.table")), 0.6)
 
     with open("log", "w") as log:
-        worker = start_with(example_setup(), log)
+        worker.start(log)
     damaged = []
     for first in range(1, GEARBOXES + 1, 100):
         requests = [f"RESTOCK {kind}{n}" for kind in "hsp" for n in range(first, first + 100)]
@@ -55,5 +53,3 @@ try:
     assert damaged, "the byte was in no built part's record, so this has tested little"
     assert "the data folder is damaged" in Path("log").read_text()
     assert Client().ask("CHECK bore 1") == "OK failed"
-finally:
-    worker.kill()

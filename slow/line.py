@@ -11,7 +11,7 @@ from pathlib import Path
 PROJECT = Path(__file__).resolve().parent.parent
 sys.path.append(str(PROJECT / "test"))
 os.environ["PROGRAM"] = os.path.abspath(os.environ["PROGRAM"])
-from worker import PORT, Client, start_with
+from worker import PORT, Client, Worker
 
 folder = tempfile.TemporaryDirectory()
 os.chdir(folder.name)

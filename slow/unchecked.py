@@ -7,7 +7,7 @@ import shutil
 import sys
 
 sys.dont_write_bytecode = True
-from line import Client, example_setup, send_all, start_with
+from line import Client, Worker, example_setup, send_all
 
 GEARBOXES = int(sys.argv[1]) if len(sys.argv) > 1 else 500_000
 
@@ -38,45 +38,33 @@ def expect_full_effect():
     assert Client().listing("SUSPECTS") == [[str(n), padded(f"h{n}")] for n in range(1, GEARBOXES + 1)]
 
 
-def restart():
-    global worker
-    worker.kill()
-    worker.wait()
-    worker = start_with(setup)
-
-
 setup = example_setup()
 setup["gauges"] = {padded(name): gauge for name, gauge in setup["gauges"].items()}
-worker = start_with(setup)
-try:
+with Worker(setup) as worker:
     send_all([f"CHECK {BORE} 62000", f"CHECK {LENGTH} 60000", f"CHECK {SHIM} 2000"])
     for first in range(1, GEARBOXES + 1, 10_000):
         numbers = range(first, min(first + 10_000, GEARBOXES + 1))
         send_all([line for n in numbers for line in [*measurements(n), "READY east", f"BUILT east {n}"]])
     send_all(measurements(0))
-    worker.terminate()
-    assert worker.wait(20) == 0
+    worker.stop()
     shutil.copytree("data", "unchecked")
 
-    worker = start_with(setup)
+    worker.start()
     reply = Client().ask(f"CHECK {BORE} 1")
     assert reply == "OK failed", reply
     expect_full_effect()
-    restart()
+    worker.restart()
     expect_full_effect()
 
     worker.kill()
-    worker.wait()
     shutil.rmtree("data")
     shutil.move("unchecked", "data")
-    setup["gauges"][BORE]["error"] = 2
-    worker = start_with(setup)
+    worker.setup["gauges"][BORE]["error"] = 2
+    worker.start()
     expect_full_effect()
 
     # Other gauges are checked, and the line runs on, with all those gearboxes behind it.
     send_all([f"CHECK {LENGTH} 60000", f"CHECK {SHIM} 1", *["READY east"] * 200])
     send_all([f"CHECK {SHIM} 2000", f"REMEASURE {SHIM} {padded('p0')} 1980"])
-    restart()
+    worker.restart()
     expect_full_effect()
-finally:
-    worker.kill()

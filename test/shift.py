@@ -12,7 +12,7 @@ import time
 from concurrent.futures import ThreadPoolExecutor
 
 sys.dont_write_bytecode = True
-from worker import ERROR, KINDS, LEAST, MOST, NOMINAL, Client, start
+from worker import ERROR, KINDS, LEAST, MOST, NOMINAL, Client, Worker, line_setup
 
 GEARBOXES = 600
 true_sizes = {}
@@ -87,16 +87,13 @@ def wait_for(count, devices):
         time.sleep(0.01)
 
 
-worker = start(places=12)
-try:
+with Worker(line_setup(places=12)) as worker:
     with ThreadPoolExecutor(7) as pool:
         devices = [pool.submit(run_gauge, kind) for kind in KINDS]
         devices += [pool.submit(run_station, name) for name in "abcd"]
         try:
             wait_for(GEARBOXES // 2, devices)
-            worker.kill()
-            worker.wait()
-            worker = start(places=12)
+            worker.restart()
             wait_for(GEARBOXES, devices)
         finally:
             is_over = True
@@ -104,10 +101,7 @@ try:
         device.result()
 
     suspects = {number for number, _ in Client().listing("SUSPECTS")}
-    worker.terminate()
-    assert worker.wait(20) == 0
-finally:
-    worker.kill()
+    worker.stop()
 
 serials = [serial for parts in built.values() for serial in parts]
 assert len(serials) == len(set(serials)), "a part is in two gearboxes"

@@ -1,6 +1,7 @@
 """What the scripts share: starting the built worker, and talking to it."""
 import json
 import os
+import shutil
 import socket
 import subprocess
 import time
@@ -12,23 +13,49 @@ ERROR = {"housing": 3, "shaft": 3, "spacer": 2}
 LEAST, MOST = 40, 80
 
 
-def start(places, **gauge_fields):
-    """Starts the worker, with one gauge for each kind of part, named after that kind."""
+def line_setup(places, **gauge_fields):
+    """A setup with one gauge for each kind of part, named after that kind."""
     setup = {"clearance": {"min": LEAST, "max": MOST}, "gauges": {}}
     for kind, size in NOMINAL.items():
         setup[kind] = {"places": places, "sizes": {"min": size - 100, "max": size + 100}}
         setup["gauges"][kind] = {"measures": kind, "error": ERROR[kind], "master": size, **gauge_fields}
-    return start_with(setup)
+    return setup
 
 
-def start_with(setup, log=None):
-    with open("setup.json", "w") as file:
-        json.dump(setup, file)
+class Worker:
+    """The built worker. A `with` starts it on an empty data folder, and kills it at the end."""
 
-    options = ["--setup", "setup.json", "--data", "data", "--listen", f"127.0.0.1:{PORT}"]
-    worker = subprocess.Popen([os.environ["PROGRAM"], *options], stdout=subprocess.PIPE, stderr=log)
-    assert worker.stdout.readline().startswith(b"listening"), "the worker didn't start"
-    return worker
+    def __init__(self, setup):
+        self.setup = setup
+
+    def __enter__(self):
+        shutil.rmtree("data", ignore_errors=True)
+        self.start()
+        return self
+
+    def __exit__(self, *_):
+        self.kill()
+
+    def start(self, log=None):
+        with open("setup.json", "w") as file:
+            json.dump(self.setup, file)
+
+        options = ["--setup", "setup.json", "--data", "data", "--listen", f"127.0.0.1:{PORT}"]
+        self.process = subprocess.Popen([os.environ["PROGRAM"], *options], stdout=subprocess.PIPE, stderr=log)
+        assert self.process.stdout.readline().startswith(b"listening"), "the worker didn't start"
+
+    def stop(self):
+        self.process.terminate()
+        assert self.process.wait(20) == 0
+
+    def kill(self):
+        self.process.kill()
+        self.process.wait()
+
+    def restart(self):
+        """Kills it, and starts it again on the same data."""
+        self.kill()
+        self.start()
 
 
 class Client:
