@@ -10,7 +10,7 @@ There are none.
    is used twice, even after its gearbox is stripped.
 3. A gauge is only trusted if its last check was a whole number within its error.
 4. When a gauge fails a check, every part that it has measured since its last good check is held, and
-   no held part is released until it's remeasured on a good gauge. There's no way round that. It covers
+   no held part is released until it's remeasured on a trusted gauge. There's no way round that. It covers
    a part that was removed and is restocked, and a reading that was refused at first and is accepted
    after its gauge has been untrusted. A part that was given another size while it was out is held too.
 5. A gearbox that rests on a failed gauge's readings is suspect until it's passed or stripped, however
@@ -21,7 +21,7 @@ There are none.
 7. A reading that a good check has confirmed stays confirmed, unless a rule holds its part. Changing
    only `allowance` or `warn` never holds a part or makes a gearbox suspect.
 8. The hold on a part that isn't at a station can always be lifted by sending one remeasurement from
-   a good gauge, twice at most. If that leaves it pending, the gauge's next good check frees it.
+   a trusted gauge, twice at most. If that leaves it pending, the gauge's next good check frees it.
 9. No two parts are given the same place. A part keeps its place until it's removed or built, so one
    from a failed assembly can always go back.
 10. A restocked part has exactly the reading that it had when it was last removed, and a `RESTOCK`
@@ -54,8 +54,6 @@ There are none.
 **The setup**
 - It's refused if a kind has no gauge, or if the worst gauges' errors leave no room in the clearance.
 - It can't change so as to take a place from under a part.
-- Changing or dropping a gauge holds all its parts, and makes suspect the gearboxes that rest on its
-  readings since its last good check. So check it just before.
 - A gauge that's due because its `allowance` or `warn` changed stays due if they're changed back.
 - `allowance` and `warn` are written without a point or an exponent, and fit in 64 bits with a sign.
   `null` is a bad setup too, so leave the field out instead.
