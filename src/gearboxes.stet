@@ -181,7 +181,6 @@ pub fn Gearboxes.fail_gauges(edit self, gauges: [Name]) {
   claim if (old self).is_orderly() { @is_orderly() and @has_failed(old self, gauges) }
 
   for done, gauge in gauges {
-    invariant @has_same_rows(old self)
     invariant if (old self).is_orderly() { @is_orderly() and @has_failed(old self, gauges[..done]) }
 
     @settle(gauge, false)
@@ -243,14 +242,7 @@ pub fn Gearboxes.strip(edit self, number: Int) {
 
   gearbox = @built.get(number) else fail Refusal.no_gearbox
   @clear(number, gearbox.parts)
-  for done, part in gearbox.parts {
-    invariant every serial: Name {
-      @home_of(serial)
-        == if has_serial(gearbox.parts[..done], serial) { none } else { (old self).home_of(serial) }
-    }
-
-    @by_serial.remove(part.serial)
-  }
+  for part in gearbox.parts { @by_serial.remove(part.serial) }
 
   @built.remove(number)
 }
