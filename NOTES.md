@@ -10,9 +10,10 @@ There are none.
    is used twice, even after its gearbox is stripped.
 3. A gauge is only trusted if its last check was a whole number within its error.
 4. When a gauge fails a check, every part that it has measured since its last good check is held, and
-   no held part is released until it's remeasured on a trusted gauge. There's no way round that. It covers
-   a part that was removed and is restocked, and a reading that was refused at first and is accepted
-   after its gauge has been untrusted. A part that was given another size while it was out is held too.
+   no held part is released until it's remeasured on a trusted gauge. There's no way round that. It
+   covers a part that was removed and is restocked, and a reading that was refused at first and is
+   accepted after its gauge has been untrusted. A part that was given another size while it was out is
+   held too.
 5. A gearbox that rests on a failed gauge's readings is suspect until it's passed or stripped, however
    many gearboxes do.
 6. A failed check stops or makes suspect no more sets and gearboxes, taken together, than the

@@ -199,8 +199,8 @@ if the same line was refused before.
 The worker can't tell a repeated line from a fresh reading, since requests aren't numbered.
 - Wait for the reply to a `CHECK`. If the network lost that reply, the repeated check would confirm the
   parts that were sent after it.
-- If a `REMEASURE` gets no reply and its gauge has been untrusted since the reading was taken, measure the
-  part afresh. If the lost reply ended with `held`, the same line would free it.
+- If a `REMEASURE` gets no reply and its gauge has been untrusted since the reading was taken, measure
+  the part afresh. If the lost reply ended with `held`, the same line would free it.
 - A `REMEASURE` that's sent again after its reply was lost uses the allowance again.
 - A held part that's removed is free again if its old `MEASURE` is repeated on a trusted gauge.
 - A true remeasurement that happens to match a doubtful reading leaves the part held, and costs one more.
@@ -271,9 +271,9 @@ on. The proofs take the store's word for what its tables do.
   that has passed never becomes suspect again.
 - **Stations.** No station waits in the line while three free parts fit, unless they're on record as
   having failed together. Sets go to the front of the line first.
-- **Shortages.** Each part that a `SHORT` asks for would fit two leftover parts of its own. No range comes
-  twice, and no two leftovers go uncounted if one more part within `sizes`, read on the least accurate
-  gauge of its kind, could complete them.
+- **Shortages.** Each part that a `SHORT` asks for would fit two leftover parts of its own. No range
+  comes twice, and no two leftovers go uncounted if one more part within `sizes`, read on the least
+  accurate gauge of its kind, could complete them.
 
 ## What's only tested
 The tests cover these, and the proofs don't.

@@ -4,7 +4,7 @@ import ../helpers { small_setup }
 import ../setup { Gauge, Limits, Setup }
 import ./rules { Model, Outcome, Reading, Step, gauge_names }
 
-// What a shift has much of, beyond the everyday work. Only some have an `allowance` or a `warn`.
+// What a shift has beyond the everyday work: gauges with an `allowance` or a `warn`, or restocking.
 pub type Mix = plain | allowances | restocking | both
 
 // How often each move comes up in each mix.
